@@ -1,0 +1,17 @@
+# Notes
+
+## Open questions
+- **Should a strand round the same wherever it lies in the array?** The spec asks for a tree within
+  fixed-size blocks, and such a tree groups a strand's bends by their positions. So a strand that
+  moves, as it does when an earlier one is trimmed, may change in its last bits. Every machine
+  still agrees on those bits. We take that to be what's wanted.
+- **What does an integer scan do where the left-to-right loop would overflow?** The spec doesn't
+  say. It fails, and names the element at which the loop would have.
+
+## Rules that must always hold
+1. The same bends give the same angles, bit for bit, on one thread or sixty.
+2. An integer scan gives exactly what a left-to-right loop gives.
+3. No bend leaks into a neighbouring strand, even across a block boundary or after a trim.
+4. Every angle has each of its strand's bends so far, once.
+5. Compaction keeps exactly the chosen elements, in order.
+6. Ten million strands take seconds at most, and little memory beyond the output.
