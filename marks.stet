@@ -1,0 +1,38 @@
+// A yes or a no for each element of an array, packed 64 to a word.
+
+import masks
+import parallel
+
+// Element i has bit i % 64 of word i / 64. The last word's spare bits are 0, so that whole words
+// can be counted and compared.
+pub type Marks { pub readonly size: Size, words: List<u64> }
+  where words.size == (size + 63) / 64 and (size % 64 == 0 or words[size / 64] >> (size % 64) == 0)
+
+Marks is Equal
+
+// Marks each index in 0..size that passes the test. The test runs on all cores.
+pub fn Marks.by(size: Size, is_marked: pure fn(Int) -> Bool) -> Marks {
+  words = parallel.filled_by((size + 63) / 64, number => {
+    first = number * 64
+    masks.bitmask_x64(bit => first + bit < size and is_marked(first + bit))
+  })
+
+  Marks { size, words }
+}
+
+// Marks the indexes whose flags are true.
+pub fn Marks.of(flags: [Bool]) -> Marks {
+  claim result.size == flags.size
+  claim every i in 0..flags.size { result.has(i) == flags[i] }
+
+  Marks.by(flags.size, i => flags[i])
+}
+
+pub fn Marks.has(self, index: Int) -> Bool {
+  require 0 <= index < @size
+
+  (@words[index / 64] >> (index % 64)) & 1 == 1
+}
+
+// Returns how many elements are marked.
+pub fn Marks.count(self) -> Int { @words.sum(word => word.count_ones()) }
