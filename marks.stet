@@ -36,3 +36,16 @@ pub fn Marks.has(self, index: Int) -> Bool {
 
 // Returns how many elements are marked.
 pub fn Marks.count(self) -> Int { @words.sum(word => word.count_ones()) }
+
+// Returns marks for `size` elements, none of which is marked.
+internal fn Marks.blank(size: Size) -> Marks {
+  Marks { size, words: List.filled((size + 63) / 64, u64(0)) }
+}
+
+internal fn Marks.mark(edit self, index: Int) {
+  require 0 <= index < @size
+  claim @size == old @size
+  claim every i in 0..@size { @has(i) == (i == index or (old self).has(i)) }
+
+  @words[index / 64] |= u64(1) << (index % 64)
+}

@@ -1,0 +1,36 @@
+// The layout of strands that lie end to end in one array.
+
+import ./marks { Marks }
+
+// Every element belongs to a strand, so the first is always a start.
+pub type Strands { pub readonly starts: Marks }
+  claim @starts.size == 0 or @starts.has(0)
+
+Strands is Equal
+
+// Starts a strand at each marked element, and at the first element whether or not it's marked.
+pub fn Strands.of_starts(take starts: Marks) -> Strands {
+  claim result.size() == old starts.size
+  claim every i in 0..result.size() { result.starts.has(i) == (i == 0 or (old starts).has(i)) }
+
+  if starts.size > 0 { starts.mark(0) }
+  Strands { starts }
+}
+
+// Lays strands of these lengths end to end. One of length 0 has no element to mark, so it's left
+// out, and isn't counted.
+pub fn Strands.of_lengths(lengths: [u32]) -> Strands {
+  var starts = Marks.blank(lengths.sum(length => Int(length))), next = 0
+  for length in lengths {
+    if length > 0 { starts.mark(next) }
+    next += length
+  }
+
+  Strands.of_starts(starts)
+}
+
+// Returns the number of elements in all the strands together.
+pub fn Strands.size(self) -> Size { @starts.size }
+
+// Returns the number of strands.
+pub fn Strands.count(self) -> Int { @starts.count() }
