@@ -3,6 +3,7 @@
 pub module
 
 import ./marks
+import ./scans
 import ./strands
 
 // A yes or a no for each element of an array, in one bit each.
@@ -10,3 +11,18 @@ pub type Marks = marks.Marks
 
 // Where each strand starts, in an array of strands that lie end to end.
 pub type Strands = strands.Strands
+
+// Replaces each value by the combination of its strand's values up to and including it, for bends
+// that aren't plain numbers, such as vectors or rotations.
+//
+// `combine(earlier, later)` only ever gets two neighbouring runs of one strand. It has to be
+// associative, apart from rounding, but needn't be commutative or have an identity.
+pub fn scan_in_place_with<T: Plain>(
+  edit values: [T],
+  strands: Strands,
+  combine: pure fn(T, T) -> T,
+) {
+  require values.size == strands.size()
+
+  scans.scan(edit values, strands, combine)
+}

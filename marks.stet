@@ -2,6 +2,7 @@
 
 import masks
 import parallel
+import ./blocks
 
 // Element i has bit i % 64 of word i / 64. The last word's spare bits are 0, so that whole words
 // can be counted and compared.
@@ -36,6 +37,34 @@ pub fn Marks.has(self, index: Int) -> Bool {
 
 // Returns how many elements are marked.
 pub fn Marks.count(self) -> Int { @words.sum(word => word.count_ones()) }
+
+// Returns the words for a block, the last of which may be short.
+internal fn Marks.block_words(self, block: Size) -> [u64] {
+  require block < blocks.count(@size)
+
+  @words.chunk_up_to(block, blocks.size / 64)
+}
+
+// Returns a block's marks as one Bool each, which is the form that vector loops can choose by.
+internal simd fn Marks.block_flags(self, block: Size) -> [Bool; blocks.size] {
+  require block < blocks.count(@size)
+
+  var flags = [false; blocks.size]
+  for number, word in @block_words(block) {
+    for bit in 0..64 { flags[number * 64 + bit] = (word >> bit) & 1 != 0 }
+  }
+
+  flags
+}
+
+// Returns how far into a block its first mark is, or none if it has no mark.
+internal fn Marks.first_in_block(self, block: Size) -> Int? {
+  require block < blocks.count(@size)
+
+  words = @block_words(block)
+  number = try words.find_where(word => word != 0)
+  number * 64 + masks.first_set_bit(words[number])
+}
 
 // Returns marks for `size` elements, none of which is marked.
 internal fn Marks.blank(size: Size) -> Marks {
