@@ -2,6 +2,7 @@
 
 pub module
 
+import parallel
 import ./marks
 import ./scans
 import ./strands
@@ -11,6 +12,23 @@ pub type Marks = marks.Marks
 
 // Where each strand starts, in an array of strands that lie end to end.
 pub type Strands = strands.Strands
+
+// Turns each strand's bends into running angles: the sum of its bends up to and including each one.
+// The bits of the result depend only on the arguments, and never on the number of threads.
+pub fn scan<T: Float>(bends: [T], strands: Strands) -> List<T> {
+  require bends.size == strands.size()
+
+  var angles = parallel.map(bends, bend => bend)
+  scan_in_place(edit angles, strands)
+  angles
+}
+
+// Gives the same bits as `scan`, in place of the bends.
+pub fn scan_in_place<T: Float>(edit bends: [T], strands: Strands) {
+  require bends.size == strands.size()
+
+  scans.scan(edit bends, strands, (a, b) => a + b)
+}
 
 // Replaces each value by the combination of its strand's values up to and including it, for bends
 // that aren't plain numbers, such as vectors or rotations.

@@ -1,3 +1,4 @@
+import random
 import ./blocks
 import ./layouts
 import ./plain
@@ -32,4 +33,47 @@ test "bends may be vectors" {
   var bends = List.filled(3, Bend { pitch: 0.5, yaw: -1.0 })
   scan_in_place_with(edit bends, Strands.of_lengths([2, 1]), (a, b) => a + b)
   expect bends.map(bend => (bend.pitch, bend.yaw)) == [(0.5, -1.0), (1.0, -2.0), (0.5, -1.0)]
+}
+
+// Their sizes differ so much that almost any other grouping would round differently.
+fn uneven_bends(size: Int, seed: u64) -> List<F64> {
+  var rng = random.new(seed)
+  List.filled_by(size, _ => (rng.float() - 0.5) * F64(1 << rng.below(12)))
+}
+
+test "bends become running angles" {
+  bends: List<F32> = [0.5, 0.25, 0.25, -1.0, 0.5]
+  expect scan(bends, Strands.of_lengths([3, 2])) == [0.5, 0.75, 1.0, -1.0, -0.5]
+  expect scan(List<F32>(), Strands.of_lengths([])) == []
+}
+
+test "floats round in the documented order, bit for bit" (seed: u64) {
+  starts = layouts.awkward(seed)
+  doubles = uneven_bends(starts.size, seed)
+  expect scan(doubles, strands_at(starts)).map(angle => angle.bits())
+    == plain.tree_sums(doubles, starts).map(angle => angle.bits())
+
+  var singles = doubles.map(bend => F32(bend))
+  expected = plain.tree_sums(singles, starts).map(angle => angle.bits())
+  expect scan(singles, strands_at(starts)).map(angle => angle.bits()) == expected
+  scan_in_place(edit singles, strands_at(starts))
+  expect singles.map(angle => angle.bits()) == expected
+}
+
+test "a wild strand changes no bit of its neighbours" {
+  wild = each(0.0 / 0.0, F64.infinity(), -F64.infinity(), F64.max_value())
+  (from, to) = each((3, 5), (5, blocks.size), (blocks.size - 1, 2 * blocks.size + 1))
+  size = 3 * blocks.size + 7
+  strands = Strands.of_starts(Marks.by(size, i => i == from or i == to))
+  var bends = uneven_bends(size, 1)
+  calm = scan(bends, strands).map(angle => angle.bits())
+  bends[from..to].fill(wild)
+  angles = scan(bends, strands).map(angle => angle.bits())
+  expect angles[..from] == calm[..from] and angles[to..] == calm[to..]
+}
+
+test "negative zeros keep their sign, as they would in a loop" {
+  zero = F32.from_bits(0x8000_0000)
+  angles = scan(List.filled(9000, zero), Strands.of_lengths([1, 8995, 4]))
+  expect angles.all(angle => angle.bits() == 0x8000_0000)
 }

@@ -10,6 +10,46 @@ pub fn running_sums<T: Plain>(values: [T], starts: [Bool], add: fn(T, T) -> T) -
   sums
 }
 
+// This is written out, so that a change to the package's block size, and so to its rounding, fails.
+const block_size = 4096
+
+// The order in which floats are added, worked out for each element by itself.
+pub fn tree_sums<T: Float>(values: [T], starts: [Bool]) -> List<T> {
+  var sums = List<T>(), start = 0
+  for i in 0..values.size {
+    if starts[i] { start = i }
+    block_start = i - i % block_size
+
+    // The block so far is cut into runs whose sizes are powers of two, largest first. The last run
+    // is added pairwise, and then to the sum of the others.
+    var run = 1
+    while run < block_size and (i + 1) % (2 * run) == 0 { run *= 2 }
+    run_start = i + 1 - run
+    last_run = pairwise_sum(values, run_start, run, start)
+    sums.push(
+      if run_start > max(start, block_start) { sums[run_start - 1] + last_run } else { last_run }
+    )
+  }
+
+  // Then a strand that began in an earlier block adds its sum at the end of the block before.
+  start = 0
+  for i in 0..values.size {
+    if starts[i] { start = i }
+    block_start = i - i % block_size
+    if start < block_start { sums[i] = sums[block_start - 1] + sums[i] }
+  }
+
+  sums
+}
+
+// Adds the two halves of a run, leaving out what comes before `start`.
+fn pairwise_sum<T: Float>(values: [T], from: Int, size: Int, start: Int) -> T {
+  if size == 1 { return values[from] }
+  half = size / 2
+  right = pairwise_sum(values, from + half, half, start)
+  if start >= from + half { right } else { pairwise_sum(values, from, half, start) + right }
+}
+
 // A stand-in for a sum, which says which elements went into it: those in `from..to`.
 pub data Span { from: Int, to: Int }
 
