@@ -3,6 +3,7 @@
 pub module
 
 import parallel
+import ./integers
 import ./marks
 import ./scans
 import ./strands
@@ -12,6 +13,9 @@ pub type Marks = marks.Marks
 
 // Where each strand starts, in an array of strands that lie end to end.
 pub type Strands = strands.Strands
+
+// The failure of an integer scan. Its `index` is the first element whose running sum doesn't fit.
+pub type Overflow = integers.Overflow
 
 // Turns each strand's bends into running angles: the sum of its bends up to and including each one.
 // The bits of the result depend only on the arguments, and never on the number of threads.
@@ -28,6 +32,14 @@ pub fn scan_in_place<T: Float>(edit bends: [T], strands: Strands) {
   require bends.size == strands.size()
 
   scans.scan(edit bends, strands, (a, b) => a + b)
+}
+
+// Returns each strand's running sums, exactly as a left-to-right loop would, for any integer type
+// of up to 64 bits. It fails just where that loop would overflow.
+pub fn scan_integers<T: integers.Integer>(values: [T], strands: Strands) -> List<T> fails Overflow {
+  require values.size == strands.size()
+
+  integers.scan(values, strands)
 }
 
 // Replaces each value by the combination of its strand's values up to and including it, for bends
