@@ -3,6 +3,7 @@
 pub module
 
 import parallel
+import ./compaction
 import ./integers
 import ./marks
 import ./scans
@@ -55,4 +56,11 @@ pub fn scan_in_place_with<T: Plain>(
   require values.size == strands.size()
 
   scans.scan(edit values, strands, combine)
+}
+
+// Returns the chosen elements, in order.
+pub fn compact<T: Plain>(values: [T], chosen: Marks) -> List<T> {
+  require values.size == chosen.size
+
+  compaction.compact(values, chosen)
 }

@@ -77,3 +77,20 @@ test "negative zeros keep their sign, as they would in a loop" {
   angles = scan(List.filled(9000, zero), Strands.of_lengths([1, 8995, 4]))
   expect angles.all(angle => angle.bits() == 0x8000_0000)
 }
+
+test "compaction keeps the chosen elements in order" {
+  expect compact([10, 20, 30, 40], Marks.of([true, false, false, true])) == [10, 40]
+}
+
+test "compaction may keep everything or nothing" {
+  size = each(0, 1, 64, blocks.size, 2 * blocks.size + 1)
+  values = List.filled_by(size, i => i)
+  expect compact(values, Marks.by(size, _ => true)) == values
+  expect compact(values, Marks.by(size, _ => false)) == []
+}
+
+test "compaction matches the loop, whatever is chosen" (seed: u64) {
+  chosen = layouts.awkward(seed)
+  values = List.filled_by(chosen.size, i => i)
+  expect compact(values, Marks.of(chosen)) == plain.chosen_values(values, chosen)
+}

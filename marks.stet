@@ -45,6 +45,12 @@ internal fn Marks.block_words(self, block: Size) -> [u64] {
   @words.chunk_up_to(block, blocks.size / 64)
 }
 
+internal simd fn Marks.count_in_block(self, block: Size) -> Int {
+  require block < blocks.count(@size)
+
+  @block_words(block).sum(word => word.count_ones())
+}
+
 // Returns a block's marks as one Bool each, which is the form that vector loops can choose by.
 internal simd fn Marks.block_flags(self, block: Size) -> [Bool; blocks.size] {
   require block < blocks.count(@size)

@@ -10,6 +10,15 @@ pub fn running_sums<T: Plain>(values: [T], starts: [Bool], add: fn(T, T) -> T) -
   sums
 }
 
+pub fn chosen_values<T: Plain>(values: [T], chosen: [Bool]) -> List<T> {
+  var kept = List<T>()
+  for i, value in values {
+    if chosen[i] { kept.push(value) }
+  }
+
+  kept
+}
+
 // This is written out, so that a change to the package's block size, and so to its rounding, fails.
 const block_size = 4096
 

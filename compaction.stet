@@ -1,0 +1,40 @@
+// Keeping only the chosen elements of an array.
+
+import masks
+import parallel
+import ./blocks
+import ./marks { Marks }
+
+// Each block's place in the output is the count of what's chosen before it, so the blocks can then
+// be copied side by side.
+internal fn compact<T: Plain>(values: [T], chosen: Marks) -> List<T> {
+  require values.size == chosen.size
+
+  counts = parallel.filled_by(blocks.count(values.size), block => chosen.count_in_block(block))
+  var bounds: List<Int> = [0], total = 0
+  for count in counts {
+    total += count
+    bounds.push(total)
+  }
+
+  // The filler is overwritten. It's written in parallel because the first touch of new memory is
+  // most of the cost.
+  var kept = parallel.filled_by(total, _ => values[0])
+  parallel.parts(edit kept, bounds, (block, edit part) => {
+    copy_chosen(values.chunk_up_to(block, blocks.size), chosen.block_words(block), edit part)
+  })
+
+  kept
+}
+
+simd fn copy_chosen<T: Plain>(values: [T], chosen: [u64], edit kept: [T]) {
+  var next = 0
+  for number, word in chosen {
+    var left = word
+    while left != 0 {
+      kept[next] = values[number * 64 + masks.first_set_bit(left)]
+      next += 1
+      left = masks.clear_first_set_bit(left)
+    }
+  }
+}
