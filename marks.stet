@@ -84,3 +84,48 @@ internal fn Marks.mark(edit self, index: Int) {
 
   @words[index / 64] |= u64(1) << (index % 64)
 }
+
+// Returns marks for just the chosen elements. A mark on an element that's dropped moves on to the
+// next chosen one, if there is one.
+internal simd fn Marks.moved_to_chosen(self, chosen: Marks) -> Marks {
+  require chosen.size == @size
+
+  size = chosen.count()
+  var words = List.filled((size + 63) / 64, u64(0)), next = 0, is_moving = false
+  for number, kept in chosen.words {
+    (moved, is_still_moving) = move_marks(@words[number], kept, is_moving)
+    is_moving = is_still_moving
+    if kept == 0 { continue }
+
+    // The packed bits may straddle two words of the result.
+    packed = pack(moved, kept)
+    (word, bit) = (next / 64, next % 64)
+    next += kept.count_ones()
+    words[word] |= packed <<% bit
+    if next > (word + 1) * 64 { words[word + 1] = packed >> (64 - bit) }
+  }
+
+  Marks { size, words }
+}
+
+// Moves one word's marks up to the bits that are kept. The Bools say whether a mark comes in from
+// the word before, and whether one goes on to the next.
+//
+// The dropped bits make runs of 1s. Adding a mark to a run sends a carry to the kept bit above it.
+inline fn move_marks(marks: u64, kept: u64, comes_in: Bool) -> (u64, Bool) {
+  dropped = ~kept
+  sum = i128(dropped) + i128(marks & dropped) + i128(comes_in)
+  ((u64.wrap(sum) | marks) & kept, sum >> 64 != 0)
+}
+
+// Squeezes out the bits that aren't kept. All of `marks` are on bits that are.
+inline fn pack(marks: u64, kept: u64) -> u64 {
+  var packed: u64 = 0, left = marks
+  while left != 0 {
+    below = (u64(1) << masks.first_set_bit(left)) - 1
+    packed |= u64(1) << (kept & below).count_ones()
+    left = masks.clear_first_set_bit(left)
+  }
+
+  packed
+}

@@ -19,6 +19,18 @@ pub fn chosen_values<T: Plain>(values: [T], chosen: [Bool]) -> List<T> {
   kept
 }
 
+// A survivor starts a strand if it came from a different strand than the survivor before it.
+pub fn surviving_starts(starts: [Bool], chosen: [Bool]) -> List<Bool> {
+  var strand_numbers = List<Int>(), number = 0
+  for is_start in starts {
+    if is_start { number += 1 }
+    strand_numbers.push(number)
+  }
+
+  kept = chosen_values(strand_numbers, chosen)
+  List.filled_by(kept.size, i => i == 0 or kept[i] != kept[i - 1])
+}
+
 // This is written out, so that a change to the package's block size, and so to its rounding, fails.
 const block_size = 4096
 

@@ -34,3 +34,12 @@ pub fn Strands.size(self) -> Size { @starts.size }
 
 // Returns the number of strands.
 pub fn Strands.count(self) -> Int { @starts.count() }
+
+// Returns the layout of the chosen elements once they're compacted. A strand starts at its first
+// chosen element, and disappears if it has none. Compacting the starts like any other array would
+// instead join a strand that lost its root to the one before.
+pub fn Strands.compact(self, chosen: Marks) -> Strands {
+  require chosen.size == @size()
+
+  Strands.of_starts(@starts.moved_to_chosen(chosen))
+}

@@ -1,3 +1,6 @@
+import ./layouts
+import ./plain
+
 fn start_indexes(strands: Strands) -> List<Int> {
   List.filled_by(strands.size(), i => i).filter(i => strands.starts.has(i))
 }
@@ -20,4 +23,36 @@ test "the first element starts a strand even if it isn't marked" {
 test "lengths and marked starts describe the same strands" (lengths: List<u8>) {
   flags = lengths.flat_map(length => List.filled_by(length, i => i == 0))
   expect Strands.of_lengths(lengths.map(length => u32(length))).starts == Marks.of(flags)
+}
+
+test "a strand that loses its root stays apart, and one that loses everything is gone" {
+  chosen = Marks.of([true, true, false, true, true, false, true])
+  expect Strands.of_lengths([2, 3, 1, 1]).compact(chosen) == Strands.of_lengths([2, 2, 1])
+}
+
+fn expect_survivors_keep_their_strands(starts: [Bool], chosen: [Bool]) {
+  trimmed = Strands.of_starts(Marks.of(starts)).compact(Marks.of(chosen))
+  expect trimmed.starts == Marks.of(plain.surviving_starts(starts, chosen))
+}
+
+test "survivors keep their strands, for every trim of 6 elements across a word boundary" {
+  for layout in 0..64 {
+    for trim in 0..64 {
+      expect_survivors_keep_their_strands(
+        List.filled_by(67, i => i >= 61 and (layout >> (i - 61)) & 1 == 1),
+        List.filled_by(67, i => i < 61 or (trim >> (i - 61)) & 1 == 1),
+      )
+    }
+  }
+}
+
+test "survivors keep their strands, whatever the layout and the trim" (seed: u64, trim_seed: u64) {
+  (starts, chosen) = (layouts.awkward(seed), layouts.awkward(~trim_seed))
+  size = min(starts.size, chosen.size)
+  expect_survivors_keep_their_strands(starts[..size], chosen[..size])
+}
+
+test "trimming everything leaves no strands" {
+  strands = Strands.of_lengths([each(0, 1, 200)])
+  expect strands.compact(Marks.by(strands.size(), _ => false)) == Strands.of_lengths([])
 }
