@@ -15,7 +15,13 @@ Marks is Equal
 pub fn Marks.by(size: Size, is_marked: pure fn(Int) -> Bool) -> Marks {
   words = parallel.filled_by((size + 63) / 64, number => {
     first = number * 64
-    masks.bitmask_x64(bit => first + bit < size and is_marked(first + bit))
+
+    // A full word needs no test of the end, and without one a simple `is_marked` vectorizes.
+    if first + 64 <= size {
+      masks.bitmask_x64(bit => is_marked(first + bit))
+    } else {
+      masks.bitmask_x64(bit => first + bit < size and is_marked(first + bit))
+    }
   })
 
   Marks { size, words }
