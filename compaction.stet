@@ -20,6 +20,8 @@ internal fn compact<T: Plain>(values: [T], chosen: Marks) -> List<T> {
   // The filler is overwritten. It's written in parallel because the first touch of new memory is
   // most of the cost.
   var kept = parallel.filled_by(total, _ => values[0])
+
+  // allow(slow-guard): it checks one bound for each block.
   parallel.parts(edit kept, bounds, (block, edit part) => {
     copy_chosen(values.chunk_up_to(block, blocks.size), chosen.block_words(block), edit part)
   })

@@ -13,6 +13,9 @@ Marks is Equal
 
 // Marks each index in 0..size that passes the test. The test runs on all cores.
 pub fn Marks.by(size: Size, is_marked: pure fn(Int) -> Bool) -> Marks {
+  claim result.size == size
+  claim every i in 0..size { result.has(i) == is_marked(i) }
+
   words = parallel.filled_by((size + 63) / 64, number => {
     first = number * 64
 
@@ -119,9 +122,29 @@ internal simd fn Marks.moved_to_chosen(self, chosen: Marks) -> Marks {
 //
 // The dropped bits make runs of 1s. Adding a mark to a run sends a carry to the kept bit above it.
 inline fn move_marks(marks: u64, kept: u64, comes_in: Bool) -> (u64, Bool) {
+  claim every bit in 0..64 {
+    has_bit(result.0, bit)
+      == (has_bit(kept, bit) and (has_bit(marks, bit) or reaches(marks, kept, comes_in, bit)))
+  } by bits
+
+  claim result.1 == reaches(marks, kept, comes_in, 64) by bits
+
   dropped = ~kept
   sum = i128(dropped) + i128(marks & dropped) + i128(comes_in)
   ((u64.wrap(sum) | marks) & kept, sum >> 64 != 0)
+}
+
+// Whether there's a mark below `bit`, or from an earlier word, with no kept bit to stop it.
+spec fn reaches(marks: u64, kept: u64, comes_in: Bool, bit: Int) -> Bool {
+  (comes_in and none_kept(kept, 0, bit)) or any from in 0..64 {
+    from < bit and has_bit(marks, from) and none_kept(kept, from, bit)
+  }
+}
+
+spec fn none_kept(kept: u64, from: Int, to: Int) -> Bool {
+  every bit in 0..64 {
+    if from <= bit < to { not has_bit(kept, bit) }
+  }
 }
 
 // Squeezes out the bits that aren't kept. All of `marks` are on bits that are.
