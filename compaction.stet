@@ -17,9 +17,10 @@ internal fn compact<T: Plain>(values: [T], chosen: Marks) -> List<T> {
     bounds.push(total)
   }
 
-  // The filler is overwritten. It's written in parallel because the first touch of new memory is
-  // most of the cost.
-  var kept = parallel.filled_by(total, _ => values[0])
+  // The filler is overwritten. `parallel.filled_by` would write it faster, but needs twice the
+  // output's memory if T has a `where`.
+  if total == 0 { return [] }
+  var kept = List.filled(total, values[0])
 
   // allow(slow-guard): it checks one bound for each block.
   parallel.parts(edit kept, bounds, (block, edit part) => {
