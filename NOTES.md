@@ -15,3 +15,10 @@
 4. Every angle has each of its strand's bends so far, once.
 5. Compaction keeps exactly the chosen elements, in order.
 6. Ten million strands take seconds at most, and little memory beyond the output.
+
+## Other rules
+- The first element always starts a strand, whether or not it's marked.
+- A strand with no elements, or none that survive a trim, is left out of the layout and its count.
+- A float sum that's too large becomes an infinity, as in ordinary arithmetic, and isn't a failure.
+- The block size and the order of additions are part of the interface. Machines that render
+  together need versions of the package that agree on them.
