@@ -94,3 +94,9 @@ test "compaction matches the loop, whatever is chosen" (seed: u64) {
   values = List.filled_by(chosen.size, i => i)
   expect compact(values, Marks.of(chosen)) == plain.chosen_values(values, chosen)
 }
+
+test "an integer scan gives running sums, or the element that overflows" {
+  strands = Strands.of_lengths([2, 2])
+  expect scan_integers([u8(200), 55, 200, 55], strands) == [200, 255, 200, 255]
+  expect scan_integers([u8(200), 55, 200, 56], strands) fails Overflow { index: 3 }
+}
