@@ -1,0 +1,112 @@
+// Animates a coat as a caller would, and times each job of a frame.
+//
+// The digests go to standard output and the times to standard error.
+
+import cli
+import furscan { Marks, Strands }
+import io
+import parallel
+import random
+
+// Animates a coat, and prints a digest of its last frame.
+data Options {
+  strands: Size = 10_000_000,  // how many strands to grow
+  frames: Size = 24,           // how many frames to animate
+  long_one_in: Count = 1000,   // one strand in this many is a long hair
+  kept_percent: u8 = 67,       // about how many segments in a hundred survive a trim
+}
+
+type Count = Int where it > 0
+
+Options is cli.Cli
+
+data Point { x: F32, y: F32, z: F32 }
+Point is vector
+
+type Coat { lengths: List<u32>, bends: List<F32>, segment_lengths: List<i32> }
+
+fn Coat.new(options: Options) -> Coat {
+  var rng = random.new(2027)
+  lengths = List.filled_by(options.strands, _ => {
+    u32(if rng.below(options.long_one_in) == 0 { rng.between(30, 300) } else { rng.between(3, 8) })
+  })
+
+  size = lengths.sum(length => Int(length))
+  Coat {
+    lengths,
+    bends: parallel.filled_by(size, i => F32(noise(i, 1)) / 65_536.0 - 0.5),
+    segment_lengths: parallel.filled_by(size, i => i32(noise(i, 2) / 64) + 1),
+  }
+}
+
+// A number below 65,536 that any thread can work out for itself.
+fn noise(index: Int, seed: Int) -> u16 {
+  mixed = (u32.wrap(index) +% u32.wrap(seed) *% 0x632b_e5ab) *% 0x9e37_79b1
+  u16(((mixed ^ (mixed >> 15)) *% 0x85eb_ca6b) >> 16)
+}
+
+fn main() -> u8 {
+  options = cli.read<Options>("frames") catch e { return cli.report(e) }
+  coat = Coat.new(options)
+  var points = List.filled(coat.bends.size, Point { x: 0.0, y: 0.0, z: 0.0 })
+  var times = Times {}
+  for frame in 0..options.frames { animate(coat, frame, options, edit points, edit times) }
+  times.print(options.frames)
+  0
+}
+
+fn animate(coat: Coat, frame: Int, options: Options, edit points: [Point], edit times: Times) {
+  strands = times.of("layout", () => Strands.of_lengths(coat.lengths))
+  angles = times.of("scan", () => furscan.scan(coat.bends, strands))
+  times.of("the caller's steps", () => {
+    wind = F32(frame) / 24.0
+    points.parallel_each((i, edit step) => {
+      step = Point { x: angles[i], y: 1.0 - angles[i] * angles[i], z: wind }
+    })
+  })
+
+  times.of("scan points", () => furscan.scan_in_place_with(edit points, strands, (a, b) => a + b))
+  reaches = times.of("scan integers", () => furscan.scan_integers(coat.segment_lengths, strands))
+
+  limit = Int(options.kept_percent) * 65_536 / 100
+  chosen = times.of("mark", () => Marks.by(reaches.size, i => noise(reaches[i], frame) < limit))
+  kept_angles = times.of("compact angles", () => furscan.compact(angles, chosen))
+  kept_points = times.of("compact points", () => furscan.compact(points, chosen))
+  trimmed = times.of("compact layout", () => strands.compact(chosen))
+
+  if frame == options.frames - 1 {
+    Console.print("{strands.count()} strands, {strands.size()} segments")
+    Console.print("{trimmed.count()} strands, {trimmed.size()} segments after the trim")
+    Console.print("angles {digest(kept_angles.size, i => kept_angles[i].bits())}")
+    Console.print("points {digest(kept_points.size, i => kept_points[i].bits())}")
+    Console.print("reaches {digest(reaches.size, i => u32.wrap(reaches[i]))}")
+    Console.print("layout {digest(trimmed.size(), i => u32(trimmed.starts.has(i)))}")
+  }
+}
+
+fn Point.bits(self) -> u32 {
+  @x.bits() ^ @y.bits().rotate_left(11) ^ @z.bits().rotate_left(22)
+}
+
+// FNV-1a, taking each number as one step.
+fn digest(size: Size, number_at: fn(Int) -> u32) -> Text {
+  var hash: u64 = 0xcbf2_9ce4_8422_2325
+  for i in 0..size { hash = (hash ^ u64(number_at(i))) *% 0x100_0000_01b3 }
+  hash.hex(16)
+}
+
+type Times { totals: Map<Text, Duration> = Map() }
+
+fn Times.of<R: Owned, E>(edit self, job: Str, run: fn() -> R fails E) -> R fails E {
+  start = Clock.monotonic()
+  answer = run()
+  @totals.get_or_insert(job, 0s) += Clock.monotonic() - start
+  answer
+}
+
+fn Times.print(self, frames: Size) {
+  for job, total in @totals {
+    milliseconds = total.float_seconds() * 1000.0 / F64(frames)
+    io.print_error("{job.pad_end(20)}{milliseconds.to_fixed(3).pad_start(9)} ms a frame")
+  }
+}
