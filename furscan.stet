@@ -2,7 +2,6 @@
 
 pub module
 
-import parallel
 import ./compaction
 import ./integers
 import ./marks
@@ -23,16 +22,14 @@ pub type Overflow = integers.Overflow
 pub fn scan<T: Float>(bends: [T], strands: Strands) -> List<T> {
   require bends.size == strands.size()
 
-  var angles = parallel.map(bends, bend => bend)
-  scan_in_place(edit angles, strands)
-  angles
+  scans.scan(bends, strands, (a, b) => a + b)
 }
 
 // Gives the same bits as `scan`, in place of the bends.
 pub fn scan_in_place<T: Float>(edit bends: [T], strands: Strands) {
   require bends.size == strands.size()
 
-  scans.scan(edit bends, strands, (a, b) => a + b)
+  scans.scan_in_place(edit bends, strands, (a, b) => a + b)
 }
 
 // Returns each strand's running sums, exactly as a left-to-right loop would, for any integer type
@@ -55,7 +52,7 @@ pub fn scan_in_place_with<T: Plain>(
 ) {
   require values.size == strands.size()
 
-  scans.scan(edit values, strands, combine)
+  scans.scan_in_place(edit values, strands, combine)
 }
 
 // Returns the chosen elements, in order.

@@ -54,8 +54,7 @@ Overflow is Shown {
 internal fn scan<T: Integer>(values: [T], strands: Strands) -> List<T> fails Overflow {
   require values.size == strands.size()
 
-  var sums = parallel.map(values, value => value)
-  scans.scan(edit sums, strands, (a, b) => a.wrapping_add(b))
+  sums = scans.scan(values, strands, (a, b) => a.wrapping_add(b))
   parallel.each_index(blocks.count(values.size), block => {
     check_block(values, sums, strands, block)
   })

@@ -60,18 +60,6 @@ internal simd fn Marks.count_in_block(self, block: Size) -> Int {
   @block_words(block).sum(word => word.count_ones())
 }
 
-// Returns a block's marks as one Bool each, which is the form that vector loops can choose by.
-internal simd fn Marks.block_flags(self, block: Size) -> [Bool; blocks.size] {
-  require block < blocks.count(@size)
-
-  var flags = [false; blocks.size]
-  for number, word in @block_words(block) {
-    for bit in 0..64 { flags[number * 64 + bit] = (word >> bit) & 1 != 0 }
-  }
-
-  flags
-}
-
 // Returns how far into a block its first mark is, or none if it has no mark.
 internal fn Marks.first_in_block(self, block: Size) -> Int? {
   require block < blocks.count(@size)

@@ -6,14 +6,42 @@ import ./strands { Strands }
 import ./tree
 
 // Replaces each value by the sum of its strand up to there.
-internal fn scan<T: Plain>(edit values: [T], strands: Strands, add: pure fn(T, T) -> T) {
+internal fn scan_in_place<T: Plain>(edit values: [T], strands: Strands, add: pure fn(T, T) -> T) {
+  require values.size == strands.size()
+
+  scan_blocks(edit values, strands, add, (block, edit sums) => {
+    tree.scan_in_place(edit sums, strands.starts.block_words(block), add)
+  })
+}
+
+// Returns the sum of each value's strand up to there.
+internal fn scan<T: Addable>(values: [T], strands: Strands, add: pure fn(T, T) -> T) -> List<T> {
+  require values.size == strands.size()
+
+  // A list of zeros isn't touched until it's written, so each thread brings in its own pages.
+  var all_sums = List<T>.filled(values.size, 0)
+  scan_blocks(edit all_sums, strands, add, (block, edit sums) => {
+    starts = strands.starts.block_words(block)
+    tree.scan_into(values.chunk_up_to(block, blocks.size), edit sums, starts, add)
+  })
+
+  all_sums
+}
+
+// Has `scan_block` scan each block by itself, and then carries the sums from block to block.
+fn scan_blocks<T: Plain>(
+  edit values: [T],
+  strands: Strands,
+  add: pure fn(T, T) -> T,
+  scan_block: pure fn(Size, edit [T]),
+) {
   require values.size == strands.size()
 
   if values.is_empty() { return }
   var totals = List.filled(blocks.count(values.size), values[0])
   parallel.each_index(totals.size, block => {
     edit sums = values.chunk_up_to(block, blocks.size)
-    tree.scan(edit sums, strands.starts.block_flags(block)[..sums.size], add)
+    scan_block(block, edit sums)
     totals[block] = sums[sums.size - 1]
   })
 

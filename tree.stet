@@ -1,83 +1,190 @@
-// The scan of one block, by a sweep up a binary tree and a sweep back down.
+// The scan of one block, by sweeping up a binary tree and back down (a Brent–Kung scan).
 //
-// Each level of the tree has one node for each pair in the level below. A node holds the sum of its
-// leaves from the last start among them, and whether there is such a start. A start is honoured by
-// choosing a value, never by multiplying by 0 or adding 0, which would let a NaN or an infinity
-// through from the strand before, and would turn -0.0 into 0.0.
+// A node holds the sum of its leaves from the last start among them. Going up, each node adds its
+// left child to its right. Going down, each left child adds the finished sum that's just before it.
+// Nothing depends on a later leaf, so the tree is swept one row of 16 leaves at a time, and the
+// block is read and written once. A row's levels are vector code. The levels above it only matter
+// to a strand that covers a whole row.
+//
+// A start is honoured by choosing a value, never by multiplying by 0 or adding 0, which would let a
+// NaN or an infinity through from the strand before, and would turn -0.0 into 0.0.
 
-// Replaces each value by the sum of its strand up to there, as far back as `values` goes.
-// What's added to what depends only on `starts`.
-internal fn scan<T: Plain>(edit values: [T], starts: [Bool], add: pure fn(T, T) -> T) {
-  require starts.size == values.size
+import cpu/simd512
+import ./blocks
 
-  if values.size < 2 { return }
-  var upper_sums = List.filled(values.size, values[0])
-  var upper_starts = List.filled(values.size, false)
-  sweep(edit values, starts, edit upper_sums, edit upper_starts, add)
+const row_size = 16
+
+// How many elements ahead to ask for memory, so that it arrives while other rows are swept.
+const lookahead = 1024
+
+// Replaces each value by the sum of its strand up to there, as far back as `values` goes. What's
+// added to what depends only on `starts`, which has a bit for each element.
+internal simd fn scan_in_place<T: Plain>(edit values: [T], starts: [u64], add: pure fn(T, T) -> T) {
+  require 0 < values.size <= blocks.size, starts.size == (values.size + 63) / 64
+
+  simd512.enable()
+  sweep_rows(edit values, starts, (sums, i) => sums[i], _ => {}, add)
 }
 
-// Scans one level. The levels above it go in `upper_sums` and `upper_starts`, one after another.
-fn sweep<T: Plain>(
+// The same, but leaves the values as they are.
+internal simd fn scan_into<T: Plain>(
+  values: [T],
   edit sums: [T],
-  starts: [Bool],
-  edit upper_sums: [T],
-  edit upper_starts: [Bool],
+  starts: [u64],
   add: pure fn(T, T) -> T,
 ) {
-  require starts.size == sums.size, upper_sums.size >= sums.size, upper_starts.size >= sums.size
-  decreases sums.size
+  require 0 < values.size <= blocks.size, starts.size == (values.size + 63) / 64
+  require sums.size == values.size
 
-  pairs = sums.size / 2
-  if pairs == 0 { return }
-  sweep_up(sums, starts, edit upper_sums[..pairs], edit upper_starts[..pairs], add)
-  sweep(
-    edit upper_sums[..pairs],
-    upper_starts[..pairs],
-    edit upper_sums[pairs..],
-    edit upper_starts[pairs..],
-    add,
-  )
-
-  sweep_down(edit sums, starts, upper_sums[..pairs], add)
+  simd512.enable()
+  sweep_rows(edit sums, starts, (_, i) => values[i], i => values.prefetch(i), add)
 }
 
-// Makes a parent for each pair of nodes. An odd one at the end has none.
-simd fn sweep_up<T: Plain>(
-  sums: [T],
-  starts: [Bool],
-  edit parent_sums: [T],
-  edit parent_starts: [Bool],
-  add: pure fn(T, T) -> T,
-) {
-  require starts.size == sums.size, parent_sums.size == sums.size / 2
-  require parent_starts.size == parent_sums.size
-
-  for pair in 0..parent_sums.size {
-    (left, right) = (sums[2 * pair], sums[2 * pair + 1])
-    parent_sums[pair] = if starts[2 * pair + 1] { right } else { add(left, right) }
-    parent_starts[pair] = starts[2 * pair] | starts[2 * pair + 1]
-  }
-}
-
-// Finishes a level whose parents are finished. A right child ends where its parent does, and a left
-// child carries on from the parent before.
-simd fn sweep_down<T: Plain>(
+// `value_at` is lent the sums so that a scan in place can read from them. `prefetch` is told of a
+// value that will be read soon, which may be past the end.
+inline fn sweep_rows<T: Plain>(
   edit sums: [T],
-  starts: [Bool],
-  parent_sums: [T],
+  starts: [u64],
+  value_at: pure fn([T], Int) -> T,
+  prefetch: pure fn(Int),
   add: pure fn(T, T) -> T,
 ) {
-  require starts.size == sums.size, parent_sums.size == sums.size / 2, parent_sums.size > 0
+  require 0 < sums.size <= blocks.size, starts.size == (sums.size + 63) / 64
 
-  sums[1] = parent_sums[0]
-  for pair in 1..parent_sums.size {
-    (before, left) = (parent_sums[pair - 1], sums[2 * pair])
-    sums[2 * pair] = if starts[2 * pair] { left } else { add(before, left) }
-    sums[2 * pair + 1] = parent_sums[pair]
+  rows = sums.size / row_size
+  var before = value_at(sums, 0), upper = UpperLevels.new(before)
+  for number in 0..rows {
+    first = number * row_size
+    prefetch(first + lookahead)
+
+    // A row of wide elements covers several cache lines.
+    for k in 0..row_size by 4 { sums.prefetch(first + lookahead + k) }
+
+    var row = [before; row_size]
+    for k in 0..row_size { row[k] = value_at(sums, first + k) }
+    row_starts = starts_in_row(starts, number)
+    (swept, total) = sweep_row(row, row_starts, before, add)
+    for k in 0..row_size { sums[first + k] = swept[k] }
+
+    if row_starts != 0 {
+      before = total
+    } else {
+      before = upper.finish_row(number, before, total, add)
+      sums[first + row_size - 1] = before
+    }
   }
 
-  last = sums.size - 1
-  if last % 2 == 0 and not starts[last] {
-    sums[last] = add(parent_sums[parent_sums.size - 1], sums[last])
+  // A short last row is padded with strands of one element, which nothing is added to.
+  (first, left) = (rows * row_size, sums.size % row_size)
+  if left > 0 {
+    var row = [before; row_size]
+    for k in 0..left { row[k] = value_at(sums, first + k) }
+    padding = u16.max_value() <<% left
+    (swept, _) = sweep_row(row, starts_in_row(starts, rows) | padding, before, add)
+    for k in 0..left { sums[first + k] = swept[k] }
   }
+}
+
+// The block's first element counts as a start, since its tree reaches back no further.
+inline fn starts_in_row(starts: [u64], number: Size) -> u16 {
+  require number / 4 < starts.size
+
+  u16.wrap(starts[number / 4] >> (number % 4 * row_size)) | u16(number == 0)
+}
+
+// Returns a row's finished sums and its root, given the finished sum just before it. The last sum
+// is left as the root, which is only finished if the row has a start.
+inline fn sweep_row<T: Plain>(
+  leaves: [T; row_size],
+  starts: u16,
+  before: T,
+  add: pure fn(T, T) -> T,
+) -> ([T; row_size], T) {
+  // Up, to the nodes of 2, 4, 8 and 16 leaves. Each is kept in the lane of its last leaf.
+  var row = leaves
+  row = add_back(row, starts, [0, 1, 0, 1, 0, 1, 0, 1, 0, 1, 0, 1, 0, 1, 0, 1], before, add)
+  row = add_back(row, starts, [0, 0, 0, 2, 0, 0, 0, 2, 0, 0, 0, 2, 0, 0, 0, 2], before, add)
+  row = add_back(row, starts, [0, 0, 0, 0, 0, 0, 0, 4, 0, 0, 0, 0, 0, 0, 0, 4], before, add)
+  row = add_back(row, starts, [0, 0, 0, 0, 0, 0, 0, 0, 0, 0, 0, 0, 0, 0, 0, 8], before, add)
+  root = row[row_size - 1]
+
+  // Down, starting with the left edge, whose nodes follow on from the row before.
+  row = add_back(row, starts, [1, 2, 0, 4, 0, 0, 0, 8, 0, 0, 0, 0, 0, 0, 0, 0], before, add)
+  row = add_back(row, starts, [0, 0, 0, 0, 0, 0, 0, 0, 0, 0, 0, 4, 0, 0, 0, 0], before, add)
+  row = add_back(row, starts, [0, 0, 0, 0, 0, 2, 0, 0, 0, 2, 0, 0, 0, 2, 0, 0], before, add)
+  row = add_back(row, starts, [0, 0, 1, 0, 1, 0, 1, 0, 1, 0, 1, 0, 1, 0, 1, 0], before, add)
+  (row, root)
+}
+
+// Adds to each lane the one that's its distance back, unless a start parts them or the distance
+// is 0. `before` stands for the lane before the first.
+inline fn add_back<T: Plain>(
+  row: [T; row_size],
+  starts: u16,
+  distances: [u8; row_size],
+  before: T,
+  add: pure fn(T, T) -> T,
+) -> [T; row_size] {
+  // An idle lane tests a bit that's always set, so that every lane runs the same code.
+  idle: u32 = 1 << row_size
+  var next = row
+  for k in 0..row_size {
+    from = k - Int(distances[k])
+    between = if from == k { idle } else { (u32(2) << k) - (u32(1) << (from + 1)) }
+    if (u32(starts) | idle) & between == 0 {
+      next[k] = add(if from < 0 { before } else { row[from] }, row[k])
+    }
+  }
+
+  next
+}
+
+// A block's 256 rows make nine levels, if the rows' own roots are counted.
+const levels = 9
+
+// The part of the tree that's above the rows, for the strand that's being scanned.
+//
+// Rows are counted from 1 here, so the highest node that ends with row n is at the level of n's
+// trailing zeros. Each level only needs its latest such node, and the finished sum at its end.
+data UpperLevels<T: Plain> {
+  nodes: [T; levels],
+  sums: [T; levels],
+  start_row: Int = 0,  // the row in which the strand starts
+  last_row: Int = 0,   // the last row that was finished here
+}
+
+fn UpperLevels.new(filler: T) -> UpperLevels<T> {
+  UpperLevels { nodes: [filler; levels], sums: [filler; levels] }
+}
+
+// Returns the finished sum at the end of a row that has no start, given the one before that row
+// and the row's root.
+fn UpperLevels.finish_row(
+  edit self,
+  rows_before: Size,
+  before: T,
+  root: T,
+  add: pure fn(T, T) -> T,
+) -> T {
+  require 0 < rows_before < blocks.size / row_size
+
+  // If the row before had a start, then every node that ends there is just the strand so far.
+  if @last_row != rows_before {
+    @start_row = rows_before
+    @nodes[rows_before.trailing_zeros()] = before
+    @sums[rows_before.trailing_zeros()] = before
+  }
+
+  row = rows_before + 1
+  top = row.trailing_zeros()
+  var node = root
+  for level in 0..top {
+    if row - (1 << level) < @start_row { break }
+    node = add(@nodes[level], node)
+  }
+
+  earlier = row - (1 << top)
+  sum = if earlier < @start_row { node } else { add(@sums[earlier.trailing_zeros()], node) }
+  (@nodes[top], @sums[top], @last_row) = (node, sum, row)
+  sum
 }
