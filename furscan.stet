@@ -22,7 +22,7 @@ pub type Overflow = integers.Overflow
 pub fn scan<T: Float>(bends: [T], strands: Strands) -> List<T> {
   require bends.size == strands.size()
 
-  scans.scan(bends, strands, (a, b) => a + b)
+  scans.scan(bends, strands)
 }
 
 // Gives the same bits as `scan`, in place of the bends.

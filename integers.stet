@@ -1,47 +1,59 @@
 // The scan of integers, which has to agree with a left-to-right loop even about overflow.
 //
 // A tree adds up runs that a loop never does, and those can overflow where no running sum would.
-// So the tree wraps, which leaves every sum that fits exactly right, and a second pass looks for
-// the first that didn't.
+// So the tree wraps, which leaves every sum that fits exactly right, and the sums are then searched
+// for the first that didn't.
 
-import masks
 import parallel
+import cpu/simd512
 import ./blocks
 import ./scans
 import ./strands { Strands }
+import ./tree
 
-pub trait Integer: Number { wrapping_add(self, other: Self) -> Self uses nothing }
+pub trait Integer: Number {
+  wrapping_add(self, other: Self) -> Self uses nothing
+  wrapping_sub(self, other: Self) -> Self uses nothing
+}
 
 Int is Integer {
   fn wrapping_add(self, other: Int) -> Int { self +% other }
+  fn wrapping_sub(self, other: Int) -> Int { self -% other }
 }
 
 i32 is Integer {
   fn wrapping_add(self, other: i32) -> i32 { self +% other }
+  fn wrapping_sub(self, other: i32) -> i32 { self -% other }
 }
 
 i16 is Integer {
   fn wrapping_add(self, other: i16) -> i16 { self +% other }
+  fn wrapping_sub(self, other: i16) -> i16 { self -% other }
 }
 
 i8 is Integer {
   fn wrapping_add(self, other: i8) -> i8 { self +% other }
+  fn wrapping_sub(self, other: i8) -> i8 { self -% other }
 }
 
 u64 is Integer {
   fn wrapping_add(self, other: u64) -> u64 { self +% other }
+  fn wrapping_sub(self, other: u64) -> u64 { self -% other }
 }
 
 u32 is Integer {
   fn wrapping_add(self, other: u32) -> u32 { self +% other }
+  fn wrapping_sub(self, other: u32) -> u32 { self -% other }
 }
 
 u16 is Integer {
   fn wrapping_add(self, other: u16) -> u16 { self +% other }
+  fn wrapping_sub(self, other: u16) -> u16 { self -% other }
 }
 
 u8 is Integer {
   fn wrapping_add(self, other: u8) -> u8 { self +% other }
+  fn wrapping_sub(self, other: u8) -> u8 { self -% other }
 }
 
 // The running sum at this index is the first that doesn't fit its type.
@@ -54,48 +66,53 @@ Overflow is Shown {
 internal fn scan<T: Integer>(values: [T], strands: Strands) -> List<T> fails Overflow {
   require values.size == strands.size()
 
-  sums = scans.scan(values, strands, (a, b) => a.wrapping_add(b))
-  parallel.each_index(blocks.count(values.size), block => {
-    check_block(values, sums, strands, block)
+  // Each block is searched while it's still in the cache. What's found isn't yet an overflow, since
+  // the block's first sums may lack their carry.
+  var all_sums = List<T>.filled(values.size, 0)
+  var has_wraps = List.filled(blocks.count(values.size), false)
+  parallel.each_index(has_wraps.size, block => {
+    edit sums = all_sums.chunk_up_to(block, blocks.size)
+    (added, starts) = (values.chunk_up_to(block, blocks.size), strands.starts.block_words(block))
+    tree.scan_into(added, edit sums, starts, (a, b) => a.wrapping_add(b))
+    has_wraps[block] = first_wrap(added, sums) is not none
   })
 
-  sums
+  scans.carry_across_blocks(edit all_sums, strands, (a, b) => a.wrapping_add(b))
+
+  // A block that had no wraps can only overflow among the sums that have since taken a carry.
+  parallel.each_index(has_wraps.size, block => {
+    first = block * blocks.size
+    size = min(blocks.size, values.size - first)
+    carried = strands.starts.first_in_block(block) else size
+    end = first + if has_wraps[block] { size } else { carried }
+    if first_wrap(values[first..end], all_sums[first..end]) is some(offset) {
+      fail Overflow { index: first + offset }
+    }
+  })
+
+  all_sums
 }
 
-simd fn check_block<T: Integer>(values: [T], sums: [T], strands: Strands, block: Size)
-    fails Overflow {
-  require values.size == strands.size(), sums.size == values.size
-  require block < blocks.count(values.size)
+// Returns the first sum that wrapped when its value was added.
+simd fn first_wrap<T: Integer>(values: [T], sums: [T]) -> Int? {
+  require sums.size == values.size
 
-  for number, starts in strands.starts.block_words(block) {
-    first = block * blocks.size + number * 64
-
-    // The first branch is the second without its tests of the array's ends, so that it vectorizes.
-    wrapped = if 0 < first <= sums.size - 64 {
-      (before, added, after) =
-        (sums[first - 1..first + 63], values[first..first + 64], sums[first..first + 64])
-      masks.bitmask_x64(bit => has_wrapped(before[bit], added[bit], after[bit]))
-    } else {
-      masks.bitmask_x64(bit => {
-        i = first + bit
-        0 < i < sums.size and has_wrapped(sums[i - 1], values[i], sums[i])
-      })
-    }
-
-    overflows = wrapped & ~starts
-    if overflows != 0 {
-      fail Overflow { index: first + masks.first_set_bit(overflows) }
-    }
+  simd512.enable()
+  for i in 0..sums.size {
+    if has_wrapped(values[i], sums[i]) { return i }
   }
+
+  none
 }
 
 // A sum that fits goes down just when what's added is negative. One that wraps goes the other way.
-inline fn has_wrapped<T: Number>(before: T, added: T, after: T) -> Bool {
-  (added < 0) != (after < before)
+// Taking away what was added gives the sum before, or 0 at a start, so the layout isn't needed.
+inline fn has_wrapped<T: Integer>(added: T, after: T) -> Bool {
+  (added < 0) != (after < after.wrapping_sub(added))
 }
 
 // For a signed type and an unsigned one, `has_wrapped` is true just when the sum is wrong.
 pub proof fn wrapping_is_noticed(a: Int, b: Int, c: u32, d: u32) {
-  claim has_wrapped(a, b, a.wrapping_add(b)) == (a.wrapping_add(b) != a + b)
-  claim has_wrapped(c, d, c.wrapping_add(d)) == (c.wrapping_add(d) != c + d)
+  claim has_wrapped(b, a.wrapping_add(b)) == (a.wrapping_add(b) != a + b)
+  claim has_wrapped(d, c.wrapping_add(d)) == (c.wrapping_add(d) != c + d)
 }

@@ -41,6 +41,14 @@ test "the first overflow is the one that's reported" {
   expect scan(values, Strands.of_lengths([u32(values.size)])) fails Overflow { index: at }
 }
 
+test "an overflow is found when no block has one by itself" {
+  at = blocks.size + each(0, 1, 99, blocks.size - 1, blocks.size)
+  var values = List.filled(2 * blocks.size + 10, u8(0))
+  (values[0], values[at]) = (255, 1)
+  lengths = [u32(at + 1), u32(values.size - at - 1)]
+  expect scan(values, Strands.of_lengths(lengths)) fails Overflow { index: at }
+}
+
 test "an overflow says where it is" {
   expect "{Overflow { index: 7 }}" == "the running sum overflows at element 7"
 }

@@ -9,45 +9,46 @@ import ./tree
 internal fn scan_in_place<T: Plain>(edit values: [T], strands: Strands, add: pure fn(T, T) -> T) {
   require values.size == strands.size()
 
-  scan_blocks(edit values, strands, add, (block, edit sums) => {
+  parallel.each_index(blocks.count(values.size), block => {
+    edit sums = values.chunk_up_to(block, blocks.size)
     tree.scan_in_place(edit sums, strands.starts.block_words(block), add)
   })
+
+  carry_across_blocks(edit values, strands, add)
 }
 
 // Returns the sum of each value's strand up to there.
-internal fn scan<T: Addable>(values: [T], strands: Strands, add: pure fn(T, T) -> T) -> List<T> {
+internal fn scan<T: Addable>(values: [T], strands: Strands) -> List<T> {
   require values.size == strands.size()
 
   // A list of zeros isn't touched until it's written, so each thread brings in its own pages.
   var all_sums = List<T>.filled(values.size, 0)
-  scan_blocks(edit all_sums, strands, add, (block, edit sums) => {
+  parallel.each_index(blocks.count(values.size), block => {
+    edit sums = all_sums.chunk_up_to(block, blocks.size)
     starts = strands.starts.block_words(block)
-    tree.scan_into(values.chunk_up_to(block, blocks.size), edit sums, starts, add)
+    tree.scan_into(values.chunk_up_to(block, blocks.size), edit sums, starts, (a, b) => a + b)
   })
 
+  carry_across_blocks(edit all_sums, strands, (a, b) => a + b)
   all_sums
 }
 
-// Has `scan_block` scan each block by itself, and then carries the sums from block to block.
-fn scan_blocks<T: Plain>(
-  edit values: [T],
+// Finishes the sums of blocks that were each scanned by themselves.
+internal fn carry_across_blocks<T: Plain>(
+  edit all_sums: [T],
   strands: Strands,
   add: pure fn(T, T) -> T,
-  scan_block: pure fn(Size, edit [T]),
 ) {
-  require values.size == strands.size()
+  require all_sums.size == strands.size()
 
-  if values.is_empty() { return }
-  var totals = List.filled(blocks.count(values.size), values[0])
-  parallel.each_index(totals.size, block => {
-    edit sums = values.chunk_up_to(block, blocks.size)
-    scan_block(block, edit sums)
-    totals[block] = sums[sums.size - 1]
+  if all_sums.size <= blocks.size { return }
+  var totals = parallel.filled_by(blocks.count(all_sums.size), block => {
+    all_sums[min((block + 1) * blocks.size, all_sums.size) - 1]
   })
 
   combine_totals(edit totals, strands, add)
   parallel.each_index(totals.size, block => {
-    edit sums = values.chunk_up_to(block, blocks.size)
+    edit sums = all_sums.chunk_up_to(block, blocks.size)
 
     // Only the strand that began in an earlier block takes the carry. There's none in block 0,
     // whose first element is a start.
