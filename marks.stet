@@ -69,9 +69,23 @@ internal fn Marks.first_in_block(self, block: Size) -> Int? {
   number * 64 + masks.first_set_bit(words[number])
 }
 
-// Returns marks for `size` elements, none of which is marked.
-internal fn Marks.blank(size: Size) -> Marks {
-  Marks { size, words: List.filled((size + 63) / 64, u64(0)) }
+// Builds marks on all cores, from parts that needn't end between words. Part k has the elements
+// from bounds[k] up to and including bounds[k + 1], and a mark past the last element is dropped.
+//
+// `mark_part` gets k and a part's words, starting with the one that holds its first element. The
+// word in which it ends belongs to a later part, so it returns its marks for that one.
+internal fn Marks.in_parts(bounds: [Int], mark_part: pure fn(Int, edit [u64]) -> u64) -> Marks {
+  require bounds.size > 0
+
+  size = bounds[bounds.size - 1]
+  var words = List.filled(size / 64 + 1, u64(0))
+
+  // allow(slow-guard): it checks one bound for each part.
+  last_words = parallel.map_parts(edit words, bounds.map(bound => bound / 64), mark_part)
+  for part, word in last_words { words[bounds[part + 1] / 64] |= word }
+  words[size / 64] &= (u64(1) << (size % 64)) - 1
+  words.truncate((size + 63) / 64)
+  Marks { size, words }
 }
 
 internal fn Marks.mark(edit self, index: Int) {

@@ -10,6 +10,10 @@ pub fn running_sums<T: Plain>(values: [T], starts: [Bool], add: fn(T, T) -> T) -
   sums
 }
 
+pub fn starts_of_lengths(lengths: [u32]) -> List<Bool> {
+  lengths.flat_map(length => List.filled_by(length, i => i == 0))
+}
+
 pub fn chosen_values<T: Plain>(values: [T], chosen: [Bool]) -> List<T> {
   var kept = List<T>()
   for i, value in values {

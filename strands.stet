@@ -1,6 +1,7 @@
 // The layout of strands that lie end to end in one array.
 
 import ./marks { Marks }
+import ./runs
 
 // Every element belongs to a strand, so the first is always a start.
 pub type Strands { pub readonly starts: Marks }
@@ -19,15 +20,7 @@ pub fn Strands.of_starts(take starts: Marks) -> Strands {
 
 // Lays strands of these lengths end to end. One of length 0 has no element to mark, so it's left
 // out, and isn't counted.
-pub fn Strands.of_lengths(lengths: [u32]) -> Strands {
-  var starts = Marks.blank(lengths.sum(length => Int(length))), next = 0
-  for length in lengths {
-    if length > 0 { starts.mark(next) }
-    next += length
-  }
-
-  Strands.of_starts(starts)
-}
+pub fn Strands.of_lengths(lengths: [u32]) -> Strands { Strands.of_starts(runs.starts_of(lengths)) }
 
 // Returns the number of elements in all the strands together.
 pub fn Strands.size(self) -> Size { @starts.size }

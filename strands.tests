@@ -1,3 +1,5 @@
+import random
+import ./blocks
 import ./layouts
 import ./plain
 
@@ -23,6 +25,29 @@ test "the first element starts a strand even if it isn't marked" {
 test "lengths and marked starts describe the same strands" (lengths: List<u8>) {
   flags = lengths.flat_map(length => List.filled_by(length, i => i == 0))
   expect Strands.of_lengths(lengths.map(length => u32(length))).starts == Marks.of(flags)
+}
+
+// Each block of lengths has its own kind, so that some have no elements, some fit in a word, and
+// some have groups of eight that only just fit in one.
+test "lengths are laid out across blocks, whatever their mix" (seed: u64) {
+  var rng = random.new(seed), lengths = List<u32>()
+  count = rng.below(4) * blocks.size + [0, 1, 7, 8, 1000][rng.below(5)]
+  while lengths.size < count {
+    (shortest, longest) = [(0, 1), (3, 8), (7, 9), (8, 8), (0, 16)][rng.below(5)]
+    empty_chance = [0.0, 0.0, 0.5, 0.999, 1.0][rng.below(5)]
+    for _ in 0..min(blocks.size, count - lengths.size) {
+      length = if rng.chance(0.005) { rng.below(300) } else { rng.between(shortest, longest) }
+      lengths.push(if rng.chance(empty_chance) { 0 } else { u32(length) })
+    }
+  }
+
+  expect Strands.of_lengths(lengths).starts == Marks.of(plain.starts_of_lengths(lengths))
+}
+
+test "empty strands at the end mark nothing, wherever the last word ends" {
+  var lengths = List.filled(each(2, 8, 9, blocks.size + 8), u32(0))
+  lengths[0] = each(1, 63, 64, 65, 128)
+  expect Strands.of_lengths(lengths).starts == Marks.of(plain.starts_of_lengths(lengths))
 }
 
 test "a strand that loses its root stays apart, and one that loses everything is gone" {
