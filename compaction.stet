@@ -10,12 +10,8 @@ import ./marks { Marks }
 internal fn compact<T: Plain>(values: [T], chosen: Marks) -> List<T> {
   require values.size == chosen.size
 
-  counts = parallel.filled_by(blocks.count(values.size), block => chosen.count_in_block(block))
-  var bounds: List<Int> = [0], total = 0
-  for count in counts {
-    total += count
-    bounds.push(total)
-  }
+  bounds = chosen.block_bounds()
+  total = bounds[bounds.size - 1]
 
   // The filler is overwritten. `parallel.filled_by` would write it faster, but needs twice the
   // output's memory if T has a `where`.

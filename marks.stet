@@ -2,6 +2,7 @@
 
 import masks
 import parallel
+import cpu/simd
 import ./blocks
 
 // Element i has bit i % 64 of word i / 64. The last word's spare bits are 0, so that whole words
@@ -54,7 +55,12 @@ internal fn Marks.block_words(self, block: Size) -> [u64] {
   @words.chunk_up_to(block, blocks.size / 64)
 }
 
-internal simd fn Marks.count_in_block(self, block: Size) -> Int {
+// Returns how many elements are marked before each block, and then in all.
+internal fn Marks.block_bounds(self) -> List<Int> {
+  blocks.bounds(@size, block => @count_in_block(block))
+}
+
+simd fn Marks.count_in_block(self, block: Size) -> Int {
   require block < blocks.count(@size)
 
   @block_words(block).sum(word => word.count_ones())
@@ -88,6 +94,22 @@ internal fn Marks.in_parts(bounds: [Int], mark_part: pure fn(Int, edit [u64]) ->
   Marks { size, words }
 }
 
+// Writes marks in order. `word` has those so far in the word that holds element `next`.
+internal data Writer { next: Size, word: u64 = 0 }
+
+// Moves on by `count` elements, whose marks are `marks`. If they're more than 64, only the first
+// may be marked. The word after `words` is never stored, and is left in the writer.
+internal inline fn Writer.append(edit self, marks: u64, count: Int, edit words: [u64]) {
+  (number, bit) = (@next / 64, @next % 64)
+  @word |= marks <<% bit
+  if number < words.size { words[number] = @word }
+  @next += count
+
+  // This is a choice of values, since a branch here would often be guessed wrong.
+  spilled = (marks >> 1) >> (63 - bit)
+  @word = if @next / 64 == number { @word } else { spilled }
+}
+
 internal fn Marks.mark(edit self, index: Int) {
   require 0 <= index < @size
   claim @size == old @size
@@ -98,25 +120,29 @@ internal fn Marks.mark(edit self, index: Int) {
 
 // Returns marks for just the chosen elements. A mark on an element that's dropped moves on to the
 // next chosen one, if there is one.
-internal simd fn Marks.moved_to_chosen(self, chosen: Marks) -> Marks {
+internal fn Marks.moved_to_chosen(self, chosen: Marks) -> Marks {
   require chosen.size == @size
 
-  size = chosen.count()
-  var words = List.filled((size + 63) / 64, u64(0)), next = 0, is_moving = false
-  for number, kept in chosen.words {
-    (moved, is_still_moving) = move_marks(@words[number], kept, is_moving)
-    is_moving = is_still_moving
-    if kept == 0 { continue }
+  bounds = chosen.block_bounds()
+  Marks.in_parts(bounds, (block, edit words) => {
+    move_block(@block_words(block), chosen.block_words(block), bounds[block] % 64, edit words)
+  })
+}
 
-    // The packed bits may straddle two words of the result.
-    packed = pack(moved, kept)
-    (word, bit) = (next / 64, next % 64)
-    next += kept.count_ones()
-    words[word] |= packed <<% bit
-    if next > (word + 1) * 64 { words[word + 1] = packed >> (64 - bit) }
+// Writes a block's moved marks from bit `from` on, and returns those for the word after `words`.
+simd fn move_block(marks: [u64], chosen: [u64], from: Size, edit words: [u64]) -> u64 {
+  require marks.size == chosen.size
+
+  var writer = Writer { next: from }, is_moving = false
+  for number, kept in chosen {
+    (moved, is_still_moving) = move_marks(marks[number], kept, is_moving)
+    is_moving = is_still_moving
+    writer.append(simd.extract_bits(moved, kept), kept.count_ones(), edit words)
   }
 
-  Marks { size, words }
+  // A mark that leaves the block lands on the next element, whichever block that comes from.
+  writer.append(u64(is_moving), 0, edit words)
+  writer.word
 }
 
 // Moves one word's marks up to the bits that are kept. The Bools say whether a mark comes in from
@@ -147,16 +173,4 @@ spec fn none_kept(kept: u64, from: Int, to: Int) -> Bool {
   every bit in 0..64 {
     if from <= bit < to { not has_bit(kept, bit) }
   }
-}
-
-// Squeezes out the bits that aren't kept. All of `marks` are on bits that are.
-inline fn pack(marks: u64, kept: u64) -> u64 {
-  var packed: u64 = 0, left = marks
-  while left != 0 {
-    below = (u64(1) << masks.first_set_bit(left)) - 1
-    packed |= u64(1) << (kept & below).count_ones()
-    left = masks.clear_first_set_bit(left)
-  }
-
-  packed
 }

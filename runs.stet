@@ -2,7 +2,7 @@
 
 import cpu/simd512
 import ./blocks
-import ./marks { Marks }
+import ./marks { Marks, Writer }
 
 // Marks the first element of each run.
 internal fn starts_of(lengths: [u32]) -> Marks {
@@ -45,20 +45,4 @@ simd fn mark_run_starts(lengths: [u32], from: Size, edit words: [u64]) -> u64 {
 
   for length in lengths.last_items(lengths.size % 8) { writer.append(1, length, edit words) }
   writer.word
-}
-
-// Writes marks in order. `word` has those so far in the word that holds element `next`.
-data Writer { next: Size, word: u64 = 0 }
-
-// Moves on by `count` elements, whose marks are `marks`. If they're more than 64, only the first
-// may be marked. The word after `words` is never stored, and is left in the writer.
-inline fn Writer.append(edit self, marks: u64, count: Int, edit words: [u64]) {
-  (number, bit) = (@next / 64, @next % 64)
-  @word |= marks <<% bit
-  if number < words.size { words[number] = @word }
-  @next += count
-
-  // This is a choice of values, since a branch here would often be guessed wrong.
-  spilled = (marks >> 1) >> (63 - bit)
-  @word = if @next / 64 == number { @word } else { spilled }
 }

@@ -77,6 +77,16 @@ test "survivors keep their strands, whatever the layout and the trim" (seed: u64
   expect_survivors_keep_their_strands(starts[..size], chosen[..size])
 }
 
+test "a lost root is passed on across whole blocks that are dropped" {
+  root = blocks.size - each(1, 70)
+  survivor = 3 * blocks.size + each(0, 1, 64)
+  size = survivor + each(0, 1, 100)
+  expect_survivors_keep_their_strands(
+    List.filled_by(size, i => i == root),
+    List.filled_by(size, i => i < 64 or i >= survivor),
+  )
+}
+
 test "trimming everything leaves no strands" {
   strands = Strands.of_lengths([each(0, 1, 200)])
   expect strands.compact(Marks.by(strands.size(), _ => false)) == Strands.of_lengths([])
