@@ -6,6 +6,10 @@ import parallel
 // the package's results. A block of F32s and its sums fit in a core's first-level cache.
 internal const size = 4096
 
+// How many elements ahead a loop asks for memory. That runs on into the next block, which the same
+// thread usually gets. It changes no result.
+internal const lookahead = 1024
+
 // Returns how many blocks hold this many elements. The last may be short.
 internal fn count(elements: Size) -> Size { elements.ceil_div(size) }
 

@@ -14,9 +14,6 @@ import ./blocks
 
 const row_size = 16
 
-// How many elements ahead to ask for memory, so that it arrives while other rows are swept.
-const lookahead = 1024
-
 // Replaces each value by the sum of its strand up to there, as far back as `values` goes. What's
 // added to what depends only on `starts`, which has a bit for each element.
 internal simd fn scan_in_place<T: Plain>(edit values: [T], starts: [u64], add: pure fn(T, T) -> T) {
@@ -55,10 +52,10 @@ inline fn sweep_rows<T: Plain>(
   var before = value_at(sums, 0), upper = UpperLevels.new(before)
   for number in 0..rows {
     first = number * row_size
-    prefetch(first + lookahead)
+    prefetch(first + blocks.lookahead)
 
     // A row of wide elements covers several cache lines.
-    for k in 0..row_size by 4 { sums.prefetch(first + lookahead + k) }
+    for k in 0..row_size by 4 { sums.prefetch(first + blocks.lookahead + k) }
 
     var row = [before; row_size]
     for k in 0..row_size { row[k] = value_at(sums, first + k) }
