@@ -3,6 +3,7 @@
 import masks
 import parallel
 import cpu/simd
+import cpu/simd512
 import ./blocks
 
 // Element i has bit i % 64 of word i / 64. The last word's spare bits are 0, so that whole words
@@ -15,20 +16,35 @@ Marks is Equal
 // Marks each index in 0..size that passes the test. The test runs on all cores.
 pub fn Marks.by(size: Size, is_marked: pure fn(Int) -> Bool) -> Marks {
   claim result.size == size
-  claim every i in 0..size { result.has(i) == is_marked(i) }
+  tested claim every i in 0..size { result.has(i) == is_marked(i) }
 
-  words = parallel.filled_by((size + 63) / 64, number => {
-    first = number * 64
-
-    // A full word needs no test of the end, and without one a simple `is_marked` vectorizes.
-    if first + 64 <= size {
-      masks.bitmask_x64(bit => is_marked(first + bit))
-    } else {
-      masks.bitmask_x64(bit => first + bit < size and is_marked(first + bit))
-    }
-  })
-
+  var words = List.filled((size + 63) / 64, u64(0))
+  words.parallel_chunks(256, (start, edit chunk) => fill_words(edit chunk, start, size, is_marked))
   Marks { size, words }
+}
+
+// Fills the words from number `start` on. The test usually reads an array that can't be prefetched
+// from here, and the processor fetches more of it at once if it's read in four places by turns.
+simd fn fill_words(edit words: [u64], start: Int, size: Size, is_marked: pure fn(Int) -> Bool) {
+  require 0 <= start <= (size + 63) / 64 - words.size
+
+  simd512.enable()
+  quarter = (words.size + 3) / 4
+  for turn in 0..4 * quarter {
+    number = turn % 4 * quarter + turn / 4
+    if number < words.size {
+      words[number] = word_at((start + number) * 64, size, is_marked)
+    }
+  }
+}
+
+inline fn word_at(first: Size, size: Size, is_marked: pure fn(Int) -> Bool) -> u64 {
+  // A full word needs no test of the end, and without one a simple `is_marked` vectorizes.
+  if first + 64 <= size {
+    masks.bitmask_x64(bit => is_marked(first + bit))
+  } else {
+    masks.bitmask_x64(bit => first + bit < size and is_marked(first + bit))
+  }
 }
 
 // Marks the indexes whose flags are true.

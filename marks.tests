@@ -5,7 +5,7 @@ test "marks read back as they were given" (flags: List<Bool>) {
 }
 
 test "a test is asked about every element, and about nothing past the end" {
-  size = each(0, 1, 63, 64, 65, 128, 200)
+  size = each(0, 1, 63, 64, 65, 128, 200, 257, 400, 16_384, 16_385, 40_000)
   lengths = List.filled_by(size, i => i % 3)
   marks = Marks.by(size, i => lengths[i] != 1)
   expect List.filled_by(size, i => marks.has(i)) == lengths.map(length => length != 1)
