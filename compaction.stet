@@ -25,6 +25,42 @@ internal fn compact<T: Plain>(values: [T], chosen: Marks) -> List<T> {
   kept
 }
 
+// Moves the chosen elements to the front, and returns how many there are.
+//
+// The elements that have been dropped leave a gap. As many blocks as have room in it are copied
+// side by side, and that widens it for the next round.
+internal fn compact_in_place<T: Plain>(edit values: [T], chosen: Marks) -> Size {
+  require values.size == chosen.size
+
+  bounds = chosen.block_bounds()
+  var next = 0
+  while next < bounds.size - 1 {
+    first = next * blocks.size
+    end = bounds.partition_point(bound => bound <= first) - 1
+    if end > next {
+      values.edit_split(first, (edit front, edit rest) => {
+        // allow(slow-guard): it checks one bound for each block.
+        parallel.parts(edit front, bounds[next..end + 1], (k, edit part) => {
+          copy_chosen(rest.chunk_up_to(k, blocks.size), chosen.block_words(next + k), edit part)
+        })
+      })
+
+      next = end
+    } else {
+      // This block's place overlaps the block itself. If they're the same, nothing has to move.
+      (from, to) = (bounds[next], bounds[next + 1])
+      if to < first + blocks.size {
+        block = values.chunk_up_to(next, blocks.size).list()
+        copy_chosen(block, chosen.block_words(next), edit values[from..to])
+      }
+
+      next += 1
+    }
+  }
+
+  bounds[bounds.size - 1]
+}
+
 // A shorter list than this is quicker to fill on one thread.
 const large_output = 1 << 18
 

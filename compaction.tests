@@ -8,6 +8,17 @@ test "compaction matches the loop at any density" (seed: u64, density: u8) {
   expect compact(values, Marks.of(chosen)) == plain.chosen_values(values, chosen)
 }
 
+test "compaction in place matches the loop, however fast the gap grows" {
+  var rng = random.new(1)
+  (size, density) =
+    (each(0, 1, 20 * blocks.size, 20 * blocks.size + 9), each(0.0, 0.3, 0.67, 0.9, 0.9999, 1.0))
+  chosen = List.filled_by(size, _ => rng.chance(density))
+  var values = List.filled_by(size, i => i)
+  expected = plain.chosen_values(values, chosen)
+  count = compact_in_place(edit values, Marks.of(chosen))
+  expect values[..count] == expected
+}
+
 type Odd = u32 where it % 2 == 1
 
 test "a large output is whole, even of a type that has a where" {

@@ -61,3 +61,11 @@ pub fn compact<T: Plain>(values: [T], chosen: Marks) -> List<T> {
 
   compaction.compact(values, chosen)
 }
+
+// Moves the chosen elements to the front, in order, and returns how many there are. It needs no new
+// array, and so is much quicker than `compact`. The elements after those are to be ignored.
+pub fn compact_in_place<T: Plain>(edit values: [T], chosen: Marks) -> Size {
+  require values.size == chosen.size
+
+  compaction.compact_in_place(edit values, chosen)
+}

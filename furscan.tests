@@ -95,6 +95,14 @@ test "compaction matches the loop, whatever is chosen" (seed: u64) {
   expect compact(values, Marks.of(chosen)) == plain.chosen_values(values, chosen)
 }
 
+test "compaction in place matches the loop, whatever is chosen" (seed: u64) {
+  chosen = layouts.awkward(seed)
+  var values = List.filled_by(chosen.size, i => i)
+  expected = plain.chosen_values(values, chosen)
+  count = compact_in_place(edit values, Marks.of(chosen))
+  expect values[..count] == expected
+}
+
 test "an integer scan gives running sums, or the element that overflows" {
   strands = Strands.of_lengths([2, 2])
   expect scan_integers([u8(200), 55, 200, 55], strands) == [200, 255, 200, 255]

@@ -14,6 +14,7 @@ data Options {
   frames: Size = 24,           // how many frames to animate
   long_one_in: Count = 1000,   // one strand in this many is a long hair
   kept_percent: u8 = 67,       // about how many segments in a hundred survive a trim
+  in_place: Bool = false,      // compact the angles and the points in place
 }
 
 type Count = Int where it > 0
@@ -57,7 +58,7 @@ fn main() -> u8 {
 
 fn animate(coat: Coat, frame: Int, options: Options, edit points: [Point], edit times: Times) {
   strands = times.of("layout", () => Strands.of_lengths(coat.lengths))
-  angles = times.of("scan", () => furscan.scan(coat.bends, strands))
+  var angles = times.of("scan", () => furscan.scan(coat.bends, strands))
   times.of("the caller's steps", () => {
     wind = F32(frame) / 24.0
     points.parallel_each((i, edit step) => {
@@ -70,18 +71,30 @@ fn animate(coat: Coat, frame: Int, options: Options, edit points: [Point], edit 
 
   limit = Int(options.kept_percent) * 65_536 / 100
   chosen = times.of("mark", () => Marks.by(reaches.size, i => noise(reaches[i], frame) < limit))
-  kept_angles = times.of("compact angles", () => furscan.compact(angles, chosen))
-  kept_points = times.of("compact points", () => furscan.compact(points, chosen))
   trimmed = times.of("compact layout", () => strands.compact(chosen))
 
-  if frame == options.frames - 1 {
+  is_last = frame == options.frames - 1
+  if is_last {
     Console.print("{strands.count()} strands, {strands.size()} segments")
-    Console.print("{trimmed.count()} strands, {trimmed.size()} segments after the trim")
-    Console.print("angles {digest(kept_angles.size, i => kept_angles[i].bits())}")
-    Console.print("points {digest(kept_points.size, i => kept_points[i].bits())}")
     Console.print("reaches {digest(reaches.size, i => u32.wrap(reaches[i]))}")
-    Console.print("layout {digest(trimmed.size(), i => u32(trimmed.starts.has(i)))}")
   }
+
+  if options.in_place {
+    count = times.of("compact angles", () => furscan.compact_in_place(edit angles, chosen))
+    _ = times.of("compact points", () => furscan.compact_in_place(edit points, chosen))
+    if is_last { print_trimmed(trimmed, angles[..count], points[..count]) }
+  } else {
+    kept_angles = times.of("compact angles", () => furscan.compact(angles, chosen))
+    kept_points = times.of("compact points", () => furscan.compact(points, chosen))
+    if is_last { print_trimmed(trimmed, kept_angles, kept_points) }
+  }
+}
+
+fn print_trimmed(strands: Strands, angles: [F32], points: [Point]) {
+  Console.print("{strands.count()} strands, {strands.size()} segments after the trim")
+  Console.print("angles {digest(angles.size, i => angles[i].bits())}")
+  Console.print("points {digest(points.size, i => points[i].bits())}")
+  Console.print("layout {digest(strands.size(), i => u32(strands.starts.has(i)))}")
 }
 
 fn Point.bits(self) -> u32 {
