@@ -16,22 +16,36 @@ Marks is Equal
 // Marks each index in 0..size that passes the test. The test runs on all cores.
 pub fn Marks.by(size: Size, is_marked: pure fn(Int) -> Bool) -> Marks {
   claim result.size == size
-  tested claim every i in 0..size { result.has(i) == is_marked(i) }
+  claim every i in 0..size { result.has(i) == is_marked(i) }
 
   var words = List.filled((size + 63) / 64, u64(0))
-  words.parallel_chunks(256, (start, edit chunk) => fill_words(edit chunk, start, size, is_marked))
+  words.parallel_chunks(256, (start, edit chunk) => {
+    invariant words.size == (size + 63) / 64
+    invariant every n in 0..words.size {
+      if n < start { is_word_at(words[n], n * 64, size, is_marked) }
+    }
+
+    fill_words(edit chunk, start, size, is_marked)
+  })
+
+  prove every i in 0..size { has_bit(words[i / 64], i % 64) == is_marked(i) }
+
   Marks { size, words }
 }
 
 // Fills the words from number `start` on. The test usually reads an array that can't be prefetched
 // from here, and the processor fetches more of it at once if it's read in four places by turns.
 simd fn fill_words(edit words: [u64], start: Int, size: Size, is_marked: pure fn(Int) -> Bool) {
-  require 0 <= start <= (size + 63) / 64 - words.size
+  require 0 <= start <= (size + 63) / 64 - words.size, words.size <= 256
+  claim every n in 0..words.size { is_word_at(words[n], (start + n) * 64, size, is_marked) }
 
   simd512.enable()
-  quarter = (words.size + 3) / 4
-  for turn in 0..4 * quarter {
-    number = turn % 4 * quarter + turn / 4
+  for turn in 0..256 {
+    invariant every n in 0..words.size {
+      if n % 64 * 4 + n / 64 < turn { is_word_at(words[n], (start + n) * 64, size, is_marked) }
+    }
+
+    number = turn % 4 * 64 + turn / 4
     if number < words.size {
       words[number] = word_at((start + number) * 64, size, is_marked)
     }
@@ -39,11 +53,19 @@ simd fn fill_words(edit words: [u64], start: Int, size: Size, is_marked: pure fn
 }
 
 inline fn word_at(first: Size, size: Size, is_marked: pure fn(Int) -> Bool) -> u64 {
+  claim is_word_at(result, first, size, is_marked)
+
   // A full word needs no test of the end, and without one a simple `is_marked` vectorizes.
   if first + 64 <= size {
     masks.bitmask_x64(bit => is_marked(first + bit))
   } else {
     masks.bitmask_x64(bit => first + bit < size and is_marked(first + bit))
+  }
+}
+
+spec fn is_word_at(word: u64, first: Int, size: Size, is_marked: pure fn(Int) -> Bool) -> Bool {
+  every bit in 0..64 {
+    has_bit(word, bit) == (first + bit < size and is_marked(first + bit))
   }
 }
 
