@@ -32,6 +32,7 @@ fn main() {
 | `scan_integers(values, strands)` | Returns a left-to-right loop's sums, for integers of 8 to 64 bits. Where that loop would overflow, it fails with `Overflow { index }`. |
 | `scan_in_place_with(edit values, strands, combine)` | Scans with your own associative operation, as for vectors or rotations. |
 | `compact(values, chosen)` | Returns the chosen elements in order. They may be any plain type. |
+| `compact_in_place(edit values, chosen)` | Moves them to the front of `values` instead, and returns their count. It's about three times as fast, if you don't need the untrimmed array again. |
 | `strands.compact(chosen)` | Returns the layout of those elements. A strand that loses its root starts at its first survivor. |
 
 An array has to have as many elements as its `Strands` or `Marks`, or the call panics.
@@ -55,21 +56,32 @@ own strand.
 
 ## Speed and memory
 
-    stet build bench/main.stet -o tmp/bench && tmp/bench
+    stet build bench/frames.stet -o tmp/frames && tmp/frames
 
-These are for ten million strands of 1 to 8 segments, or 45 million 32-bit elements, on a Xeon.
-`STET_CORES` limits the threads.
+That animates ten million strands for 24 frames. Most have 3 to 8 segments and one in a thousand has
+30 to 300, which makes 57 million elements. These are a frame's times on a shared Xeon with AVX-512,
+whose speed drifts by a fifth or so. `STET_CORES` limits the threads.
 
 | | 1 thread | 4 threads |
 |-|-:|-:|
-| `scan` | 115 ms | 45 ms |
-| `scan_in_place` | 55 ms | 18 ms |
-| `scan_integers` | 150 ms | 55 ms |
-| `compact`, keeping two thirds | 73 ms | 40 ms |
-| `strands.compact`, which uses one thread | 26 ms | 26 ms |
+| `Strands.of_lengths` | 15 ms | 6 ms |
+| `scan` of F32s | 92 ms | 47 ms |
+| `scan_in_place_with` of points, which are three F32s | 119 ms | 36 ms |
+| `scan_integers` of i32s | 97 ms | 49 ms |
+| `Marks.by`, keeping two thirds | 36 ms | 12 ms |
+| `strands.compact` | 7 ms | 3 ms |
+| `compact` of the F32s | 87 ms | 45 ms |
+| `compact` of the points | 240 ms | 129 ms |
+| `compact_in_place` of the F32s, with `--in-place` | 41 ms | 15 ms |
+| `compact_in_place` of the points | 122 ms | 43 ms |
 
-Scratch memory is a number or two for each block, and one block's tree for each thread. That was
-under 1 MB at this size, beside an output of 180 MB. A `Strands` or a `Marks` took 6 MB.
+Most of that is waiting for memory, and for the system to clear the pages of each new array, so
+prefer the calls that work in place. With only AVX2, the scan of points takes over twice as long,
+the other scans a quarter longer, and the rest about the same. `compact_in_place` gets less from
+threads if a trim drops very little.
+
+Scratch memory is a few numbers for each block, which is under 1 MB at this size. A `Strands` or a
+`Marks` takes 7 MB. `compact` grows its output once, which on Linux needs no second copy.
 
 ## What's proved and what's tested
 
@@ -84,12 +96,14 @@ Proved:
 The scans and compaction themselves aren't proved. Their indexes are checked at run time wherever
 the compiler can't show that they're safe, and they're tested against plain versions (plain.tests):
 - Each sum has just its own strand's elements so far, once and in order. That's tried on every
-  layout of up to 12 elements, and on generated ones that crowd the block boundaries.
+  layout of up to 12 elements, on every layout of a vector's 16, and on generated ones that crowd
+  the block boundaries.
 - Floats round exactly in the order above, and a strand of NaNs or infinities changes no bit of its
   neighbours.
 - Integer scans give the loop's sums or its first overflow. Compaction gives the loop's elements,
-  and survivors stay in their own strands.
-- At ten million strands, the built benchmark gives fixed digests with `STET_CORES` at 1, 2, 3, 4
+  in a new array or in place, and survivors stay in their own strands. `Strands.of_lengths` gives
+  the loop's starts.
+- At ten million strands, the built benchmarks give fixed digests with `STET_CORES` at 1, 2, 3, 4
   and 60 (test/threads.sh). Stet uses no more threads than there are CPUs, and so far this has only
   run on an x86-64 machine with four. Beyond that, it rests on the language's rule that a parallel
   loop has the result of an ordinary one.
