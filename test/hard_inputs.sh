@@ -1,12 +1,14 @@
 #!/bin/sh
 # F64s, NaNs, infinities, operations that aren't commutative and overflows in many blocks give the
-# same bits on any number of real threads. The digests are written out, so that every machine that
-# runs this is compared with every other.
+# same bits on any number of real threads, and with any width of vector. The digests are written out,
+# so that every machine that runs this is compared with every other.
 set -e
 
 work=tmp/hard_inputs
 mkdir -p $work
-stet build checks/hard_inputs.stet -o $work/program
+stet build checks/hard_inputs.stet -o $work/widest
+stet build checks/hard_inputs.stet --no-avx512 -o $work/no-avx512
+stet build checks/hard_inputs.stet --dev -o $work/no-vectors
 
 cat > $work/expected <<END
 39174 strands, 1191830 segments
@@ -24,7 +26,9 @@ a trim to 596490 segments matches a plain loop
 a trim to 1190676 segments matches a plain loop
 END
 
-for threads in 1 2 3 4 60; do
-  STET_CORES=$threads $work/program > $work/actual
-  diff $work/expected $work/actual || { echo "that was with $threads threads"; exit 1; }
+for build in widest no-avx512 no-vectors; do
+  for threads in 1 2 3 4 60; do
+    STET_CORES=$threads $work/$build > $work/actual
+    diff $work/expected $work/actual || { echo "that was $build, with $threads threads"; exit 1; }
+  done
 done

@@ -1,6 +1,6 @@
 #!/bin/sh
 # The built program gives the same bits on any number of threads. Other tests run parallel loops in
-# order, so only this one uses real threads. The digests are written out, so that every machine
+# order, so only scripts use real threads. The digests are written out, so that every machine
 # that runs this is compared with every other. A run uses no more threads than the machine has CPUs.
 set -e
 
