@@ -1,0 +1,71 @@
+// Makes one call of the package on ten million strands, for test/footprint.sh to measure.
+
+import cli
+import furscan { Marks, Strands }
+
+// Makes one call, and prints the bytes in its output and the milliseconds that it took.
+data Options {
+  job: Job = :nothing,  // the call to make
+}
+
+Options is cli.Cli { job as "--job" }
+
+type Job =
+  | nothing
+  | layout
+  | mark
+  | scan
+  | scan_in_place
+  | scan_in_place_with
+  | scan_integers
+  | compact
+  | compact_with_where
+  | compact_in_place
+  | compact_layout
+
+// `compaction.new_output` has to take special care of a type like this.
+type Length = i32 where it > 0
+
+fn main() -> u8 {
+  options = cli.read<Options>("footprint") catch e { return cli.report(e) }
+
+  // Every job has the same inputs. Making them frees nothing large, which a job could then reuse.
+  lengths = List.filled_by(10_000_000, i => u32(3 + i % 6))
+  strands = Strands.of_lengths(lengths)
+  size = strands.size()
+  var bends = List.filled_by(size, i => F32(i % 7) - 2.5)
+  segments = List<Length>.filled_by(size, i => Length(i32(1 + i % 9)))
+  steps = List.filled_by(size, i => i16(1 + i % 9))
+  chosen = Marks.by(size, i => i % 3 != 0)
+
+  start = Clock.monotonic()
+  output_bytes = match options.job {
+    :nothing => 0
+    :layout => Strands.of_lengths(lengths).size() / 8
+    :mark => Marks.by(size, i => i % 5 == 0).size / 8
+    :scan => furscan.scan(bends, strands).size * 4
+    :scan_in_place => {
+      furscan.scan_in_place(edit bends, strands)
+      0
+    }
+    :scan_in_place_with => {
+      furscan.scan_in_place_with(edit bends, strands, (a, b) => a + b)
+      0
+    }
+    :scan_integers => furscan.scan_integers(steps, strands).size * 2
+    :compact => furscan.compact(bends, chosen).size * 4
+    :compact_with_where => furscan.compact(segments, chosen).size * 4
+    :compact_in_place => {
+      _ = furscan.compact_in_place(edit bends, chosen)
+      0
+    }
+    :compact_layout => strands.compact(chosen).size() / 8
+  }
+
+  milliseconds = (Clock.monotonic() - start).ms()
+
+  // Using the inputs here keeps them all in memory until the job is over.
+  sample = "{lengths[1]},{bends[1]},{segments[1]},{steps[1]},{chosen.count()},{strands.count()}"
+  Console.print("{output_bytes} {milliseconds} {sample}")
+  0
+}

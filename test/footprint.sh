@@ -1,0 +1,38 @@
+#!/bin/sh
+# On ten million strands, each call takes seconds at most, and little memory beyond its output.
+# A call's memory is how much it adds to the peak of a run that only makes the inputs.
+set -e
+
+if ! /usr/bin/time -f %M true 2> /dev/null; then
+  echo "it needs GNU time, to read a run's peak memory" > "$SKIP_FILE"
+  exit 0
+fi
+
+work=tmp/footprint
+mkdir -p $work
+stet build checks/footprint.stet -o $work/program
+
+measure() {
+  STET_CORES=$threads /usr/bin/time -f %M -o $work/peak $work/program --job $1 > $work/report
+  read -r output_bytes milliseconds _ < $work/report
+  read -r peak_kb < $work/peak
+}
+
+for threads in 1 4; do
+  measure nothing
+  inputs_kb=$peak_kb
+  for job in layout mark scan scan-in-place scan-in-place-with scan-integers \
+    compact compact-with-where compact-in-place compact-layout; do
+    measure $job
+    used_kb=$((peak_kb - inputs_kb))
+    output_kb=$((output_bytes / 1024))
+    echo "$job, $threads threads: $milliseconds ms, $used_kb KB for an output of $output_kb KB"
+
+    # The 4 MB is for scratch and for rounding to huge pages. It's less than a second Marks takes.
+    [ $used_kb -le $((output_kb + output_kb / 8 + 4096)) ] || { echo "too much memory"; exit 1; }
+    [ $milliseconds -le 5000 ] || { echo "too slow"; exit 1; }
+
+    # A peak that was reached while the inputs were made would hide the call's.
+    [ $used_kb -ge $((output_kb - 4096)) ] || { echo "the output wasn't measured"; exit 1; }
+  done
+done
