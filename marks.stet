@@ -5,6 +5,7 @@ import parallel
 import cpu/simd
 import cpu/simd512
 import ./blocks
+import ./packed { bit_at, ones_before }
 
 // Element i has bit i % 64 of word i / 64. The last word's spare bits are 0, so that whole words
 // can be counted and compared.
@@ -83,30 +84,67 @@ pub fn Marks.has(self, index: Int) -> Bool {
   (@words[index / 64] >> (index % 64)) & 1 == 1
 }
 
+// Whether there's an element at this index, and it's marked.
+pub spec fn Marks.is_marked(self, index: Int) -> Bool {
+  claim result == (0 <= index < @size and @has(index))
+
+  bit_at(@words, index)
+}
+
+// How many elements are marked before this index. That's where compaction puts a chosen element.
+pub spec fn Marks.count_before(self, index: Int) -> Int { ones_before(@words, index) }
+
 // Returns how many elements are marked.
-pub fn Marks.count(self) -> Int { @words.sum(word => word.count_ones()) }
+pub fn Marks.count(self) -> Int {
+  claim result == @count_before(@size)
+
+  proof {
+    packed.ones_by_word(@words, @words.size)
+    packed.ones_stay(@words, @size, @words.size * 64)
+  }
+
+  @words.sum(word => word.count_ones())
+}
 
 // Returns the words for a block, the last of which may be short.
 internal fn Marks.block_words(self, block: Size) -> [u64] {
   require block < blocks.count(@size)
+  claim result.size == (min(blocks.size, @size - block * blocks.size) + 63) / 64
+  claim every i in 0..blocks.size { bit_at(result, i) == @is_marked(block * blocks.size + i) }
 
   @words.chunk_up_to(block, blocks.size / 64)
 }
 
 // Returns how many elements are marked before each block, and then in all.
 internal fn Marks.block_bounds(self) -> List<Int> {
-  blocks.bounds(@size, block => @count_in_block(block))
+  claim result.size == blocks.count(@size) + 1
+  claim every block in 0..result.size { result[block] == @count_before(block * blocks.size) }
+
+  bounds = blocks.bounds(@size, block => @count_in_block(block))
+  prove every block in 0..bounds.size { bounds[block] == @count_before(block * blocks.size) }
+  bounds
 }
 
 simd fn Marks.count_in_block(self, block: Size) -> Int {
   require block < blocks.count(@size)
 
-  @block_words(block).sum(word => word.count_ones())
+  claim result == @count_before((block + 1) * blocks.size) - @count_before(block * blocks.size)
+
+  words = @block_words(block)
+  proof {
+    packed.ones_by_word(words, words.size)
+    packed.ones_stay(words, words.size * 64, blocks.size)
+    packed.ones_in_part(@words, words, block * blocks.size, blocks.size)
+  }
+
+  words.sum(word => word.count_ones())
 }
 
 // Returns how far into a block its first mark is, or none if it has no mark.
 internal fn Marks.first_in_block(self, block: Size) -> Int? {
   require block < blocks.count(@size)
+  claim if result is some(i) { 0 <= i < blocks.size and @is_marked(block * blocks.size + i) }
+  claim every i in 0..(result else blocks.size) { not @is_marked(block * blocks.size + i) }
 
   words = @block_words(block)
   number = try words.find_where(word => word != 0)
