@@ -6,22 +6,22 @@ import cpu/filters
 import cpu/simd512
 import ./blocks
 import ./marks { Marks }
+import ./packed { bit_at, ones_before, ones_below }
+
+part proofs/compaction
 
 // Each block's place in the output is the count of what's chosen before it, so the blocks can then
 // be copied side by side.
 internal fn compact<T: Plain>(values: [T], chosen: Marks) -> List<T> {
   require values.size == chosen.size
+  claim identical(result, chosen.indexes().map(i => values[i]))
 
   bounds = chosen.block_bounds()
   total = bounds[bounds.size - 1]
   if total == 0 { return [] }
   var kept = new_output(total, values[0])
-
-  // allow(slow-guard): it checks one bound for each block.
-  parallel.parts(edit kept, bounds, (block, edit part) => {
-    copy_chosen(values.chunk_up_to(block, blocks.size), chosen.block_words(block), edit part)
-  })
-
+  copy_blocks(values, chosen, bounds, 0, bounds.size - 1, edit kept)
+  proof all_are_moved(kept, values, chosen)
   kept
 }
 
@@ -70,6 +70,8 @@ const large_output = 1 << 18
 // threads. But if T has a `where`, `parallel.filled_by` briefly needs twice its result's memory.
 // Half of the list is the most that it can fill without ever needing more than the output.
 fn new_output<T: Plain>(size: Size, filler: T) -> List<T> {
+  claim result.size == size
+
   if size < large_output { return List.filled(size, filler) }
   var output = parallel.filled_by(size / 2, _ => filler)
   output.reserve_exact(size - output.size)
@@ -77,26 +79,95 @@ fn new_output<T: Plain>(size: Size, filler: T) -> List<T> {
   output
 }
 
+// Copies the chosen elements of the blocks in `from..to` to their places, side by side. `values`
+// begins with the first of those blocks.
+fn copy_blocks<T: Plain>(
+  values: [T],
+  chosen: Marks,
+  bounds: [Int],
+  from: Size,
+  to: Size,
+  edit kept: [T],
+) {
+  proved require chosen.has_block_bounds(bounds) and from < to < bounds.size
+  proved require values.size == chosen.size - from * blocks.size and bounds[to] <= kept.size
+  claim are_moved(kept, values, chosen, from * blocks.size, bounds[from], bounds[to])
+  claim are_same(kept, old kept, 0, bounds[from])
+
+  // allow(slow-guard): it checks one bound for each block.
+  parallel.parts(edit kept, bounds[from..to + 1], (k, edit part) => {
+    invariant kept.size == old kept.size and are_same(kept, old kept, 0, bounds[from])
+    invariant 0 <= k <= to - from and bounds[from] <= bounds[from + k] <= bounds[to]
+    invariant are_moved(kept, values, chosen, from * blocks.size, bounds[from], bounds[from + k])
+
+    copy_block(values, chosen, from * blocks.size, from + k, edit part)
+  })
+}
+
+// Copies one block's chosen elements to its part of the output. `values` begins at element `first`.
+fn copy_block<T: Plain>(values: [T], chosen: Marks, first: Size, block: Size, edit part: [T]) {
+  spec before = chosen.count_before(block * blocks.size)
+
+  proved require block < blocks.count(chosen.size) and first <= block * blocks.size
+  proved require min(chosen.size, (block + 1) * blocks.size) <= first + values.size <= chosen.size
+  proved require part.size == chosen.count_before((block + 1) * blocks.size) - before
+  claim every j in 0..part.size { is_chosen_at(part[j], values, chosen, first, before + j) }
+
+  source = values[block * blocks.size - first..].first_items(blocks.size)
+  proof chosen.indexes_in_block(block)
+  copy_chosen(source, chosen.block_words(block), edit part)
+  proof block_is_copied(part, source, values, chosen, first, block)
+}
+
 simd fn copy_chosen<T: Plain>(values: [T], chosen: [u64], edit kept: [T]) {
+  proved require chosen.size == (values.size + 63) / 64 and values.size <= blocks.size
+  proved require every i in values.size..blocks.size { not bit_at(chosen, i) }
+  proved require kept.size == ones_before(chosen, blocks.size)
+  claim are_copied(kept, values, chosen, values.size)
+
   simd512.enable()
   var next = 0
   for number, word in chosen {
+    invariant next == ones_before(chosen, number * 64)
+    invariant are_copied(kept, values, chosen, number * 64)
+
     first = number * 64
 
     // Whole rows need room to spare, and aren't worth reading for a few elements.
     if word.count_ones() >= 8 and next + 64 <= kept.size and first + 64 <= values.size {
       for part in 0..4 {
+        invariant next == ones_before(chosen, first + part * 16)
+          and next + 64 - part * 16 <= kept.size
+        invariant are_copied(kept, values, chosen, first + part * 16)
+
         row_chosen = u16.wrap(word >> (part * 16))
+        spec before = kept
         copy_row(values, first + part * 16, row_chosen, edit kept, next)
+        proof row_is_copied(before, kept, values, chosen, number, part, row_chosen)
         next += row_chosen.count_ones()
       }
     } else {
       var left = word
+      spec var done = 0
       while left != 0 {
-        kept[next] = values[first + masks.first_set_bit(left)]
+        invariant 0 <= done <= 64
+        invariant every bit in 0..64 { has_bit(left, bit) == (bit >= done and has_bit(word, bit)) }
+        invariant next == ones_before(chosen, first + done)
+        invariant are_copied(kept, values, chosen, first + done)
+
+        bit = masks.first_set_bit(left)
+        proof {
+          packed.ones_stay(chosen, first + done, first + bit)
+          packed.ones_grow(chosen, first + bit, blocks.size)
+        }
+
+        kept[next] = values[first + bit]
         next += 1
         left = masks.clear_first_set_bit(left)
+        spec done = bit + 1
       }
+
+      proof packed.ones_stay(chosen, first + done, first + 64)
     }
   }
 }
@@ -105,6 +176,14 @@ simd fn copy_chosen<T: Plain>(values: [T], chosen: [u64], edit kept: [T]) {
 // elements that follow to overwrite.
 inline fn copy_row<T: Plain>(values: [T], from: Int, chosen: u16, edit kept: [T], to: Int) {
   require 0 <= from <= values.size - 16, 0 <= to <= kept.size - 16
+  claim every k in 0..16 {
+    if has_bit(chosen, k) {
+      0 <= ones_below(chosen, k) < 16
+        and identical(kept[to + ones_below(chosen, k)], values[from + k])
+    }
+  }
+
+  claim every i in 0..to { identical(kept[i], (old kept)[i]) }
 
   for k in 0..16 by 4 {
     values.prefetch(from + blocks.lookahead + k)
@@ -113,8 +192,21 @@ inline fn copy_row<T: Plain>(values: [T], from: Int, chosen: u16, edit kept: [T]
 
   var row = [values[from]; 16]
   for k in 0..16 { row[k] = values[from + k] }
+  prove every k in 0..16 { identical(row[k], values[from + k]) }
 
   // Each index is below 16 already. The remainder shows that, so the lookup becomes a shuffle.
   indexes: [u32; 16] = filters.compress_indexes(chosen)
-  for k in 0..16 { kept[to + k] = row[Int(indexes[k] % 16)] }
+  prove every k in 0..16 {
+    if has_bit(chosen, k) {
+      0 <= ones_below(chosen, k) < 16 and indexes[ones_below(chosen, k)] == k
+    }
+  }
+
+  for k in 0..16 {
+    invariant kept.size == old kept.size
+    invariant every j in 0..k { identical(kept[to + j], row[Int(indexes[j] % 16)]) }
+    invariant every i in 0..to { identical(kept[i], (old kept)[i]) }
+
+    kept[to + k] = row[Int(indexes[k] % 16)]
+  }
 }

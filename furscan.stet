@@ -58,6 +58,7 @@ pub fn scan_in_place_with<T: Plain>(
 // Returns the chosen elements, in order.
 pub fn compact<T: Plain>(values: [T], chosen: Marks) -> List<T> {
   require values.size == chosen.size
+  claim identical(result, chosen.indexes().map(i => values[i]))
 
   compaction.compact(values, chosen)
 }

@@ -7,6 +7,8 @@ import cpu/simd512
 import ./blocks
 import ./packed { bit_at, ones_before }
 
+part proofs/marks
+
 // Element i has bit i % 64 of word i / 64. The last word's spare bits are 0, so that whole words
 // can be counted and compared.
 pub type Marks { pub readonly size: Size, words: List<u64> }
@@ -94,6 +96,18 @@ pub spec fn Marks.is_marked(self, index: Int) -> Bool {
 // How many elements are marked before this index. That's where compaction puts a chosen element.
 pub spec fn Marks.count_before(self, index: Int) -> Int { ones_before(@words, index) }
 
+// The indexes of the marked elements, in order.
+pub spec fn Marks.indexes(self) -> [Int] {
+  opaque
+
+  claim result.size == @count_before(@size)
+  claim every j in 0..result.size { 0 <= result[j] < @size }
+
+  proof @counts_match_indexes(@size)
+
+  range_list(0, @size).filter(i => @is_marked(i))
+}
+
 // Returns how many elements are marked.
 pub fn Marks.count(self) -> Int {
   claim result == @count_before(@size)
@@ -115,13 +129,29 @@ internal fn Marks.block_words(self, block: Size) -> [u64] {
   @words.chunk_up_to(block, blocks.size / 64)
 }
 
+internal spec fn Marks.has_block_bounds(self, bounds: [Int]) -> Bool {
+  bounds.size == blocks.count(@size) + 1
+    and bounds[0] == 0
+    and bounds[bounds.size - 1] == @count_before(@size)
+    and (every block in 0..bounds.size { bounds[block] == @count_before(block * blocks.size) })
+    and every k in 0..bounds.size {
+      every j in 0..k { bounds[j] <= bounds[k] }
+    }
+}
+
 // Returns how many elements are marked before each block, and then in all.
 internal fn Marks.block_bounds(self) -> List<Int> {
-  claim result.size == blocks.count(@size) + 1
-  claim every block in 0..result.size { result[block] == @count_before(block * blocks.size) }
+  claim @has_block_bounds(result)
 
   bounds = blocks.bounds(@size, block => @count_in_block(block))
   prove every block in 0..bounds.size { bounds[block] == @count_before(block * blocks.size) }
+  proof packed.ones_stay(@words, @size, blocks.count(@size) * blocks.size)
+  prove every k in 0..bounds.size {
+    every j in 0..k { bounds[j] <= bounds[k] }
+  } by {
+    packed.ones_grow(@words, j * blocks.size, k * blocks.size)
+  }
+
   bounds
 }
 

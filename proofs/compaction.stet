@@ -1,0 +1,106 @@
+part of compaction
+
+// `value` is the chosen element that has j others before it. `values` begins at element `first`.
+spec fn is_chosen_at<T: Exact>(value: T, values: [T], chosen: Marks, first: Int, j: Int) -> Bool {
+  opaque
+  0 <= j < chosen.indexes().size
+    and 0 <= chosen.indexes()[j] - first < values.size
+    and identical(value, values[chosen.indexes()[j] - first])
+}
+
+// `kept[from..to]` is as it should be in the output.
+spec fn are_moved<T: Exact>(
+  kept: [T],
+  values: [T],
+  chosen: Marks,
+  first: Int,
+  from: Int,
+  to: Int,
+) -> Bool {
+  0 <= from
+    and to <= kept.size
+    and every j in from..to { is_chosen_at(kept[j], values, chosen, first, j) }
+}
+
+spec fn are_same<T: Exact>(a: [T], b: [T], from: Int, to: Int) -> Bool {
+  0 <= from and to <= a.size and to <= b.size and every i in from..to { identical(a[i], b[i]) }
+}
+
+proof fn block_is_copied<T: Exact>(
+  part: [T],
+  source: [T],
+  values: [T],
+  chosen: Marks,
+  first: Size,
+  block: Size,
+) {
+  spec before = chosen.count_before(block * blocks.size)
+
+  require block < blocks.count(chosen.size) and first <= block * blocks.size
+  require min(chosen.size, (block + 1) * blocks.size) <= first + values.size <= chosen.size
+  require part.size == chosen.count_before((block + 1) * blocks.size) - before
+  require identical(source, values[block * blocks.size - first..].first_items(blocks.size))
+  require are_copied(part, source, chosen.block_words(block), source.size)
+
+  claim every j in 0..part.size { is_chosen_at(part[j], values, chosen, first, before + j) } by {
+    chosen.indexes_in_block(block)
+    unfold is_chosen_at(part[j], values, chosen, first, before + j)
+  }
+}
+
+proof fn all_are_moved<T: Exact>(kept: [T], values: [T], chosen: Marks) {
+  require values.size == chosen.size, are_moved(kept, values, chosen, 0, 0, chosen.indexes().size)
+  claim identical(kept[..chosen.indexes().size], chosen.indexes().map(i => values[i]))
+
+  prove every j in 0..chosen.indexes().size { identical(kept[j], values[chosen.indexes()[j]]) } by {
+    unfold is_chosen_at(kept[j], values, chosen, 0, j)
+  }
+}
+
+// Each chosen element before `end` is at its place in `kept`, given a block's words.
+spec fn are_copied<T: Exact>(kept: [T], values: [T], chosen: [u64], end: Int) -> Bool {
+  every i in 0..min(end, values.size) {
+    if bit_at(chosen, i) {
+      ones_before(chosen, i) < min(kept.size, ones_before(chosen, end))
+        and identical(kept[ones_before(chosen, i)], values[i])
+    }
+  }
+}
+
+proof fn row_is_copied<T: Exact>(
+  before: [T],
+  kept: [T],
+  values: [T],
+  chosen: [u64],
+  number: Int,
+  part: Int,
+  row: u16,
+) {
+  spec first = number * 64 + part * 16
+  spec next = ones_before(chosen, first)
+
+  require 0 <= number < chosen.size, 0 <= part < 4, row == u16.wrap(chosen[number] >> (part * 16))
+  require before.size == kept.size, next + 16 <= kept.size, first + 16 <= values.size
+  require are_copied(before, values, chosen, first)
+  require every i in 0..next { identical(kept[i], before[i]) }
+  require every k in 0..16 {
+    if has_bit(row, k) {
+      0 <= ones_below(row, k) < 16 and identical(kept[next + ones_below(row, k)], values[first + k])
+    }
+  }
+
+  claim are_copied(kept, values, chosen, first + 16)
+  claim ones_before(chosen, first + 16) == next + row.count_ones() <= next + 16
+
+  prove every k in 0..16 { has_bit(row, k) == bit_at(chosen, first + k) }
+  prove every k in 0..17 { ones_before(chosen, first + k) == next + ones_below(row, k) } by {
+    if k > 0 { packed.ones_below_next(row, k - 1) }
+  }
+
+  packed.ones_grow(chosen, first, first + 16)
+  prove every i in first..first + 16 {
+    if bit_at(chosen, i) { ones_before(chosen, i) < ones_before(chosen, first + 16) }
+  } by {
+    packed.ones_grow(chosen, i, first + 16)
+  }
+}

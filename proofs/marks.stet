@@ -1,0 +1,68 @@
+part of marks
+
+proof fn Marks.counts_match_indexes(self, end: Int) {
+  spec found = range_list(0, end).filter(i => @is_marked(i))
+
+  require 0 <= end
+  decreases end
+
+  claim found.size == @count_before(end)
+  claim every j in 0..found.size {
+    0 <= found[j] < end and @is_marked(found[j]) and @count_before(found[j]) == j
+  }
+
+  if end > 0 {
+    @counts_match_indexes(end - 1)
+    prove found
+      == range_list(0, end - 1).filter(i => @is_marked(i))
+        + if @is_marked(end - 1) { [end - 1] } else { [] }
+  }
+}
+
+// Ties the counts in a block's own words to the indexes of the whole.
+internal proof fn Marks.indexes_in_block(self, block: Size) {
+  spec first = block * blocks.size
+  spec before = @count_before(first)
+  spec words = @block_words(block)
+
+  require block < blocks.count(@size)
+
+  claim @count_before(first + blocks.size) == before + ones_before(words, blocks.size)
+  claim every j in before..@count_before(first + blocks.size) {
+    j < @indexes().size
+      and 0 <= @indexes()[j] - first < blocks.size
+      and bit_at(words, @indexes()[j] - first)
+      and ones_before(words, @indexes()[j] - first) == j - before
+  } by {
+    @index_in_block(block, j)
+  }
+
+  packed.ones_in_part(@words, words, first, blocks.size)
+}
+
+proof fn Marks.index_in_block(self, block: Size, j: Int) {
+  spec first = block * blocks.size
+  spec words = @block_words(block)
+
+  require block < blocks.count(@size),
+    @count_before(first) <= j < @count_before(first + blocks.size)
+
+  claim j < @indexes().size
+    and 0 <= @indexes()[j] - first < blocks.size
+    and bit_at(words, @indexes()[j] - first)
+    and ones_before(words, @indexes()[j] - first) == j - @count_before(first)
+
+  if first + blocks.size <= @size {
+    packed.ones_grow(@words, first + blocks.size, @size)
+  } else {
+    packed.ones_stay(@words, @size, first + blocks.size)
+  }
+
+  @counts_match_indexes(@size)
+  unfold @indexes()
+  i = @indexes()[j]
+  prove @is_marked(i) and @count_before(i) == j
+  if i < first { packed.ones_grow(@words, i, first) }
+  if i >= first + blocks.size { packed.ones_grow(@words, first + blocks.size, i) }
+  packed.ones_in_part(@words, words, first, i - first)
+}
