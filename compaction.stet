@@ -10,11 +10,21 @@ import ./packed { bit_at, ones_before, ones_below }
 
 part proofs/compaction
 
+// The chosen elements, in order.
+pub spec fn chosen_values<T: Exact>(values: [T], chosen: Marks) -> [T] {
+  opaque
+
+  require values.size == chosen.size
+  claim result.size == chosen.indexes().size
+
+  chosen.indexes().map(i => values[i])
+}
+
 // Each block's place in the output is the count of what's chosen before it, so the blocks can then
 // be copied side by side.
 internal fn compact<T: Plain>(values: [T], chosen: Marks) -> List<T> {
   require values.size == chosen.size
-  claim identical(result, chosen.indexes().map(i => values[i]))
+  claim identical(result, chosen_values(values, chosen))
 
   bounds = chosen.block_bounds()
   total = bounds[bounds.size - 1]
@@ -31,33 +41,42 @@ internal fn compact<T: Plain>(values: [T], chosen: Marks) -> List<T> {
 // side by side, and that widens it for the next round.
 internal fn compact_in_place<T: Plain>(edit values: [T], chosen: Marks) -> Size {
   require values.size == chosen.size
+  claim result == chosen.indexes().size <= values.size
+  claim identical(values[..result], chosen_values(old values, chosen))
 
   bounds = chosen.block_bounds()
   var next = 0
   while next < bounds.size - 1 {
+    invariant 0 <= next < bounds.size and values.size == chosen.size
+    invariant are_moved(values, old values, chosen, 0, 0, bounds[next])
+    invariant are_same(values, old values, next * blocks.size, values.size)
+
+    spec before = values
     first = next * blocks.size
     end = bounds.partition_point(bound => bound <= first) - 1
     if end > next {
       values.edit_split(first, (edit front, edit rest) => {
-        // allow(slow-guard): it checks one bound for each block.
-        parallel.parts(edit front, bounds[next..end + 1], (k, edit part) => {
-          copy_chosen(rest.chunk_up_to(k, blocks.size), chosen.block_words(next + k), edit part)
-        })
+        copy_blocks(rest, chosen, bounds, next, end, edit front)
       })
 
+      proof round_is_copied(old values, before, values, before[first..], chosen, bounds, next, end)
       next = end
     } else {
       // This block's place overlaps the block itself. If they're the same, nothing has to move.
       (from, to) = (bounds[next], bounds[next + 1])
       if to < first + blocks.size {
         block = values.chunk_up_to(next, blocks.size).list()
-        copy_chosen(block, chosen.block_words(next), edit values[from..to])
+        copy_block(block, chosen, first, next, edit values[from..to])
+        proof round_is_copied(old values, before, values, block, chosen, bounds, next, next + 1)
+      } else {
+        proof nothing_is_dropped(old values, values, chosen, first + blocks.size)
       }
 
       next += 1
     }
   }
 
+  proof all_are_moved(values, old values, chosen)
   bounds[bounds.size - 1]
 }
 

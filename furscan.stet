@@ -58,7 +58,7 @@ pub fn scan_in_place_with<T: Plain>(
 // Returns the chosen elements, in order.
 pub fn compact<T: Plain>(values: [T], chosen: Marks) -> List<T> {
   require values.size == chosen.size
-  claim identical(result, chosen.indexes().map(i => values[i]))
+  claim identical(result, compaction.chosen_values(values, chosen))
 
   compaction.compact(values, chosen)
 }
@@ -67,6 +67,8 @@ pub fn compact<T: Plain>(values: [T], chosen: Marks) -> List<T> {
 // array, and so is much quicker than `compact`. The elements after those are to be ignored.
 pub fn compact_in_place<T: Plain>(edit values: [T], chosen: Marks) -> Size {
   require values.size == chosen.size
+  claim result == chosen.indexes().size <= values.size
+  claim identical(values[..result], compaction.chosen_values(old values, chosen))
 
   compaction.compact_in_place(edit values, chosen)
 }

@@ -48,10 +48,58 @@ proof fn block_is_copied<T: Exact>(
   }
 }
 
+// A round of `compact_in_place` takes the array from `before` to `after`, by copying the blocks in
+// `from..to` out of `source`.
+proof fn round_is_copied<T: Exact>(
+  original: [T],
+  before: [T],
+  after: [T],
+  source: [T],
+  chosen: Marks,
+  bounds: [Int],
+  from: Size,
+  to: Size,
+) {
+  spec first = from * blocks.size
+
+  require chosen.has_block_bounds(bounds), from < to < bounds.size
+  require original.size == chosen.size,
+    before.size == chosen.size,
+    after.size == chosen.size,
+    first + source.size <= chosen.size
+  require are_moved(before, original, chosen, 0, 0, bounds[from])
+  require are_same(before, original, first, chosen.size)
+  require identical(source, before[first..first + source.size])
+  require are_same(after, before, 0, bounds[from])
+  require are_moved(after, source, chosen, first, bounds[from], bounds[to])
+
+  claim are_moved(after, original, chosen, 0, 0, bounds[to])
+
+  prove every j in bounds[from]..bounds[to] { is_chosen_at(after[j], original, chosen, 0, j) } by {
+    unfold is_chosen_at(after[j], source, chosen, first, j)
+    unfold is_chosen_at(after[j], original, chosen, 0, j)
+  }
+}
+
+// If every element before `end` is chosen, each is in its place already.
+proof fn nothing_is_dropped<T: Exact>(original: [T], values: [T], chosen: Marks, end: Int) {
+  require original.size == chosen.size, values.size == chosen.size
+  require blocks.size <= end, chosen.count_before(end) == end
+  require are_same(values, original, end - blocks.size, values.size)
+  claim are_moved(values, original, chosen, 0, end - blocks.size, end)
+
+  chosen.all_are_marked(end)
+  prove every j in end - blocks.size..end { is_chosen_at(values[j], original, chosen, 0, j) } by {
+    unfold is_chosen_at(values[j], original, chosen, 0, j)
+  }
+}
+
 proof fn all_are_moved<T: Exact>(kept: [T], values: [T], chosen: Marks) {
   require values.size == chosen.size, are_moved(kept, values, chosen, 0, 0, chosen.indexes().size)
-  claim identical(kept[..chosen.indexes().size], chosen.indexes().map(i => values[i]))
+  claim identical(kept[..chosen.indexes().size], chosen_values(values, chosen))
+  claim if kept.size == chosen.indexes().size { identical(kept, chosen_values(values, chosen)) }
 
+  unfold chosen_values(values, chosen)
   prove every j in 0..chosen.indexes().size { identical(kept[j], values[chosen.indexes()[j]]) } by {
     unfold is_chosen_at(kept[j], values, chosen, 0, j)
   }

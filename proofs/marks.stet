@@ -19,6 +19,24 @@ proof fn Marks.counts_match_indexes(self, end: Int) {
   }
 }
 
+internal proof fn Marks.all_are_marked(self, end: Int) {
+  require 0 < end, @count_before(end) == end
+  claim end <= @indexes().size <= @size and every j in 0..end { @indexes()[j] == j }
+
+  prove @is_marked(end - 1)
+
+  packed.ones_grow(@words, end, @size)
+  @counts_match_indexes(@size)
+  unfold @indexes()
+  prove every j in 0..end { @indexes()[j] == j } by {
+    if @indexes()[j] <= end {
+      packed.ones_grow(@words, @indexes()[j], end)
+    } else {
+      packed.ones_grow(@words, end, @indexes()[j])
+    }
+  }
+}
+
 // Ties the counts in a block's own words to the indexes of the whole.
 internal proof fn Marks.indexes_in_block(self, block: Size) {
   spec first = block * blocks.size
