@@ -2,18 +2,77 @@
 
 import cpu/simd512
 import ./blocks
-import ./marks { Marks, Writer }
+import ./marks { Marks, Parts, Writer, is_written }
 
 // Marks the first element of each run.
 internal fn starts_of(lengths: [u32]) -> Marks {
   bounds = blocks.bounds(lengths.size, block => total_of(lengths.chunk_up_to(block, blocks.size)))
-  Marks.in_parts(bounds, (block, edit words) => {
-    mark_run_starts(lengths.chunk_up_to(block, blocks.size), bounds[block] % 64, edit words)
-  })
+  Marks.in_parts(bounds, Runs { lengths })
+}
+
+type Runs { lengths: [u32] }
+
+Runs is Parts {
+  spec fn count(self) -> Int { blocks.count(@lengths.size) }
+  spec fn size_of(self, block: Int) -> Int { offset(@in_block(block), @in_block(block).size) }
+
+  spec fn marks(self, block: Int, i: Int) -> Bool {
+    has_start_at(@in_block(block), 0, @in_block(block).size, i)
+  }
+
+  fn write(self, block: Size, from: Size, edit words: [u64]) -> u64 {
+    lengths = @lengths.chunk_up_to(block, blocks.size)
+    proof offsets_grow(lengths, 0, lengths.size)
+    mark_run_starts(lengths, from, edit words)
+  }
+}
+
+spec fn Runs.in_block(self, block: Int) -> [u32] {
+  if 0 <= block < blocks.count(@lengths.size) {
+    @lengths[block * blocks.size..min((block + 1) * blocks.size, @lengths.size)]
+  } else {
+    []
+  }
+}
+
+// Where run number `count` starts.
+pub spec fn offset(lengths: [u32], count: Int) -> Int {
+  require 0 <= count <= lengths.size
+  claim result >= 0
+  claim result == lengths[..count].sum()
+
+  if count == 0 { 0 } else { offset(lengths, count - 1) + lengths[count - 1] }
+}
+
+// Whether one of the runs in `from..to` starts at this element.
+pub spec fn has_start_at(lengths: [u32], from: Int, to: Int, index: Int) -> Bool {
+  require 0 <= from, to <= lengths.size
+
+  any run in from..to { offset(lengths, run) == index }
+}
+
+proof fn offsets_grow(lengths: [u32], from: Int, to: Int) {
+  require 0 <= from <= to <= lengths.size
+  decreases to
+  claim every run in from..=to { offset(lengths, run) <= offset(lengths, to) }
+  claim every run in from..=to { offset(lengths, from) <= offset(lengths, run) }
+
+  if from < to { offsets_grow(lengths, from, to - 1) }
+}
+
+// The writer began at bit `from`, and has marked the first `count` runs.
+spec fn has_written(writer: Writer, words: [u64], lengths: [u32], from: Int, count: Int) -> Bool {
+  0 <= count <= lengths.size
+    and writer.is_ready(words)
+    and writer.next == from + offset(lengths, count)
+    and every i in 0..(words.size + 1) * 64 {
+      writer.has(words, i) == has_start_at(lengths, 0, count, i - from)
+    }
 }
 
 simd fn total_of(lengths: [u32]) -> Int {
   require lengths.size <= blocks.size
+  claim result == offset(lengths, lengths.size)
 
   simd512.enable()
   var total = 0
@@ -24,25 +83,70 @@ simd fn total_of(lengths: [u32]) -> Int {
 // Marks runs that begin at bit `from`, and returns the marks for the word after `words`. An empty
 // run needs no test, since it marks the same element as the run after it.
 simd fn mark_run_starts(lengths: [u32], from: Size, edit words: [u64]) -> u64 {
+  proved require from < 64 and words.size == (from + offset(lengths, lengths.size)) / 64
+  proved require every n in 0..words.size { words[n] == 0 }
+  claim every i in 0..(words.size + 1) * 64 {
+    is_written(words, result, i) == has_start_at(lengths, 0, lengths.size, i - from)
+  }
+
   var writer = Writer { next: from }
+  proof offsets_grow(lengths, 0, lengths.size)
   for group in 0..lengths.size / 8 {
+    invariant has_written(writer, words, lengths, from, group * 8)
+
     lengths.prefetch(group * 8 + 512)
-    eight = lengths.chunk(group, 8)
+    (marks, total) = mark_eight(lengths, group)
 
-    // Eight short runs are written at once. The shift only wraps if they're too long for that.
-    var marks: u64 = 0, total = 0
-    for k in 0..8 {
-      marks |= u64(1) << (total % 64)
-      total += eight[k]
-    }
-
+    // Eight short runs are written at once.
     if total < 64 {
+      proof offsets_grow(lengths, group * 8, group * 8 + 8)
       writer.append(marks, total, edit words)
     } else {
-      for length in eight { writer.append(1, length, edit words) }
+      for k, length in lengths.chunk(group, 8) {
+        invariant has_written(writer, words, lengths, from, group * 8 + k)
+
+        writer.append(1, length, edit words)
+      }
     }
   }
 
-  for length in lengths.last_items(lengths.size % 8) { writer.append(1, length, edit words) }
+  for k, length in lengths.last_items(lengths.size % 8) {
+    invariant has_written(writer, words, lengths, from, lengths.size / 8 * 8 + k)
+
+    writer.append(1, length, edit words)
+  }
+
   writer.word
+}
+
+// Returns the marks for a group of eight runs, and their total length. The marks are only right if
+// that's less than 64, since the shift wraps.
+inline fn mark_eight(lengths: [u32], group: Size) -> (u64, Int) {
+  spec first = group * 8
+
+  require group < lengths.size / 8
+  claim result.1 == offset(lengths, first + 8) - offset(lengths, first)
+  claim if result.1 < 64 {
+    every index: Int {
+      has_bit(result.0, index - offset(lengths, first))
+        == has_start_at(lengths, first, first + 8, index)
+    }
+  }
+
+  eight = lengths.chunk(group, 8)
+  var marks: u64 = 0, total = 0
+  for k in 0..8 {
+    invariant 0 <= total == offset(lengths, first + k) - offset(lengths, first)
+    invariant if total < 64 {
+      every index: Int {
+        has_bit(marks, index - offset(lengths, first))
+          == has_start_at(lengths, first, first + k, index)
+      }
+    }
+
+    marks |= u64(1) << (total % 64)
+    total += eight[k]
+  }
+
+  (marks, total)
 }
