@@ -96,6 +96,14 @@ pub spec fn Marks.is_marked(self, index: Int) -> Bool {
 // How many elements are marked before this index. That's where compaction puts a chosen element.
 pub spec fn Marks.count_before(self, index: Int) -> Int { ones_before(@words, index) }
 
+// The last marked element up to and including this one, or 0 if there's none.
+pub spec fn Marks.last_up_to(self, index: Int) -> Int {
+  claim 0 <= result <= max(index, 0) and (result == 0 or @is_marked(result))
+  claim every later in result + 1..index + 1 { not @is_marked(later) }
+
+  packed.last_one(@words, index)
+}
+
 // The indexes of the marked elements, in order.
 pub spec fn Marks.indexes(self) -> [Int] {
   opaque

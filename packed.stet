@@ -12,7 +12,15 @@ pub spec fn ones_before(words: [u64], end: Int) -> Int {
   if end <= 0 { 0 } else { ones_before(words, end - 1) + Int(bit_at(words, end - 1)) }
 }
 
-// The same for one word, in the terms that the processor counts in.
+// The last bit that's set, up to and including bit i, or 0 if there's none.
+pub spec fn last_one(words: [u64], i: Int) -> Int {
+  claim 0 <= result <= max(i, 0) and (result == 0 or bit_at(words, result))
+  claim every later in result + 1..i + 1 { not bit_at(words, later) }
+
+  if i <= 0 { 0 } else if bit_at(words, i) { i } else { last_one(words, i - 1) }
+}
+
+// How many of a word's bits below `bit` are set, as the processor counts them.
 pub spec fn ones_below(word: u64, bit: Int) -> Int {
   require 0 <= bit <= 64
 

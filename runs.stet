@@ -2,12 +2,28 @@
 
 import cpu/simd512
 import ./blocks
-import ./marks { Marks, Parts, Writer, is_written }
+import ./marks { Marks, Parts, Writer, is_marked_by, is_written }
+
+part proofs/runs
 
 // Marks the first element of each run.
 internal fn starts_of(lengths: [u32]) -> Marks {
+  claim result.size == offset(lengths, lengths.size)
+  claim every i in 0..result.size {
+    result.is_marked(i) == has_start_at(lengths, 0, lengths.size, i)
+  }
+
+  runs = Runs { lengths }
   bounds = blocks.bounds(lengths.size, block => total_of(lengths.chunk_up_to(block, blocks.size)))
-  Marks.in_parts(bounds, Runs { lengths })
+  proof bounds_are_offsets(runs, bounds, runs.count())
+  starts = Marks.in_parts(bounds, runs)
+  prove every i in 0..starts.size {
+    starts.is_marked(i) == has_start_at(lengths, 0, lengths.size, i)
+  } by {
+    blocks_start_together(runs, bounds, i)
+  }
+
+  starts
 }
 
 type Runs { lengths: [u32] }
@@ -49,25 +65,6 @@ pub spec fn has_start_at(lengths: [u32], from: Int, to: Int, index: Int) -> Bool
   require 0 <= from, to <= lengths.size
 
   any run in from..to { offset(lengths, run) == index }
-}
-
-proof fn offsets_grow(lengths: [u32], from: Int, to: Int) {
-  require 0 <= from <= to <= lengths.size
-  decreases to
-  claim every run in from..=to { offset(lengths, run) <= offset(lengths, to) }
-  claim every run in from..=to { offset(lengths, from) <= offset(lengths, run) }
-
-  if from < to { offsets_grow(lengths, from, to - 1) }
-}
-
-// The writer began at bit `from`, and has marked the first `count` runs.
-spec fn has_written(writer: Writer, words: [u64], lengths: [u32], from: Int, count: Int) -> Bool {
-  0 <= count <= lengths.size
-    and writer.is_ready(words)
-    and writer.next == from + offset(lengths, count)
-    and every i in 0..(words.size + 1) * 64 {
-      writer.has(words, i) == has_start_at(lengths, 0, count, i - from)
-    }
 }
 
 simd fn total_of(lengths: [u32]) -> Int {

@@ -3,11 +3,16 @@
 import ./marks { Marks }
 import ./runs
 
+part proofs/strands
+
 // Every element belongs to a strand, so the first is always a start.
 pub type Strands { pub readonly starts: Marks }
   claim @starts.size == 0 or @starts.has(0)
 
 Strands is Equal
+
+// The first element of the strand that this element is in.
+pub spec fn Strands.start_of(self, index: Int) -> Int { @starts.last_up_to(index) }
 
 // Starts a strand at each marked element, and at the first element whether or not it's marked.
 pub fn Strands.of_starts(take starts: Marks) -> Strands {
@@ -20,19 +25,49 @@ pub fn Strands.of_starts(take starts: Marks) -> Strands {
 
 // Lays strands of these lengths end to end. One of length 0 has no element to mark, so it's left
 // out, and isn't counted.
-pub fn Strands.of_lengths(lengths: [u32]) -> Strands { Strands.of_starts(runs.starts_of(lengths)) }
+pub fn Strands.of_lengths(lengths: [u32]) -> Strands {
+  claim result.size() == lengths.sum()
+  claim every k in 0..lengths.size {
+    every i in lengths[..k].sum()..lengths[..k + 1].sum() {
+      result.start_of(i) == lengths[..k].sum()
+    }
+  }
+
+  strands = Strands.of_starts(runs.starts_of(lengths))
+  proof runs_are_strands(lengths, strands)
+  strands
+}
 
 // Returns the number of elements in all the strands together.
 pub fn Strands.size(self) -> Size { @starts.size }
 
 // Returns the number of strands.
-pub fn Strands.count(self) -> Int { @starts.count() }
+pub fn Strands.count(self) -> Int {
+  claim result == @starts.indexes().size
+
+  @starts.count()
+}
 
 // Returns the layout of the chosen elements once they're compacted. A strand starts at its first
 // chosen element, and disappears if it has none. Compacting the starts like any other array would
 // instead join a strand that lost its root to the one before.
 pub fn Strands.compact(self, chosen: Marks) -> Strands {
-  require chosen.size == @size()
+  spec survivors = chosen.indexes()
 
-  Strands.of_starts(@starts.moved_to_chosen(chosen))
+  require chosen.size == @size()
+  claim result.size() == survivors.size
+
+  // A survivor starts a strand just if it came from another strand than the survivor before it.
+  claim every j in 1..survivors.size {
+    result.starts.has(j) == (@start_of(survivors[j]) != @start_of(survivors[j - 1]))
+  }
+
+  // So no strand of the result mixes two of the old ones.
+  claim every j in 0..survivors.size {
+    @start_of(survivors[result.start_of(j)]) == @start_of(survivors[j])
+  }
+
+  trimmed = Strands.of_starts(@starts.moved_to_chosen(chosen))
+  proof survivors_keep_their_strands(self, chosen, trimmed, survivors.size)
+  trimmed
 }

@@ -19,6 +19,32 @@ proof fn Marks.counts_match_indexes(self, end: Int) {
   }
 }
 
+// The elements that have j chosen before them are those after chosen number j - 1, up to number j.
+internal proof fn Marks.counts_between_indexes(self, j: Int, i: Int) {
+  require 0 < j < @indexes().size, 0 <= i
+  claim @indexes()[j - 1] < @indexes()[j]
+  claim (@count_before(i) == j) == (@indexes()[j - 1] < i <= @indexes()[j])
+
+  @counts_match_indexes(@size)
+  unfold @indexes()
+  earlier = @indexes()[j - 1]
+  later = @indexes()[j]
+  prove @count_before(earlier) == j - 1 and @count_before(earlier + 1) == j
+  prove @count_before(later) == j and @count_before(later + 1) == j + 1
+  if later <= earlier { packed.ones_grow(@words, later, earlier) }
+  if i <= earlier {
+    packed.ones_grow(@words, i, earlier)
+  } else {
+    packed.ones_grow(@words, earlier + 1, i)
+  }
+
+  if i <= later {
+    packed.ones_grow(@words, i, later)
+  } else {
+    packed.ones_grow(@words, later + 1, i)
+  }
+}
+
 internal proof fn Marks.all_are_marked(self, end: Int) {
   require 0 < end, @count_before(end) == end
   claim end <= @indexes().size <= @size and every j in 0..end { @indexes()[j] == j }

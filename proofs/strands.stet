@@ -1,0 +1,69 @@
+part of strands
+
+proof fn runs_are_strands(lengths: [u32], strands: Strands) {
+  require strands.size() == runs.offset(lengths, lengths.size)
+  require every i in 0..strands.size() {
+    strands.starts.is_marked(i) == (i == 0 or runs.has_start_at(lengths, 0, lengths.size, i))
+  }
+
+  claim every k in 0..lengths.size {
+    every i in lengths[..k].sum()..lengths[..k + 1].sum() {
+      strands.start_of(i) == lengths[..k].sum()
+    }
+  } by {
+    start = runs.offset(lengths, k)
+    prove start <= i < runs.offset(lengths, k + 1)
+    runs.offsets_grow(lengths, 0, k)
+    runs.offsets_grow(lengths, k + 1, lengths.size)
+    prove strands.starts.is_marked(start)
+    prove every later in start + 1..i + 1 { not strands.starts.is_marked(later) }
+  }
+}
+
+// The claims of `Strands.compact`, for the first `count` survivors.
+proof fn survivors_keep_their_strands(
+  strands: Strands,
+  chosen: Marks,
+  trimmed: Strands,
+  count: Int,
+) {
+  spec survivors = chosen.indexes()
+
+  require chosen.size == strands.size(), 0 <= count <= trimmed.size() == survivors.size
+  require every j in 1..trimmed.size() {
+    trimmed.starts.is_marked(j)
+      == any i in 0..chosen.size { strands.starts.is_marked(i) and chosen.count_before(i) == j }
+  }
+
+  decreases count
+
+  claim every j in 1..count {
+    trimmed.starts.is_marked(j)
+      == (strands.start_of(survivors[j]) != strands.start_of(survivors[j - 1]))
+  }
+
+  claim every j in 0..count {
+    strands.start_of(survivors[trimmed.start_of(j)]) == strands.start_of(survivors[j])
+  }
+
+  if count > 0 {
+    survivors_keep_their_strands(strands, chosen, trimmed, count - 1)
+  }
+
+  if count > 1 {
+    last = count - 1
+    prove every i in 0..chosen.size {
+      (chosen.count_before(i) == last) == (survivors[last - 1] < i <= survivors[last])
+    } by {
+      chosen.counts_between_indexes(last, i)
+    }
+
+    chosen.counts_between_indexes(last, 0)
+    prove trimmed.starts.is_marked(last)
+      == (strands.start_of(survivors[last]) > survivors[last - 1])
+    prove trimmed.starts.is_marked(last)
+      == (strands.start_of(survivors[last]) != strands.start_of(survivors[last - 1]))
+    prove trimmed.start_of(last)
+      == if trimmed.starts.is_marked(last) { last } else { trimmed.start_of(last - 1) }
+  }
+}
