@@ -11,6 +11,10 @@
 
 import cpu/simd512
 import ./blocks
+import ./order { run_sum }
+import ./packed { bit_at, last_one }
+
+part proofs/tree
 
 const row_size = 16
 
@@ -89,6 +93,19 @@ inline fn starts_in_row(starts: [u64], number: Size) -> u16 {
   u16.wrap(starts[number / 4] >> (number % 4 * row_size)) | u16(number == 0)
 }
 
+// How far back each lane looks, at each level of a row's tree. First up, to the nodes of 2, 4, 8
+// and 16 leaves. Each is kept in the lane of its last leaf.
+const up_to_2: [u8; row_size] = [0, 1, 0, 1, 0, 1, 0, 1, 0, 1, 0, 1, 0, 1, 0, 1]
+const up_to_4: [u8; row_size] = [0, 0, 0, 2, 0, 0, 0, 2, 0, 0, 0, 2, 0, 0, 0, 2]
+const up_to_8: [u8; row_size] = [0, 0, 0, 0, 0, 0, 0, 4, 0, 0, 0, 0, 0, 0, 0, 4]
+const up_to_16: [u8; row_size] = [0, 0, 0, 0, 0, 0, 0, 0, 0, 0, 0, 0, 0, 0, 0, 8]
+
+// Then down, starting with the left edge, whose nodes follow on from the row before.
+const down_left_edge: [u8; row_size] = [1, 2, 0, 4, 0, 0, 0, 8, 0, 0, 0, 0, 0, 0, 0, 0]
+const down_by_4: [u8; row_size] = [0, 0, 0, 0, 0, 0, 0, 0, 0, 0, 0, 4, 0, 0, 0, 0]
+const down_by_2: [u8; row_size] = [0, 0, 0, 0, 0, 2, 0, 0, 0, 2, 0, 0, 0, 2, 0, 0]
+const down_by_1: [u8; row_size] = [0, 0, 1, 0, 1, 0, 1, 0, 1, 0, 1, 0, 1, 0, 1, 0]
+
 // Returns a row's finished sums and its root, given the finished sum just before it. The last sum
 // is left as the root, which is only finished if the row has a start.
 inline fn sweep_row<T: Plain>(
@@ -97,20 +114,20 @@ inline fn sweep_row<T: Plain>(
   before: T,
   add: pure fn(T, T) -> T,
 ) -> ([T; row_size], T) {
-  // Up, to the nodes of 2, 4, 8 and 16 leaves. Each is kept in the lane of its last leaf.
-  var row = leaves
-  row = add_back(row, starts, [0, 1, 0, 1, 0, 1, 0, 1, 0, 1, 0, 1, 0, 1, 0, 1], before, add)
-  row = add_back(row, starts, [0, 0, 0, 2, 0, 0, 0, 2, 0, 0, 0, 2, 0, 0, 0, 2], before, add)
-  row = add_back(row, starts, [0, 0, 0, 0, 0, 0, 0, 4, 0, 0, 0, 0, 0, 0, 0, 4], before, add)
-  row = add_back(row, starts, [0, 0, 0, 0, 0, 0, 0, 0, 0, 0, 0, 0, 0, 0, 0, 8], before, add)
-  root = row[row_size - 1]
+  claim is_swept(result.0, result.1, leaves, starts, before, add)
 
-  // Down, starting with the left edge, whose nodes follow on from the row before.
-  row = add_back(row, starts, [1, 2, 0, 4, 0, 0, 0, 8, 0, 0, 0, 0, 0, 0, 0, 0], before, add)
-  row = add_back(row, starts, [0, 0, 0, 0, 0, 0, 0, 0, 0, 0, 0, 4, 0, 0, 0, 0], before, add)
-  row = add_back(row, starts, [0, 0, 0, 0, 0, 2, 0, 0, 0, 2, 0, 0, 0, 2, 0, 0], before, add)
-  row = add_back(row, starts, [0, 0, 1, 0, 1, 0, 1, 0, 1, 0, 1, 0, 1, 0, 1, 0], before, add)
-  (row, root)
+  twos = add_back(leaves, starts, up_to_2, before, add)
+  fours = add_back(twos, starts, up_to_4, before, add)
+  eights = add_back(fours, starts, up_to_8, before, add)
+  nodes = add_back(eights, starts, up_to_16, before, add)
+  proof sweeps_up(leaves, twos, fours, eights, nodes, starts, before, add)
+
+  edge = add_back(nodes, starts, down_left_edge, before, add)
+  fourths = add_back(edge, starts, down_by_4, before, add)
+  seconds = add_back(fourths, starts, down_by_2, before, add)
+  sums = add_back(seconds, starts, down_by_1, before, add)
+  proof sweeps_down(leaves, nodes, edge, fourths, seconds, sums, starts, before, add)
+  (sums, nodes[row_size - 1])
 }
 
 // Adds to each lane the one that's its distance back, unless a start parts them or the distance
@@ -122,17 +139,29 @@ inline fn add_back<T: Plain>(
   before: T,
   add: pure fn(T, T) -> T,
 ) -> [T; row_size] {
+  proved require every k in 0..row_size { distances[k] <= k + 1 }
+  claim is_added_back(result, row, starts, distances, before, add)
+
   // An idle lane tests a bit that's always set, so that every lane runs the same code.
   idle: u32 = 1 << row_size
   var next = row
   for k in 0..row_size {
+    invariant every j in 0..row_size {
+      identical(
+        next[j],
+        if j < k { lane_added_back(row, starts, j, distances[j], before, add) } else { row[j] },
+      )
+    }
+
     from = k - Int(distances[k])
+    proof if from < k { mask_finds_starts(starts, k, from) }
     between = if from == k { idle } else { (u32(2) << k) - (u32(1) << (from + 1)) }
     if (u32(starts) | idle) & between == 0 {
       next[k] = add(if from < 0 { before } else { row[from] }, row[k])
     }
   }
 
+  proof unfold is_added_back(next, row, starts, distances, before, add)
   next
 }
 
