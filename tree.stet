@@ -18,13 +18,27 @@ part proofs/tree
 
 const row_size = 16
 
+// The first `count` sums of a block are each the sum of its strand so far, within that block.
+internal spec fn are_summed<T: Plain>(
+  sums: [T],
+  values: [T],
+  starts: [u64],
+  count: Int,
+  add: fn(T, T) -> T,
+) -> Bool {
+  sums.size == values.size and count <= values.size and every i in 0..count {
+    identical(sums[i], run_sum(values, last_one(starts, i), i + 1, add))
+  }
+}
+
 // Replaces each value by the sum of its strand up to there, as far back as `values` goes. What's
 // added to what depends only on `starts`, which has a bit for each element.
 internal simd fn scan_in_place<T: Plain>(edit values: [T], starts: [u64], add: pure fn(T, T) -> T) {
   require 0 < values.size <= blocks.size, starts.size == (values.size + 63) / 64
+  claim are_summed(values, old values, starts, values.size, add)
 
   simd512.enable()
-  sweep_rows(edit values, starts, (sums, i) => sums[i], _ => {}, add)
+  sweep_rows(edit values, none, starts, add)
 }
 
 // The same, but leaves the values as they are.
@@ -36,41 +50,58 @@ internal simd fn scan_into<T: Plain>(
 ) {
   require 0 < values.size <= blocks.size, starts.size == (values.size + 63) / 64
   require sums.size == values.size
+  claim are_summed(sums, values, starts, values.size, add)
 
   simd512.enable()
-  sweep_rows(edit sums, starts, (_, i) => values[i], i => values.prefetch(i), add)
+  sweep_rows(edit sums, values, starts, add)
 }
 
-// `value_at` is lent the sums so that a scan in place can read from them. `prefetch` is told of a
-// value that will be read soon, which may be past the end.
+// Scans `source` into `sums`, or if there's none, scans `sums` in place.
 inline fn sweep_rows<T: Plain>(
   edit sums: [T],
+  source: [T]?,
   starts: [u64],
-  value_at: pure fn([T], Int) -> T,
-  prefetch: pure fn(Int),
   add: pure fn(T, T) -> T,
 ) {
+  spec values = source else old sums
+
   require 0 < sums.size <= blocks.size, starts.size == (sums.size + 63) / 64
+  require (source else sums).size == sums.size
+  claim are_summed(sums, values, starts, sums.size, add)
 
   rows = sums.size / row_size
-  var before = value_at(sums, 0), upper = UpperLevels.new(before)
+  var before = (source else sums)[0], upper = UpperLevels.new(before)
   for number in 0..rows {
+    invariant are_summed(sums, values, starts, number * row_size, add)
+    invariant every i in number * row_size..sums.size { identical(sums[i], (old sums)[i]) }
+    invariant is_carried(before, upper, values, starts, number, add)
+
     first = number * row_size
-    prefetch(first + blocks.lookahead)
+    if source is some(unread) { unread.prefetch(first + blocks.lookahead) }
 
     // A row of wide elements covers several cache lines.
     for k in 0..row_size by 4 { sums.prefetch(first + blocks.lookahead + k) }
 
     var row = [before; row_size]
-    for k in 0..row_size { row[k] = value_at(sums, first + k) }
+    for k in 0..row_size { row[k] = (source else sums)[first + k] }
     row_starts = starts_in_row(starts, number)
     (swept, total) = sweep_row(row, row_starts, before, add)
+    proof row_is_summed(
+      swept, total, row, row_starts, before, upper, values, starts, number, row_size, add,
+    )
     for k in 0..row_size { sums[first + k] = swept[k] }
 
     if row_starts != 0 {
       before = total
     } else {
-      before = upper.finish_row(number, before, total, add)
+      before = upper.finish_row(
+        number,
+        before,
+        total,
+        add,
+        proof_only(values),
+        proof_only(last_one(starts, first - 1)),
+      )
       sums[first + row_size - 1] = before
     }
   }
@@ -79,9 +110,12 @@ inline fn sweep_rows<T: Plain>(
   (first, left) = (rows * row_size, sums.size % row_size)
   if left > 0 {
     var row = [before; row_size]
-    for k in 0..left { row[k] = value_at(sums, first + k) }
-    padding = u16.max_value() <<% left
-    (swept, _) = sweep_row(row, starts_in_row(starts, rows) | padding, before, add)
+    for k in 0..left { row[k] = (source else sums)[first + k] }
+    row_starts = starts_in_row(starts, rows) | (u16.max_value() <<% left)
+    (swept, _total) = sweep_row(row, row_starts, before, add)
+    proof row_is_summed(
+      swept, _total, row, row_starts, before, upper, values, starts, rows, left, add,
+    )
     for k in 0..left { sums[first + k] = swept[k] }
   }
 }
@@ -89,6 +123,7 @@ inline fn sweep_rows<T: Plain>(
 // The block's first element counts as a start, since its tree reaches back no further.
 inline fn starts_in_row(starts: [u64], number: Size) -> u16 {
   require number / 4 < starts.size
+  claim are_row_starts(result, starts, number, row_size)
 
   u16.wrap(starts[number / 4] >> (number % 4 * row_size)) | u16(number == 0)
 }
@@ -180,6 +215,8 @@ data UpperLevels<T: Plain> {
 }
 
 fn UpperLevels.new(filler: T) -> UpperLevels<T> {
+  claim result.last_row == 0
+
   UpperLevels { nodes: [filler; levels], sums: [filler; levels] }
 }
 
@@ -191,8 +228,17 @@ fn UpperLevels.finish_row(
   before: T,
   root: T,
   add: pure fn(T, T) -> T,
+  values: ProofOnly<List<T>>,
+  start: ProofOnly<Int>,
 ) -> T {
+  spec end = (rows_before + 1) * row_size
+
   require 0 < rows_before < blocks.size / row_size
+  proved require end <= values.size and @can_go_on(before, values, start, rows_before, add)
+  proved require 0 <= start < end - row_size
+    and identical(root, run_sum(values, end - row_size, end, add))
+  claim @last_row == rows_before + 1 and @has_tree(values, start, rows_before + 1, add)
+  claim identical(result, run_sum(values, start, end, add))
 
   // If the row before had a start, then every node that ends there is just the strand so far.
   if @last_row != rows_before {
@@ -201,16 +247,25 @@ fn UpperLevels.finish_row(
     @sums[rows_before.trailing_zeros()] = before
   }
 
+  proof tree_goes_on(old self, self, before, values, start, rows_before, add)
   row = rows_before + 1
   top = row.trailing_zeros()
   var node = root
   for level in 0..top {
+    invariant identical(node, node_sum(values, start, row, level, add))
+
+    proof node_grows(self, values, start, row, level, add)
     if row - (1 << level) < @start_row { break }
     node = add(@nodes[level], node)
   }
 
+  prove identical(node, node_sum(values, start, row, top, add))
+  proof sum_grows(self, values, start, row, add)
+  spec unfinished = self
+
   earlier = row - (1 << top)
   sum = if earlier < @start_row { node } else { add(@sums[earlier.trailing_zeros()], node) }
   (@nodes[top], @sums[top], @last_row) = (node, sum, row)
+  proof tree_grows(unfinished, self, values, start, row, add)
   sum
 }

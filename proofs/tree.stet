@@ -265,3 +265,386 @@ proof fn sweeps_down<T: Plain>(
   unfold is_swept(sums, nodes[row_size - 1], leaves, starts, before, add)
   prove every k in 0..row_size - 1 { after_down_by_1[k] == k + 2 }
 }
+
+// `row_starts` has the starts of the first `count` lanes of a row.
+spec fn are_row_starts(row_starts: u16, starts: [u64], number: Int, count: Int) -> Bool {
+  every k in 0..count {
+    has_bit(row_starts, k) == (number * row_size + k == 0 or bit_at(starts, number * row_size + k))
+  }
+}
+
+// What `sweep_rows` carries from one row to the next.
+spec fn is_carried<T: Plain>(
+  before: T,
+  upper: UpperLevels<T>,
+  values: [T],
+  starts: [u64],
+  rows: Int,
+  add: fn(T, T) -> T,
+) -> Bool {
+  upper.last_row <= rows
+    and (rows <= 0
+      or upper.can_go_on(before, values, last_one(starts, rows * row_size - 1), rows, add))
+}
+
+// A row's lanes group as they would anywhere else in the block.
+proof fn lanes_are_a_run<T: Plain>(
+  leaves: [T; row_size],
+  before: T,
+  values: [T],
+  number: Size,
+  from: Int,
+  to: Int,
+  add: fn(T, T) -> T,
+) {
+  spec first = number * row_size
+
+  require 0 <= from < to <= row_size, first + to <= values.size <= blocks.size
+  require every k in 0..to { identical(leaves[k], values[first + k]) }
+  decreases to - from
+
+  claim identical(
+    row_sum(leaves, before, from, to, add),
+    run_sum(values, first + from, first + to, add),
+  )
+
+  unfold row_sum(leaves, before, from, to, add)
+  if to - from == 1 {
+    order.is_one_element(values, first + from, add)
+  } else {
+    steps_repeat(number, to, to - from, to - from)
+    order.is_cut_in_block(values, first + from, first + to, add)
+    lanes_are_a_run(leaves, before, values, number, from, to - order.step(to, to - from), add)
+    lanes_are_a_run(leaves, before, values, number, to - order.step(to, to - from), to, add)
+  }
+}
+
+proof fn steps_repeat(number: Size, to: Int, size: Int, other_size: Int) {
+  require 0 < to <= row_size
+  require size == other_size <= row_size or (to < row_size and to < size and to < other_size)
+  claim order.step(number * row_size + to, size) == order.step(to, other_size)
+}
+
+// And so do those that go on with a strand from an earlier row.
+proof fn lanes_go_on<T: Plain>(
+  leaves: [T; row_size],
+  before: T,
+  values: [T],
+  number: Size,
+  start: Int,
+  to: Int,
+  add: fn(T, T) -> T,
+) {
+  spec first = number * row_size
+
+  require 0 <= start < first, 0 <= to < row_size, first + to <= values.size <= blocks.size
+  require every k in 0..to { identical(leaves[k], values[first + k]) }
+  require identical(before, run_sum(values, start, first, add))
+  decreases to
+
+  claim identical(row_sum(leaves, before, -1, to, add), run_sum(values, start, first + to, add))
+
+  unfold row_sum(leaves, before, -1, to, add)
+  if to > 0 {
+    steps_repeat(number, to, first + to - start, to + 1)
+    order.is_cut_in_block(values, start, first + to, add)
+    lanes_go_on(leaves, before, values, number, start, to - order.step(to, to + 1), add)
+    lanes_are_a_run(leaves, before, values, number, to - order.step(to, to + 1), to, add)
+  }
+}
+
+proof fn lane_finds_start(row_starts: u16, starts: [u64], number: Size, k: Int) {
+  spec first = number * row_size
+
+  require 0 <= k < row_size, are_row_starts(row_starts, starts, number, k + 1)
+  decreases k
+
+  claim if start_lane(row_starts, k) < 0 {
+    number > 0 and last_one(starts, first + k) == last_one(starts, first - 1)
+  } else {
+    last_one(starts, first + k) == first + start_lane(row_starts, k)
+  }
+
+  if k > 0 { lane_finds_start(row_starts, starts, number, k - 1) }
+}
+
+// What the first `count` lanes of a swept row mean for the block.
+proof fn row_is_summed<T: Plain>(
+  swept: [T; row_size],
+  root: T,
+  leaves: [T; row_size],
+  row_starts: u16,
+  before: T,
+  upper: UpperLevels<T>,
+  values: [T],
+  starts: [u64],
+  number: Size,
+  count: Int,
+  add: fn(T, T) -> T,
+) {
+  spec first = number * row_size
+  spec end = first + row_size
+
+  require 0 < count <= row_size, first + count <= values.size <= blocks.size
+  require every k in 0..count { identical(leaves[k], values[first + k]) }
+  require are_row_starts(row_starts, starts, number, count)
+  require is_carried(before, upper, values, starts, number, add)
+  require is_swept(swept, root, leaves, row_starts, before, add)
+
+  claim every i in first..first + min(count, row_size - 1) {
+    identical(swept[i - first], run_sum(values, last_one(starts, i), i + 1, add))
+  } by {
+    lane_finds_start(row_starts, starts, number, i - first)
+    if start_lane(row_starts, i - first) < 0 {
+      lanes_go_on(leaves, before, values, number, last_one(starts, first - 1), i - first + 1, add)
+    } else {
+      lanes_are_a_run(
+        leaves,
+        before,
+        values,
+        number,
+        start_lane(row_starts, i - first),
+        i - first + 1,
+        add,
+      )
+    }
+  }
+
+  claim if count == row_size and row_starts != 0 {
+    last_one(starts, end - 1) >= first
+      and identical(root, run_sum(values, last_one(starts, end - 1), end, add))
+      and identical(swept[row_size - 1], root)
+  }
+
+  claim if count == row_size and row_starts == 0 {
+    number > 0
+      and last_one(starts, end - 1) == last_one(starts, first - 1)
+      and identical(root, run_sum(values, first, end, add))
+  }
+
+  unfold is_swept(swept, root, leaves, row_starts, before, add)
+  if count == row_size {
+    lane_finds_start(row_starts, starts, number, row_size - 1)
+    prove (row_starts == 0) == every k in 0..16 { not has_bit(row_starts, k) } by bits
+    lanes_are_a_run(
+      leaves,
+      before,
+      values,
+      number,
+      max(start_lane(row_starts, row_size - 1), 0),
+      row_size,
+      add,
+    )
+  }
+}
+
+// The node at this level that ends with this row, for a strand that begins at element `start`.
+spec fn node_sum<T: Plain>(values: [T], start: Int, row: Int, level: Int, add: fn(T, T) -> T) -> T {
+  require 0 <= start < row * row_size <= values.size, 0 <= level
+
+  run_sum(values, max(start, (row - (1 << level)) * row_size), row * row_size, add)
+}
+
+// Whether no later row, up to the last, has ended a node that's as high as this row's.
+spec fn is_latest(row: Int, last: Int) -> Bool {
+  opaque
+
+  claim if result { 0 < row <= last <= 256 }
+
+  0 < row <= last <= 256 and last - row < 1 << row.trailing_zeros()
+}
+
+spec fn UpperLevels.has_row(self, values: [T], start: Int, row: Int, add: fn(T, T) -> T) -> Bool {
+  0 <= start < row * row_size <= values.size <= blocks.size
+    and row.trailing_zeros() < levels
+    and identical(
+      @nodes[row.trailing_zeros()],
+      node_sum(values, start, row, row.trailing_zeros(), add),
+    )
+    and identical(@sums[row.trailing_zeros()], run_sum(values, start, row * row_size, add))
+}
+
+// The levels have all that's still needed of the strand that begins at `start`.
+spec fn UpperLevels.has_tree(self, values: [T], start: Int, rows: Int, add: fn(T, T) -> T) -> Bool {
+  opaque
+
+  @start_row == start / row_size + 1 and every row in @start_row..rows + 1 {
+    if is_latest(row, rows) { @has_row(values, start, row, add) }
+  }
+}
+
+// `before` is the strand so far, and either it began in the last row or the levels have its tree.
+spec fn UpperLevels.can_go_on(
+  self,
+  before: T,
+  values: [T],
+  start: Int,
+  rows: Int,
+  add: fn(T, T) -> T,
+) -> Bool {
+  0 <= start < rows * row_size <= values.size <= blocks.size
+    and identical(before, run_sum(values, start, rows * row_size, add))
+    and if @last_row == rows {
+      @has_tree(values, start, rows, add)
+    } else {
+      start >= (rows - 1) * row_size
+    }
+}
+
+proof fn tree_goes_on<T: Plain>(
+  earlier: UpperLevels<T>,
+  upper: UpperLevels<T>,
+  before: T,
+  values: [T],
+  start: Int,
+  rows: Int,
+  add: fn(T, T) -> T,
+) {
+  require earlier.can_go_on(before, values, start, rows, add)
+  require if earlier.last_row == rows {
+    identical(upper, earlier)
+  } else {
+    upper.start_row == rows
+      and rows.trailing_zeros() < levels
+      and identical(upper.nodes[rows.trailing_zeros()], before)
+      and identical(upper.sums[rows.trailing_zeros()], before)
+  }
+
+  claim upper.has_tree(values, start, rows, add) and upper.start_row == start / row_size + 1
+
+  unfold upper.has_tree(values, start, rows, add)
+}
+
+// Going up from a row, each left child is the latest of its level, and is where the tree cuts.
+proof fn left_child(row: Int, level: Int, start: Int) {
+  spec left = row - (1 << level)
+
+  require 1 < row <= 256, 0 <= level < row.trailing_zeros(), 0 <= start
+
+  claim level < 8 and left > 0 and left.trailing_zeros() == level and is_latest(left, row - 1)
+  claim row - (1 << (level + 1)) == left - (1 << level) and row - (1 << row.trailing_zeros()) < left
+  claim if start < left * row_size {
+    order.step(row * row_size, row * row_size - max(start, (left - (1 << level)) * row_size))
+      == (1 << level) * row_size
+  }
+
+  prove level < 8
+  cases level
+  unfold is_latest(left, row - 1)
+}
+
+proof fn node_grows<T: Plain>(
+  upper: UpperLevels<T>,
+  values: [T],
+  start: Int,
+  row: Int,
+  level: Int,
+  add: fn(T, T) -> T,
+) {
+  spec left = row - (1 << level)
+  spec node = node_sum(values, start, row, level, add)
+
+  require 0 <= start < (row - 1) * row_size, row * row_size <= values.size <= blocks.size
+  require 0 <= level < row.trailing_zeros(), upper.has_tree(values, start, row - 1, add)
+
+  claim level < levels
+  claim if left < upper.start_row {
+    identical(node, node_sum(values, start, row, row.trailing_zeros(), add))
+  } else {
+    identical(add(upper.nodes[level], node), node_sum(values, start, row, level + 1, add))
+  }
+
+  left_child(row, level, start)
+  unfold upper.has_tree(values, start, row - 1, add)
+  if left >= upper.start_row {
+    prove upper.has_row(values, start, left, add)
+    order.is_cut_in_block(values, max(start, (left - (1 << level)) * row_size), row * row_size, add)
+  }
+}
+
+// Going down to a row, the sum before its node is the latest of its level, and is where the tree
+// cuts.
+proof fn sum_before(row: Int, start: Int) {
+  spec top = row.trailing_zeros()
+  spec earlier = row - (1 << top)
+
+  require 1 < row <= 256, 0 <= start
+
+  claim top < levels and 0 <= earlier < row and is_latest(row, row)
+  claim if start < earlier * row_size {
+    is_latest(earlier, row - 1)
+      and order.step(row * row_size, row * row_size - start) == (1 << top) * row_size
+  }
+
+  prove top < 9
+  cases top
+  unfold is_latest(earlier, row - 1)
+  unfold is_latest(row, row)
+}
+
+proof fn sum_grows<T: Plain>(
+  upper: UpperLevels<T>,
+  values: [T],
+  start: Int,
+  row: Int,
+  add: fn(T, T) -> T,
+) {
+  spec earlier = row - (1 << row.trailing_zeros())
+  spec node = node_sum(values, start, row, row.trailing_zeros(), add)
+
+  require 0 <= start < (row - 1) * row_size, row * row_size <= values.size <= blocks.size
+  require upper.has_tree(values, start, row - 1, add)
+
+  claim earlier < upper.start_row or earlier.trailing_zeros() < levels
+  claim identical(
+    if earlier < upper.start_row { node } else { add(upper.sums[earlier.trailing_zeros()], node) },
+    run_sum(values, start, row * row_size, add),
+  )
+
+  sum_before(row, start)
+  unfold upper.has_tree(values, start, row - 1, add)
+  if earlier >= upper.start_row {
+    prove upper.has_row(values, start, earlier, add)
+    order.is_cut_in_block(values, start, row * row_size, add)
+  }
+}
+
+// A row only takes the place of one that's no longer needed.
+proof fn latest_stay(other: Int, row: Int) {
+  require 0 < other < row <= 256, is_latest(other, row)
+  claim is_latest(other, row - 1) and other.trailing_zeros() != row.trailing_zeros()
+
+  unfold is_latest(other, row)
+  unfold is_latest(other, row - 1)
+}
+
+proof fn tree_grows<T: Plain>(
+  earlier: UpperLevels<T>,
+  upper: UpperLevels<T>,
+  values: [T],
+  start: Int,
+  row: Int,
+  add: fn(T, T) -> T,
+) {
+  require 1 < row <= 256,
+    earlier.has_tree(values, start, row - 1, add),
+    upper.has_row(values, start, row, add)
+  require upper.start_row == earlier.start_row
+  require every level in 0..levels {
+    if level != row.trailing_zeros() {
+      identical(upper.nodes[level], earlier.nodes[level])
+        and identical(upper.sums[level], earlier.sums[level])
+    }
+  }
+
+  claim upper.has_tree(values, start, row, add)
+
+  unfold earlier.has_tree(values, start, row - 1, add)
+  unfold upper.has_tree(values, start, row, add)
+  prove every other in upper.start_row..row {
+    if is_latest(other, row) { upper.has_row(values, start, other, add) }
+  } by {
+    latest_stay(other, row)
+    prove earlier.has_row(values, start, other, add)
+  }
+}
