@@ -21,6 +21,7 @@ pub type Overflow = integers.Overflow
 // The bits of the result depend only on the arguments, and never on the number of threads.
 pub fn scan<T: Float>(bends: [T], strands: Strands) -> List<T> {
   require bends.size == strands.size()
+  claim scans.is_scanned(result, bends, strands, scans.plus)
 
   scans.scan(bends, strands)
 }
@@ -28,8 +29,9 @@ pub fn scan<T: Float>(bends: [T], strands: Strands) -> List<T> {
 // Gives the same bits as `scan`, in place of the bends.
 pub fn scan_in_place<T: Float>(edit bends: [T], strands: Strands) {
   require bends.size == strands.size()
+  claim scans.is_scanned(bends, old bends, strands, scans.plus)
 
-  scans.scan_in_place(edit bends, strands, (a, b) => a + b)
+  scans.scan_in_place(edit bends, strands, scans.plus)
 }
 
 // Returns each strand's running sums, exactly as a left-to-right loop would, for any integer type
@@ -51,6 +53,7 @@ pub fn scan_in_place_with<T: Plain>(
   combine: pure fn(T, T) -> T,
 ) {
   require values.size == strands.size()
+  claim scans.is_scanned(values, old values, strands, combine)
 
   scans.scan_in_place(edit values, strands, combine)
 }

@@ -71,13 +71,23 @@ internal fn scan<T: Integer>(values: [T], strands: Strands) -> List<T> fails Ove
   var all_sums = List<T>.filled(values.size, 0)
   var has_wraps = List.filled(blocks.count(values.size), false)
   parallel.each_index(has_wraps.size, block => {
+    invariant scans.are_block_sums(
+      all_sums,
+      values,
+      strands,
+      0,
+      min(block * blocks.size, values.size),
+      wrapping_sum,
+    )
+
     edit sums = all_sums.chunk_up_to(block, blocks.size)
     (added, starts) = (values.chunk_up_to(block, blocks.size), strands.starts.block_words(block))
-    tree.scan_into(added, edit sums, starts, (a, b) => a.wrapping_add(b))
+    tree.scan_into(added, edit sums, starts, wrapping_sum)
+    proof scans.block_is_summed(sums, added, values, strands, block, wrapping_sum)
     has_wraps[block] = first_wrap(added, sums) is not none
   })
 
-  scans.carry_across_blocks(edit all_sums, strands, (a, b) => a.wrapping_add(b))
+  scans.carry_across_blocks(edit all_sums, strands, wrapping_sum, proof_only(values))
 
   // A block that had no wraps can only overflow among the sums that have since taken a carry.
   parallel.each_index(has_wraps.size, block => {
@@ -92,6 +102,8 @@ internal fn scan<T: Integer>(values: [T], strands: Strands) -> List<T> fails Ove
 
   all_sums
 }
+
+fn wrapping_sum<T: Integer>(earlier: T, later: T) -> T { earlier.wrapping_add(later) }
 
 // Returns the first sum that wrapped when its value was added.
 simd fn first_wrap<T: Integer>(values: [T], sums: [T]) -> Int? {

@@ -2,34 +2,83 @@
 
 import parallel
 import ./blocks
+import ./order { run_sum }
+import ./packed { last_one }
 import ./strands { Strands }
 import ./tree
+
+part proofs/scans
+
+// Each sum is that of its own strand so far, in the order that `run_sum` gives.
+pub spec fn is_scanned<T: Plain>(
+  sums: [T],
+  values: [T],
+  strands: Strands,
+  add: fn(T, T) -> T,
+) -> Bool {
+  sums.size == values.size and every i in 0..sums.size {
+    identical(sums[i], run_sum(values, strands.start_of(i), i + 1, add))
+  }
+}
+
+pub fn plus<T: Float>(earlier: T, later: T) -> T { earlier + later }
 
 // Replaces each value by the sum of its strand up to there.
 internal fn scan_in_place<T: Plain>(edit values: [T], strands: Strands, add: pure fn(T, T) -> T) {
   require values.size == strands.size()
+  claim is_scanned(values, old values, strands, add)
 
+  spec original = values
   parallel.each_index(blocks.count(values.size), block => {
+    invariant are_block_sums(
+      values,
+      original,
+      strands,
+      0,
+      min(block * blocks.size, values.size),
+      add,
+    )
+    invariant every i in block * blocks.size..values.size { identical(values[i], original[i]) }
+
     edit sums = values.chunk_up_to(block, blocks.size)
     tree.scan_in_place(edit sums, strands.starts.block_words(block), add)
+    proof block_is_summed(
+      sums,
+      original.chunk_up_to(block, blocks.size),
+      original,
+      strands,
+      block,
+      add,
+    )
   })
 
-  carry_across_blocks(edit values, strands, add)
+  carry_across_blocks(edit values, strands, add, proof_only(original))
 }
 
 // Returns the sum of each value's strand up to there.
-internal fn scan<T: Addable>(values: [T], strands: Strands) -> List<T> {
+internal fn scan<T: Float>(values: [T], strands: Strands) -> List<T> {
   require values.size == strands.size()
+  claim is_scanned(result, values, strands, plus)
 
   // A list of zeros isn't touched until it's written, so each thread brings in its own pages.
   var all_sums = List<T>.filled(values.size, 0)
   parallel.each_index(blocks.count(values.size), block => {
+    invariant are_block_sums(
+      all_sums,
+      values,
+      strands,
+      0,
+      min(block * blocks.size, values.size),
+      plus,
+    )
+
     edit sums = all_sums.chunk_up_to(block, blocks.size)
-    starts = strands.starts.block_words(block)
-    tree.scan_into(values.chunk_up_to(block, blocks.size), edit sums, starts, (a, b) => a + b)
+    added = values.chunk_up_to(block, blocks.size)
+    tree.scan_into(added, edit sums, strands.starts.block_words(block), plus)
+    proof block_is_summed(sums, added, values, strands, block, plus)
   })
 
-  carry_across_blocks(edit all_sums, strands, (a, b) => a + b)
+  carry_across_blocks(edit all_sums, strands, plus, proof_only(values))
   all_sums
 }
 
@@ -38,31 +87,88 @@ internal fn carry_across_blocks<T: Plain>(
   edit all_sums: [T],
   strands: Strands,
   add: pure fn(T, T) -> T,
+  values: ProofOnly<List<T>>,
 ) {
   require all_sums.size == strands.size()
+  proved require are_block_sums(all_sums, values, strands, 0, all_sums.size, add)
+  claim is_scanned(all_sums, values, strands, add)
 
-  if all_sums.size <= blocks.size { return }
+  if all_sums.size <= blocks.size {
+    prove every i in 0..all_sums.size { is_sum(all_sums[i], values, strands, i, add) } by {
+      takes_carry(all_sums[i], all_sums[i], values, strands, i, add)
+    }
+
+    proof all_are_sums(all_sums, values, strands, add)
+    return
+  }
+
   var totals = parallel.filled_by(blocks.count(all_sums.size), block => {
     all_sums[min((block + 1) * blocks.size, all_sums.size) - 1]
   })
 
-  combine_totals(edit totals, strands, add)
+  combine_totals(edit totals, strands, add, values)
   parallel.each_index(totals.size, block => {
+    invariant every i in 0..min(block * blocks.size, all_sums.size) {
+      is_sum(all_sums[i], values, strands, i, add)
+    }
+
+    invariant are_block_sums(all_sums, values, strands, block * blocks.size, all_sums.size, add)
+
     edit sums = all_sums.chunk_up_to(block, blocks.size)
+    spec uncarried = sums
 
     // Only the strand that began in an earlier block takes the carry. There's none in block 0,
     // whose first element is a start.
     carried = strands.starts.first_in_block(block) else sums.size
     if carried > 0 { carry_in(totals[block - 1], edit sums[..carried], add) }
+    proof block_takes_carry(
+      sums,
+      uncarried,
+      totals[max(block - 1, 0)],
+      carried,
+      values,
+      strands,
+      block,
+      add,
+    )
   })
+
+  proof all_are_sums(all_sums, values, strands, add)
 }
 
 // Each total comes in as the sum of the block's last strand within that block, and leaves with that
 // strand's earlier blocks added, from left to right.
-fn combine_totals<T: Plain>(edit totals: [T], strands: Strands, add: pure fn(T, T) -> T) {
+fn combine_totals<T: Plain>(
+  edit totals: [T],
+  strands: Strands,
+  add: pure fn(T, T) -> T,
+  values: ProofOnly<List<T>>,
+) {
   require totals.size == blocks.count(strands.size())
+  proved require values.size == strands.size() > 0
+  proved require every block in 0..totals.size {
+    is_block_sum(totals[block], values, strands, last_in(block, strands), add)
+  }
 
+  claim every block in 0..totals.size {
+    is_sum(totals[block], values, strands, last_in(block, strands), add)
+  }
+
+  proof takes_carry(totals[0], totals[0], values, strands, last_in(0, strands), add)
   for block in 1..totals.size {
+    invariant every k in 0..block { is_sum(totals[k], values, strands, last_in(k, strands), add) }
+    invariant every k in block..totals.size {
+      is_block_sum(totals[k], values, strands, last_in(k, strands), add)
+    }
+
+    proof takes_carry(
+      totals[block - 1],
+      totals[block],
+      values,
+      strands,
+      last_in(block, strands),
+      add,
+    )
     if strands.starts.first_in_block(block) is none {
       totals[block] = add(totals[block - 1], totals[block])
     }
@@ -70,5 +176,7 @@ fn combine_totals<T: Plain>(edit totals: [T], strands: Strands, add: pure fn(T, 
 }
 
 simd fn carry_in<T: Plain>(carry: T, edit sums: [T], add: pure fn(T, T) -> T) {
+  claim every i in 0..sums.size { identical(sums[i], add(carry, (old sums)[i])) }
+
   for edit sum in sums { sum = add(carry, sum) }
 }
