@@ -38,6 +38,8 @@ pub fn scan_in_place<T: Float>(edit bends: [T], strands: Strands) {
 // of up to 64 bits. It fails just where that loop would overflow.
 pub fn scan_integers<T: integers.Integer>(values: [T], strands: Strands) -> List<T> fails Overflow {
   require values.size == strands.size()
+  claim if succeeds { integers.are_exact(result, values, strands) }
+  claim if fails Overflow { index } { integers.is_first_overflow(index, values, strands) }
 
   integers.scan(values, strands)
 }
