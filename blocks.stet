@@ -1,7 +1,5 @@
 // How an array is divided among threads.
 
-import parallel
-
 // This decides how floats round, so it must never depend on the machine, and changing it changes
 // the package's results. A block of F32s and its sums fit in a core's first-level cache.
 internal const size = 4096
@@ -14,25 +12,23 @@ internal const lookahead = 1024
 internal fn count(elements: Size) -> Size { elements.ceil_div(size) }
 
 // For a job whose blocks have outputs of different sizes, returns where each block's output starts,
-// and then where the last one ends. With those, the blocks can be written side by side.
-internal fn bounds(elements: Size, output_size: pure fn(Size) -> Int) -> List<Int> {
-  claim result.size == count(elements) + 1 and result[0] == 0
-  claim every block in 0..count(elements) {
-    result[block + 1] == result[block] + output_size(block)
+// and then where the last one ends. With those, the blocks can be written side by side. It returns
+// none if that end doesn't fit a Size.
+internal fn bounds(output_sizes: [Size]) -> List<Size>? {
+  require output_sizes.size <= count(1 << 56)
+  claim if output_sizes.all(output => output <= size) { result is not none }
+  claim if result is some(found) { found.size == output_sizes.size + 1 and found[0] == 0 }
+  claim if result is some(found) {
+    every block in 0..output_sizes.size { found[block + 1] == found[block] + output_sizes[block] }
   }
 
-  var ends = parallel.filled_by(count(elements) + 1, end => {
-    if end == 0 { 0 } else { output_size(end - 1) }
-  })
+  var ends = List<Size>.filled(output_sizes.size + 1, 0)
+  for block, output in output_sizes {
+    invariant ends.size == output_sizes.size + 1 and ends[0] == 0
+    invariant if output_sizes.all(other => other <= size) { ends[block] <= block * size }
+    invariant every k in 0..block { ends[k + 1] == ends[k] + output_sizes[k] }
 
-  spec sizes = ends
-  for end in 1..ends.size {
-    invariant ends.size == sizes.size and ends[0] == 0
-    invariant every k in 1..ends.size {
-      ends[k] == if k < end { ends[k - 1] + sizes[k] } else { sizes[k] }
-    }
-
-    ends[end] += ends[end - 1]
+    ends[block + 1] = try Size.of(ends[block] + output)
   }
 
   ends

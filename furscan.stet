@@ -22,6 +22,7 @@ pub type Overflow = integers.Overflow
 pub fn scan<T: Float>(bends: [T], strands: Strands) -> List<T> {
   require bends.size == strands.size()
   claim scans.is_scanned(result, bends, strands, scans.plus)
+  claim never panics
 
   scans.scan(bends, strands)
 }
@@ -30,6 +31,7 @@ pub fn scan<T: Float>(bends: [T], strands: Strands) -> List<T> {
 pub fn scan_in_place<T: Float>(edit bends: [T], strands: Strands) {
   require bends.size == strands.size()
   claim scans.is_scanned(bends, old bends, strands, scans.plus)
+  claim never panics
 
   scans.scan_in_place(edit bends, strands, scans.plus)
 }
@@ -40,6 +42,7 @@ pub fn scan_integers<T: integers.Integer>(values: [T], strands: Strands) -> List
   require values.size == strands.size()
   claim if succeeds { integers.are_exact(result, values, strands) }
   claim if fails Overflow { index } { integers.is_first_overflow(index, values, strands) }
+  claim never panics
 
   integers.scan(values, strands)
 }
@@ -64,6 +67,7 @@ pub fn scan_in_place_with<T: Plain>(
 pub fn compact<T: Plain>(values: [T], chosen: Marks) -> List<T> {
   require values.size == chosen.size
   claim identical(result, compaction.chosen_values(values, chosen))
+  claim never panics
 
   compaction.compact(values, chosen)
 }
@@ -74,6 +78,7 @@ pub fn compact_in_place<T: Plain>(edit values: [T], chosen: Marks) -> Size {
   require values.size == chosen.size
   claim result == chosen.indexes().size <= values.size
   claim identical(values[..result], compaction.chosen_values(old values, chosen))
+  claim never panics
 
   compaction.compact_in_place(edit values, chosen)
 }

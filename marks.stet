@@ -76,6 +76,7 @@ spec fn is_word_at(word: u64, first: Int, size: Size, is_marked: pure fn(Int) ->
 pub fn Marks.of(flags: [Bool]) -> Marks {
   claim result.size == flags.size
   claim every i in 0..flags.size { result.has(i) == flags[i] }
+  claim never panics
 
   Marks.by(flags.size, i => flags[i])
 }
@@ -119,6 +120,7 @@ pub spec fn Marks.indexes(self) -> [Int] {
 // Returns how many elements are marked.
 pub fn Marks.count(self) -> Int {
   claim result == @count_before(@size)
+  claim never panics
 
   proof {
     packed.ones_by_word(@words, @words.size)
@@ -148,10 +150,11 @@ internal spec fn Marks.has_block_bounds(self, bounds: [Int]) -> Bool {
 }
 
 // Returns how many elements are marked before each block, and then in all.
-internal fn Marks.block_bounds(self) -> List<Int> {
+internal fn Marks.block_bounds(self) -> List<Size> {
   claim @has_block_bounds(result)
 
-  bounds = blocks.bounds(@size, block => @count_in_block(block))
+  counts = parallel.filled_by(blocks.count(@size), block => @count_in_block(block))
+  bounds = blocks.bounds(counts) else never
   prove every block in 0..bounds.size { bounds[block] == @count_before(block * blocks.size) }
   proof packed.ones_stay(@words, @size, blocks.count(@size) * blocks.size)
   prove every k in 0..bounds.size {
@@ -163,9 +166,9 @@ internal fn Marks.block_bounds(self) -> List<Int> {
   bounds
 }
 
-simd fn Marks.count_in_block(self, block: Size) -> Int {
+simd fn Marks.count_in_block(self, block: Size) -> Size {
   require block < blocks.count(@size)
-
+  claim result <= blocks.size
   claim result == @count_before((block + 1) * blocks.size) - @count_before(block * blocks.size)
 
   words = @block_words(block)

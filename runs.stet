@@ -1,5 +1,6 @@
 // Finding where runs of given lengths start, when they're laid end to end.
 
+import parallel
 import cpu/simd512
 import ./blocks
 import ./marks { Marks, Parts, Writer, is_marked_by, is_written }
@@ -14,7 +15,7 @@ internal fn starts_of(lengths: [u32]) -> Marks {
   }
 
   runs = Runs { lengths }
-  bounds = blocks.bounds(lengths.size, block => total_of(lengths.chunk_up_to(block, blocks.size)))
+  bounds = runs.bounds() else too_many_elements()
   proof bounds_are_offsets(runs, bounds, runs.count())
   starts = Marks.in_parts(bounds, runs)
   prove every i in 0..starts.size {
@@ -26,7 +27,26 @@ internal fn starts_of(lengths: [u32]) -> Marks {
   starts
 }
 
+// No machine could hold them, but a caller can ask for them by giving enough long strands.
+internal fn too_many_elements() -> never { panic("the strands have more than 2^56 elements") }
+
 type Runs { lengths: [u32] }
+
+fn Runs.bounds(self) -> List<Size>? {
+  claim if result is some(bounds) {
+    bounds.size == @count() + 1
+      and bounds[0] == 0
+      and every k in 0..@count() { bounds[k + 1] == bounds[k] + @size_of(k) }
+  }
+
+  claim never panics
+
+  totals = parallel.filled_by(blocks.count(@lengths.size), block => {
+    total_of(@lengths.chunk_up_to(block, blocks.size))
+  })
+
+  blocks.bounds(totals)
+}
 
 Runs is Parts {
   spec fn count(self) -> Int { blocks.count(@lengths.size) }
@@ -67,7 +87,7 @@ pub spec fn has_start_at(lengths: [u32], from: Int, to: Int, index: Int) -> Bool
   any run in from..to { offset(lengths, run) == index }
 }
 
-simd fn total_of(lengths: [u32]) -> Int {
+simd fn total_of(lengths: [u32]) -> Size {
   require lengths.size <= blocks.size
   claim result == offset(lengths, lengths.size)
 

@@ -18,6 +18,7 @@ pub spec fn Strands.start_of(self, index: Int) -> Int { @starts.last_up_to(index
 pub fn Strands.of_starts(take starts: Marks) -> Strands {
   claim result.size() == old starts.size
   claim every i in 0..result.size() { result.starts.has(i) == (i == 0 or (old starts).has(i)) }
+  claim never panics
 
   if starts.size > 0 { starts.mark(0) }
   Strands { starts }
@@ -32,6 +33,8 @@ pub fn Strands.of_lengths(lengths: [u32]) -> Strands {
       result.start_of(i) == lengths[..k].sum()
     }
   }
+
+  claim never panics except [runs.too_many_elements]
 
   strands = Strands.of_starts(runs.starts_of(lengths))
   proof runs_are_strands(lengths, strands)
@@ -66,6 +69,8 @@ pub fn Strands.compact(self, chosen: Marks) -> Strands {
   claim every j in 0..survivors.size {
     @start_of(survivors[result.start_of(j)]) == @start_of(survivors[j])
   }
+
+  claim never panics
 
   trimmed = Strands.of_starts(@starts.moved_to_chosen(chosen))
   proof survivors_keep_their_strands(self, chosen, trimmed, survivors.size)
