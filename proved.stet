@@ -1,7 +1,9 @@
 // This file is only here for its proofs. A generic function is proved for the types that it's
 // given, so this gives it each type that README.md speaks of.
 
-import ./furscan { Overflow, Strands }
+import ./furscan { Marks, Overflow, Strands }
+import ./order
+import ./scans
 
 pub fn scan_ints(values: [Int], strands: Strands) -> List<Int> fails Overflow {
   require values.size == strands.size()
@@ -49,4 +51,82 @@ pub fn scan_u8s(values: [u8], strands: Strands) -> List<u8> fails Overflow {
   require values.size == strands.size()
 
   furscan.scan_integers(values, strands)
+}
+
+// No bend leaks. If two coats have the same strand in the same place, up to element i, then that
+// element's angle has the same bits in both, whatever else they have.
+pub proof fn no_bend_leaks<T: Float>(
+  bends: [T],
+  strands: Strands,
+  other_bends: [T],
+  other_strands: Strands,
+  i: Int,
+) {
+  spec start = strands.start_of(i)
+
+  require bends.size == strands.size(), other_bends.size == other_strands.size()
+  require 0 <= i < min(bends.size, other_bends.size), other_strands.start_of(i) == start
+  require every k in start..i + 1 { identical(bends[k], other_bends[k]) }
+
+  claim identical(furscan.scan(bends, strands)[i], furscan.scan(other_bends, other_strands)[i])
+
+  order.only_the_run_counts(bends, other_bends, start, i + 1, 0, scans.plus)
+}
+
+pub fn scan_f32s(edit bends: [F32], strands: Strands) -> List<F32> {
+  require bends.size == strands.size()
+
+  // Both scans give the same bits.
+  claim identical(result, bends) and scans.is_scanned(result, old bends, strands, scans.plus)
+
+  proof if bends.size > 0 { no_bend_leaks(bends, strands, bends, strands, 0) }
+  angles = furscan.scan(bends, strands)
+  furscan.scan_in_place(edit bends, strands)
+  angles
+}
+
+pub fn scan_f64s(edit bends: [F64], strands: Strands) -> List<F64> {
+  require bends.size == strands.size()
+
+  // Both scans give the same bits.
+  claim identical(result, bends) and scans.is_scanned(result, old bends, strands, scans.plus)
+
+  proof if bends.size > 0 { no_bend_leaks(bends, strands, bends, strands, 0) }
+  angles = furscan.scan(bends, strands)
+  furscan.scan_in_place(edit bends, strands)
+  angles
+}
+
+// An operation that's associative, but not commutative: it keeps the first and the last of a run.
+pub data Ends { first: u32, last: u32 }
+
+pub fn join_ends(earlier: Ends, later: Ends) -> Ends {
+  Ends { first: earlier.first, last: later.last }
+}
+
+pub fn scan_ends(edit values: [Ends], strands: Strands) {
+  require values.size == strands.size()
+  claim every i in 0..values.size {
+    values[i] == order.loop_sum(old values, strands.start_of(i), i + 1, join_ends)
+  }
+
+  claim never panics
+
+  furscan.scan_in_place_with(edit values, strands, join_ends)
+  prove every i in 0..values.size {
+    values[i] == order.loop_sum(old values, strands.start_of(i), i + 1, join_ends)
+  } by {
+    order.is_a_loop_if_associative(old values, strands.start_of(i), i + 1, join_ends)
+  }
+}
+
+pub fn compact_f32s(edit values: [F32], chosen: Marks) -> (List<F32>, Size) {
+  require values.size == chosen.size
+
+  // Both compactions keep the same elements.
+  claim result.1 <= values.size and identical(result.0, values[..result.1])
+  claim identical(result.0, chosen.indexes().map(i => (old values)[i]))
+
+  kept = furscan.compact(values, chosen)
+  (kept, furscan.compact_in_place(edit values, chosen))
 }

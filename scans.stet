@@ -21,7 +21,11 @@ pub spec fn is_scanned<T: Plain>(
   }
 }
 
-pub fn plus<T: Float>(earlier: T, later: T) -> T { earlier + later }
+pub fn plus<T: Float>(earlier: T, later: T) -> T {
+  claim identical(result, earlier + later)
+
+  earlier + later
+}
 
 // Replaces each value by the sum of its strand up to there.
 internal fn scan_in_place<T: Plain>(edit values: [T], strands: Strands, add: pure fn(T, T) -> T) {
