@@ -19,6 +19,14 @@ internal fn bounds(output_sizes: [Size]) -> List<Size>? {
   claim if output_sizes.all(output => output <= size) { result is not none }
   claim if result is some(found) { found.size == output_sizes.size + 1 and found[0] == 0 }
   claim if result is some(found) {
+    every k in 1..found.size { found[k - 1] <= found[k] }
+  }
+
+  claim if result is some(found) {
+    every k in 0..found.size { found[k] <= found[found.size - 1] }
+  }
+
+  claim if result is some(found) {
     every block in 0..output_sizes.size { found[block + 1] == found[block] + output_sizes[block] }
   }
 
@@ -26,6 +34,8 @@ internal fn bounds(output_sizes: [Size]) -> List<Size>? {
   for block, output in output_sizes {
     invariant ends.size == output_sizes.size + 1 and ends[0] == 0
     invariant if output_sizes.all(other => other <= size) { ends[block] <= block * size }
+    invariant every k in 1..block + 1 { ends[k - 1] <= ends[k] }
+    invariant every k in 0..block + 1 { ends[k] <= ends[block] }
     invariant every k in 0..block { ends[k + 1] == ends[k] + output_sizes[k] }
 
     ends[block + 1] = try Size.of(ends[block] + output)

@@ -103,23 +103,26 @@ fn new_output<T: Plain>(size: Size, filler: T) -> List<T> {
 fn copy_blocks<T: Plain>(
   values: [T],
   chosen: Marks,
-  bounds: [Int],
+  bounds: [Size],
   from: Size,
   to: Size,
   edit kept: [T],
 ) {
-  proved require chosen.has_block_bounds(bounds) and from < to < bounds.size
-  proved require values.size == chosen.size - from * blocks.size and bounds[to] <= kept.size
+  require from < to < bounds.size, bounds.size == blocks.count(chosen.size) + 1
+  require values.size == chosen.size - from * blocks.size
+  proved require chosen.has_block_bounds(bounds) and bounds[to] <= kept.size
   claim are_moved(kept, values, chosen, from * blocks.size, bounds[from], bounds[to])
   claim are_same(kept, old kept, 0, bounds[from])
+
+  first: Size = from * blocks.size
 
   // allow(slow-guard): it checks one bound for each block.
   parallel.parts(edit kept, bounds[from..to + 1], (k, edit part) => {
     invariant kept.size == old kept.size and are_same(kept, old kept, 0, bounds[from])
     invariant 0 <= k <= to - from and bounds[from] <= bounds[from + k] <= bounds[to]
-    invariant are_moved(kept, values, chosen, from * blocks.size, bounds[from], bounds[from + k])
+    invariant are_moved(kept, values, chosen, first, bounds[from], bounds[from + k])
 
-    copy_block(values, chosen, from * blocks.size, from + k, edit part)
+    copy_block(values, chosen, first, from + k, edit part)
   })
 }
 
@@ -127,7 +130,7 @@ fn copy_blocks<T: Plain>(
 fn copy_block<T: Plain>(values: [T], chosen: Marks, first: Size, block: Size, edit part: [T]) {
   spec before = chosen.count_before(block * blocks.size)
 
-  proved require block < blocks.count(chosen.size) and first <= block * blocks.size
+  require block < blocks.count(chosen.size), first <= block * blocks.size <= first + values.size
   proved require min(chosen.size, (block + 1) * blocks.size) <= first + values.size <= chosen.size
   proved require part.size == chosen.count_before((block + 1) * blocks.size) - before
   claim every j in 0..part.size { is_chosen_at(part[j], values, chosen, first, before + j) }

@@ -11,8 +11,8 @@ part proofs/marks
 
 // Element i has bit i % 64 of word i / 64. The last word's spare bits are 0, so that whole words
 // can be counted and compared.
-pub type Marks { pub readonly size: Size, words: List<u64> }
-  where words.size == (size + 63) / 64 and (size % 64 == 0 or words[size / 64] >> (size % 64) == 0)
+pub type Marks { pub readonly size: Size, words: List<u64> } where words.size == (size + 63) / 64
+  claim @size % 64 == 0 or @words[@size / 64] >> (@size % 64) == 0
 
 Marks is Equal
 
@@ -153,6 +153,11 @@ internal spec fn Marks.has_block_bounds(self, bounds: [Int]) -> Bool {
 internal fn Marks.block_bounds(self) -> List<Size> {
   claim @has_block_bounds(result)
 
+  // These say again what removes guards from its callers.
+  claim result.size == blocks.count(@size) + 1 and result[0] == 0
+  claim every k in 1..result.size { result[k - 1] <= result[k] }
+  claim every k in 0..result.size { result[k] <= result[result.size - 1] }
+
   counts = parallel.filled_by(blocks.count(@size), block => @count_in_block(block))
   bounds = blocks.bounds(counts) else never
   prove every block in 0..bounds.size { bounds[block] == @count_before(block * blocks.size) }
@@ -184,7 +189,8 @@ simd fn Marks.count_in_block(self, block: Size) -> Size {
 // Returns how far into a block its first mark is, or none if it has no mark.
 internal fn Marks.first_in_block(self, block: Size) -> Int? {
   require block < blocks.count(@size)
-  claim if result is some(i) { 0 <= i < blocks.size and @is_marked(block * blocks.size + i) }
+  claim if result is some(i) { @is_marked(block * blocks.size + i) }
+  claim if result is some(i) { 0 <= i < blocks.size and block * blocks.size + i < @size }
   claim every i in 0..(result else blocks.size) { not @is_marked(block * blocks.size + i) }
 
   words = @block_words(block)
@@ -194,7 +200,7 @@ internal fn Marks.first_in_block(self, block: Size) -> Int? {
 
 // Marks that can be written in parts, side by side. The parts needn't end between words.
 internal trait Parts {
-  spec count(self) -> Int
+  count(self) -> Size uses nothing
 
   // How many elements a part has.
   spec size_of(self, part: Int) -> Int
@@ -205,7 +211,8 @@ internal trait Parts {
   // Writes a part's marks from bit `from` of `words` on. The word in which the part ends belongs to
   // a later part, so it returns its marks for that one.
   write(self, part: Size, from: Size, edit words: [u64]) -> u64 uses nothing
-    proved require part < @count() and from < 64 and words.size == (from + @size_of(part)) / 64
+    require part < @count()
+    proved require from < 64 and words.size == (from + @size_of(part)) / 64
     proved require every n in 0..words.size { words[n] == 0 }
     claim every i in 0..(words.size + 1) * 64 {
       is_written(words, result, i) == (0 <= i - from <= @size_of(part) and @marks(part, i - from))
@@ -221,9 +228,10 @@ internal spec fn is_marked_by<P: Parts>(parts: P, bounds: [Int], part: Int, inde
 
 // Builds marks on all cores. Part k starts at element bounds[k], and a mark past the last element
 // is dropped.
-internal fn Marks.in_parts<P: Parts>(bounds: [Int], parts: P) -> Marks {
-  require bounds.size > 0
-  proved require bounds.size == parts.count() + 1 and bounds[0] == 0
+internal fn Marks.in_parts<P: Parts>(bounds: [Size], parts: P) -> Marks {
+  require bounds.size > 0, bounds.size == parts.count() + 1
+  require every k in 0..bounds.size { bounds[k] <= bounds[bounds.size - 1] }
+  proved require bounds[0] == 0
   proved require every k in 0..parts.count() {
     bounds[k] <= bounds[k + 1] == bounds[k] + parts.size_of(k)
   }
@@ -361,7 +369,7 @@ internal fn Marks.moved_to_chosen(self, chosen: Marks) -> Marks {
 type Move { marks: read Marks, chosen: read Marks } where marks.size == chosen.size
 
 Move is Parts {
-  spec fn count(self) -> Int { blocks.count(@marks.size) }
+  fn count(self) -> Size { blocks.count(@marks.size) }
 
   spec fn size_of(self, block: Int) -> Int {
     if 0 <= block < @count() { ones_before(@chosen.block_words(block), blocks.size) } else { 0 }

@@ -33,6 +33,11 @@ internal fn too_many_elements() -> never { panic("the strands have more than 2^5
 type Runs { lengths: [u32] }
 
 fn Runs.bounds(self) -> List<Size>? {
+  claim if result is some(bounds) { bounds.size == @count() + 1 }
+  claim if result is some(bounds) {
+    every k in 0..bounds.size { bounds[k] <= bounds[bounds.size - 1] }
+  }
+
   claim if result is some(bounds) {
     bounds.size == @count() + 1
       and bounds[0] == 0
@@ -49,7 +54,7 @@ fn Runs.bounds(self) -> List<Size>? {
 }
 
 Runs is Parts {
-  spec fn count(self) -> Int { blocks.count(@lengths.size) }
+  fn count(self) -> Size { blocks.count(@lengths.size) }
   spec fn size_of(self, block: Int) -> Int { offset(@in_block(block), @in_block(block).size) }
 
   spec fn marks(self, block: Int, i: Int) -> Bool {

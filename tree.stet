@@ -203,6 +203,8 @@ inline fn add_back<T: Plain>(
 // A block's 256 rows make nine levels, if the rows' own roots are counted.
 const levels = 9
 
+type Row = Int where it > 0
+
 // The part of the tree that's above the rows, for the strand that's being scanned.
 //
 // Rows are counted from 1 here, so the highest node that ends with row n is at the level of n's
@@ -210,7 +212,7 @@ const levels = 9
 data UpperLevels<T: Plain> {
   nodes: [T; levels],
   sums: [T; levels],
-  start_row: Int = 0,  // the row in which the strand starts
+  start_row: Row = 1,  // the row in which the strand starts
   last_row: Int = 0,   // the last row that was finished here
 }
 
