@@ -35,7 +35,8 @@ fn main() {
 | `compact_in_place(edit values, chosen)` | Moves them to the front of `values` instead, and returns their count. It's about three times as fast, if you don't need the untrimmed array again. |
 | `strands.compact(chosen)` | Returns the layout of those elements. A strand that loses its root starts at its first survivor. |
 
-An array has to have as many elements as its `Strands` or `Marks`, or the call panics.
+An array has to have as many elements as its `Strands` or `Marks`, or the call panics. So does
+`Strands.of_lengths` if the lengths add up to more than 2^56.
 
 ## The demo
 
@@ -81,29 +82,56 @@ the other scans a quarter longer, and the rest about the same. `compact_in_place
 threads if a trim drops very little.
 
 Scratch memory is a few numbers for each block, which is under 1 MB at this size. A `Strands` or a
-`Marks` takes 7 MB. `compact` grows its output once, which on Linux needs no second copy.
+`Marks` takes 7 MB. `compact` grows its output once, which on Linux needs no second copy. If its
+elements' type has a `where`, it briefly takes about a twelfth more than its output.
 
 ## What's proved and what's tested
 
-Proved:
-- `Marks.of` marks just the flags that are true. `Strands.of_starts` starts strands at just the
-  marked elements and the first, and no layout has an element outside a strand.
-- The test for overflow is right for any one addition of Ints or u32s. Applying it along an array,
-  and to the other integer types, is only tested.
-- Within each word of 64 elements, a trim moves a dropped start to the next survivor, or passes it
-  on to the next word. Joining and packing those words is only tested.
+### Proved, for arrays of any size and any layout
 
-The scans and compaction themselves aren't proved. Their indexes are checked at run time wherever
-the compiler can't show that they're safe, and they're tested against plain versions (plain.tests):
-- Each sum has just its own strand's elements so far, once and in order. That's tried on every
-  layout of up to 12 elements, on every layout of a vector's 16, and on generated ones that crowd
-  the block boundaries.
-- Floats round exactly in the order above, and a strand of NaNs or infinities changes no bit of its
-  neighbours.
-- Integer scans give the loop's sums or its first overflow. Compaction gives the loop's elements,
-  in a new array or in place, and survivors stay in their own strands. `Strands.of_lengths` gives
-  the loop's starts.
-- At ten million strands, the built benchmarks give fixed digests with `STET_CORES` at 1, 2, 3, 4
-  and 60 (test/threads.sh). Stet uses no more threads than there are CPUs, and so far this has only
-  run on an x86-64 machine with four. Beyond that, it rests on the language's rule that a parallel
-  loop has the result of an ordinary one.
+- **Each angle has its own strand's bends so far, once each, in the order above.** order.stet writes
+  that order down, and `scan`, `scan_in_place` and `scan_in_place_with` give just its bits.
+- **No bend leaks.** An angle has the same bits whatever the other strands hold, NaNs and infinities
+  included, and however they're laid out, as long as its own strand stays in its place.
+- **An integer scan gives the exact running sums, or fails at the first that doesn't fit.** That's
+  for each of the eight types.
+- **`compact` and `compact_in_place` give just the chosen elements, in order.**
+- **After `strands.compact`, two neighbouring survivors share a strand just if they did before.**
+- **`Strands.of_lengths` puts each element in the strand that the lengths say.** `Strands.of_starts`
+  starts strands at just the marked elements and the first. `Marks.of` and `Marks.by` mark just what
+  they're told to, and each `count()` is right.
+- **The scans, the compactions, `Marks.of` and the calls that make a layout don't panic,** apart from
+  the two cases above, a panic in a function that you pass, and running out of memory.
+
+`stet add` still reports 16 guards that could panic, and one `panic`. The `panic` is the limit of
+2^56. The guards stay in the build, since the compiler only removes one that has a short proof, but
+the last claim shows that none of them can fail.
+
+### Where the proofs stop
+
+- **Threads and vectors.** The proofs are about the source. They take a parallel loop to have the
+  result of an ordinary one, and std's vector operations to do what they claim. That the built code
+  gives the same bits on any threads and any vectors is only tested.
+- **Your own types and functions.** Generic code is proved for the types and functions that this
+  folder gives it: the scans for F32, F64 and the eight integer types, and `scan_in_place_with`, the
+  compactions and `Marks.by` for those in proved.stet, bench/, checks/ and demo/. Yours run the
+  same code, but no proof covers them.
+- **Associativity.** Nothing checks that your `combine` is associative. If it is, the lemma
+  `is_a_loop_if_associative` shows that the scan gives a left-to-right loop's results.
+- **NaNs** all count as one value, as they do in `bits()`. Nothing is said of a NaN's sign or payload.
+- **Time and memory** are only tested, and so is that each call ends.
+
+### Tested
+
+The .tests files compare each call with a plain version (plain.tests), which shares no code with the
+package or its claims. The scripts in test/ run built programs:
+
+| Script | What it checks |
+|-|-|
+| threads.sh | At ten million strands, the benchmarks give fixed digests with `STET_CORES` at 1, 2, 3, 4 and 60. |
+| vectors.sh | Whole frames have the same digests with the widest vectors, with `--no-avx512` and with no vectors. |
+| hard_inputs.sh | Those three builds, on those thread counts, give fixed digests or a plain loop's results for F32s and F64s with NaNs, infinities and subnormals, for two operations that aren't commutative, for integers that overflow in several blocks, and for trims. |
+| footprint.sh | At ten million strands, each call takes under 5 s, and no more memory than its output, an eighth of that and 4 MB. It's skipped on a machine without GNU time. |
+
+Stet uses no more threads than there are CPUs, and so far these have only run on x86-64 machines
+with four. They haven't run on arm64, or as Wasm or JavaScript.
