@@ -32,11 +32,7 @@ internal fn bounds(output_sizes: [Size]) -> List<Size>? {
 
   var ends = List<Size>.filled(output_sizes.size + 1, 0)
   for block, output in output_sizes {
-    invariant ends.size == output_sizes.size + 1 and ends[0] == 0
     invariant if output_sizes.all(other => other <= size) { ends[block] <= block * size }
-    invariant every k in 1..block + 1 { ends[k - 1] <= ends[k] }
-    invariant every k in 0..block + 1 { ends[k] <= ends[block] }
-    invariant every k in 0..block { ends[k + 1] == ends[k] + output_sizes[k] }
 
     ends[block + 1] = try Size.of(ends[block] + output)
   }

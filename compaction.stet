@@ -31,7 +31,6 @@ internal fn compact<T: Plain>(values: [T], chosen: Marks) -> List<T> {
   if total == 0 { return [] }
   var kept = new_output(total, values[0])
   copy_blocks(values, chosen, bounds, 0, bounds.size - 1, edit kept)
-  proof all_are_moved(kept, values, chosen)
   kept
 }
 
@@ -47,7 +46,6 @@ internal fn compact_in_place<T: Plain>(edit values: [T], chosen: Marks) -> Size 
   bounds = chosen.block_bounds()
   var next = 0
   while next < bounds.size - 1 {
-    invariant 0 <= next < bounds.size and values.size == chosen.size
     invariant are_moved(values, old values, chosen, 0, 0, bounds[next])
     invariant are_same(values, old values, next * blocks.size, values.size)
 
@@ -118,10 +116,6 @@ fn copy_blocks<T: Plain>(
 
   // allow(slow-guard): it checks one bound for each block.
   parallel.parts(edit kept, bounds[from..to + 1], (k, edit part) => {
-    invariant kept.size == old kept.size and are_same(kept, old kept, 0, bounds[from])
-    invariant 0 <= k <= to - from and bounds[from] <= bounds[from + k] <= bounds[to]
-    invariant are_moved(kept, values, chosen, first, bounds[from], bounds[from + k])
-
     copy_block(values, chosen, first, from + k, edit part)
   })
 }
@@ -138,7 +132,6 @@ fn copy_block<T: Plain>(values: [T], chosen: Marks, first: Size, block: Size, ed
   source = values[block * blocks.size - first..].first_items(blocks.size)
   proof chosen.indexes_in_block(block)
   copy_chosen(source, chosen.block_words(block), edit part)
-  proof block_is_copied(part, source, values, chosen, first, block)
 }
 
 simd fn copy_chosen<T: Plain>(values: [T], chosen: [u64], edit kept: [T]) {

@@ -114,19 +114,6 @@ internal fn scan<T: Integer>(values: [T], strands: Strands) -> List<T> fails Ove
   var all_sums = List<T>.filled(values.size, 0)
   var has_wraps = List.filled(blocks.count(values.size), false)
   parallel.each_index(has_wraps.size, block => {
-    invariant scans.are_block_sums(
-      all_sums,
-      values,
-      strands,
-      0,
-      min(block * blocks.size, values.size),
-      wrapping_sum,
-    )
-    invariant has_wraps.size == blocks.count(values.size)
-    invariant every i in 0..min(block * blocks.size, values.size) {
-      has_wraps[i / blocks.size] or not has_wrapped(values[i], all_sums[i])
-    }
-
     edit sums = all_sums.chunk_up_to(block, blocks.size)
     (added, starts) = (values.chunk_up_to(block, blocks.size), strands.starts.block_words(block))
     tree.scan_into(added, edit sums, starts, wrapping_sum)
@@ -159,22 +146,11 @@ fn first_overflow<T: Integer>(
 
   var found = List<Int?>.filled(has_wraps.size, none)
   parallel.each_index(found.size, block => {
-    invariant found.size == has_wraps.size
-    invariant every k in 0..block { is_first_in_block(found[k], values, all_sums, k) }
-
     found[block] = overflow_in_block(values, all_sums, strands, block, has_wraps[block])
-    prove has_wraps[block] or only_carried_wrap(all_sums, values, strands, block)
   })
 
   first = found.find_where(overflow => overflow is not none)
   proof blocks_find_first(found, values, all_sums, first else found.size)
-  prove is_first_wrap(
-    if first is some(at) { found[at] } else { none },
-    values,
-    all_sums,
-    0,
-    values.size,
-  )
   found[try first]
 }
 

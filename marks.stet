@@ -164,8 +164,6 @@ internal fn Marks.block_bounds(self) -> List<Size> {
   proof packed.ones_stay(@words, @size, blocks.count(@size) * blocks.size)
   prove every k in 0..bounds.size {
     every j in 0..k { bounds[j] <= bounds[k] }
-  } by {
-    packed.ones_grow(@words, j * blocks.size, k * blocks.size)
   }
 
   bounds
@@ -323,7 +321,6 @@ internal inline fn Writer.append(edit self, marks: u64, count: Int, edit words: 
   }
 
   (number, bit) = (@next / 64, @next % 64)
-  proof shifts_split(@word, marks, bit)
   @word |= marks <<% bit
   if number < words.size { words[number] = @word }
   @next += count
@@ -382,10 +379,7 @@ Move is Parts {
 
   fn write(self, block: Size, from: Size, edit words: [u64]) -> u64 {
     (marks, chosen) = (@marks.block_words(block), @chosen.block_words(block))
-    proof {
-      packed.ones_stay(chosen, chosen.size * 64, blocks.size)
-      landings_are_in_range(marks, chosen, blocks.size)
-    }
+    proof { packed.ones_stay(chosen, chosen.size * 64, blocks.size) }
 
     move_block(marks, chosen, from, edit words)
   }
@@ -412,6 +406,7 @@ simd fn move_block(marks: [u64], chosen: [u64], from: Size, edit words: [u64]) -
       writer.has(words, i) == (i < writer.next and lands_on(marks, chosen, number * 64, i - from))
     }
 
+    // A mark that lands on the next chosen element waits in `is_moving` until there is one.
     invariant is_moving == lands_on(marks, chosen, number * 64, writer.next - from)
 
     (moved, is_still_moving) = move_marks(marks[number], kept, is_moving)

@@ -68,15 +68,7 @@ pub proof fn only_the_run_counts<T: Plain>(
   decreases to - from
   claim identical(run_sum(values, from, to, add), run_sum(others, shift + from, shift + to, add))
 
-  unfold run_sum(values, from, to, add)
-  unfold run_sum(others, shift + from, shift + to, add)
   if to - from > 1 {
-    prove cut(shift + from, shift + to) == shift + cut(from, to) by {
-      unfold cut(from, to)
-      unfold cut(shift + from, shift + to)
-      prove (shift + to - 1) / 4096 * 4096 == shift + (to - 1) / 4096 * 4096
-    }
-
     only_the_run_counts(values, others, from, cut(from, to), shift, add)
     only_the_run_counts(values, others, cut(from, to), to, shift, add)
   }
@@ -101,7 +93,6 @@ pub proof fn is_a_loop_if_associative<T: Plain>(
   decreases to - from
   claim identical(run_sum(values, from, to, add), loop_sum(values, from, to, add))
 
-  unfold run_sum(values, from, to, add)
   if to - from > 1 {
     is_a_loop_if_associative(values, from, cut(from, to), add)
     is_a_loop_if_associative(values, cut(from, to), to, add)

@@ -79,6 +79,7 @@ pub fn scan_f32s(edit bends: [F32], strands: Strands) -> List<F32> {
   // Both scans give the same bits.
   claim identical(result, bends) and scans.is_scanned(result, old bends, strands, scans.plus)
 
+  // This has the lemma proved for this type.
   proof if bends.size > 0 { no_bend_leaks(bends, strands, bends, strands, 0) }
   angles = furscan.scan(bends, strands)
   furscan.scan_in_place(edit bends, strands)
@@ -91,6 +92,7 @@ pub fn scan_f64s(edit bends: [F64], strands: Strands) -> List<F64> {
   // Both scans give the same bits.
   claim identical(result, bends) and scans.is_scanned(result, old bends, strands, scans.plus)
 
+  // This has the lemma proved for this type.
   proof if bends.size > 0 { no_bend_leaks(bends, strands, bends, strands, 0) }
   angles = furscan.scan(bends, strands)
   furscan.scan_in_place(edit bends, strands)

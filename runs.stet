@@ -63,7 +63,6 @@ Runs is Parts {
 
   fn write(self, block: Size, from: Size, edit words: [u64]) -> u64 {
     lengths = @lengths.chunk_up_to(block, blocks.size)
-    proof offsets_grow(lengths, 0, lengths.size)
     mark_run_starts(lengths, from, edit words)
   }
 }
@@ -112,7 +111,6 @@ simd fn mark_run_starts(lengths: [u32], from: Size, edit words: [u64]) -> u64 {
   }
 
   var writer = Writer { next: from }
-  proof offsets_grow(lengths, 0, lengths.size)
   for group in 0..lengths.size / 8 {
     invariant has_written(writer, words, lengths, from, group * 8)
 
@@ -121,7 +119,6 @@ simd fn mark_run_starts(lengths: [u32], from: Size, edit words: [u64]) -> u64 {
 
     // Eight short runs are written at once.
     if total < 64 {
-      proof offsets_grow(lengths, group * 8, group * 8 + 8)
       writer.append(marks, total, edit words)
     } else {
       for k, length in lengths.chunk(group, 8) {

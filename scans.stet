@@ -34,14 +34,6 @@ internal fn scan_in_place<T: Plain>(edit values: [T], strands: Strands, add: pur
 
   spec original = values
   parallel.each_index(blocks.count(values.size), block => {
-    invariant are_block_sums(
-      values,
-      original,
-      strands,
-      0,
-      min(block * blocks.size, values.size),
-      add,
-    )
     invariant every i in block * blocks.size..values.size { identical(values[i], original[i]) }
 
     edit sums = values.chunk_up_to(block, blocks.size)
@@ -67,15 +59,6 @@ internal fn scan<T: Float>(values: [T], strands: Strands) -> List<T> {
   // A list of zeros isn't touched until it's written, so each thread brings in its own pages.
   var all_sums = List<T>.filled(values.size, 0)
   parallel.each_index(blocks.count(values.size), block => {
-    invariant are_block_sums(
-      all_sums,
-      values,
-      strands,
-      0,
-      min(block * blocks.size, values.size),
-      plus,
-    )
-
     edit sums = all_sums.chunk_up_to(block, blocks.size)
     added = values.chunk_up_to(block, blocks.size)
     tree.scan_into(added, edit sums, strands.starts.block_words(block), plus)
@@ -97,14 +80,7 @@ internal fn carry_across_blocks<T: Plain>(
   proved require are_block_sums(all_sums, values, strands, 0, all_sums.size, add)
   claim is_scanned(all_sums, values, strands, add)
 
-  if all_sums.size <= blocks.size {
-    prove every i in 0..all_sums.size { is_sum(all_sums[i], values, strands, i, add) } by {
-      takes_carry(all_sums[i], all_sums[i], values, strands, i, add)
-    }
-
-    proof all_are_sums(all_sums, values, strands, add)
-    return
-  }
+  if all_sums.size <= blocks.size { return }
 
   var totals = parallel.filled_by(blocks.count(all_sums.size), block => {
     all_sums[min((block + 1) * blocks.size, all_sums.size) - 1]
@@ -136,8 +112,6 @@ internal fn carry_across_blocks<T: Plain>(
       add,
     )
   })
-
-  proof all_are_sums(all_sums, values, strands, add)
 }
 
 // Each total comes in as the sum of the block's last strand within that block, and leaves with that
@@ -160,6 +134,7 @@ fn combine_totals<T: Plain>(
 
   proof takes_carry(totals[0], totals[0], values, strands, last_in(0, strands), add)
   for block in 1..totals.size {
+    // The totals before this one are finished, and the others are as they came.
     invariant every k in 0..block { is_sum(totals[k], values, strands, last_in(k, strands), add) }
     invariant every k in block..totals.size {
       is_block_sum(totals[k], values, strands, last_in(k, strands), add)

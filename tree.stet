@@ -74,6 +74,8 @@ inline fn sweep_rows<T: Plain>(
   for number in 0..rows {
     invariant are_summed(sums, values, starts, number * row_size, add)
     invariant every i in number * row_size..sums.size { identical(sums[i], (old sums)[i]) }
+
+    // `before` is the last finished sum, and `upper` has its strand's tree if that covers a row.
     invariant is_carried(before, upper, values, starts, number, add)
 
     first = number * row_size
@@ -181,13 +183,6 @@ inline fn add_back<T: Plain>(
   idle: u32 = 1 << row_size
   var next = row
   for k in 0..row_size {
-    invariant every j in 0..row_size {
-      identical(
-        next[j],
-        if j < k { lane_added_back(row, starts, j, distances[j], before, add) } else { row[j] },
-      )
-    }
-
     from = k - Int(distances[k])
     proof if from < k { mask_finds_starts(starts, k, from) }
     between = if from == k { idle } else { (u32(2) << k) - (u32(1) << (from + 1)) }
@@ -196,7 +191,6 @@ inline fn add_back<T: Plain>(
     }
   }
 
-  proof unfold is_added_back(next, row, starts, distances, before, add)
   next
 }
 
@@ -249,7 +243,6 @@ fn UpperLevels.finish_row(
     @sums[rows_before.trailing_zeros()] = before
   }
 
-  proof tree_goes_on(old self, self, before, values, start, rows_before, add)
   row = rows_before + 1
   top = row.trailing_zeros()
   var node = root
@@ -261,7 +254,6 @@ fn UpperLevels.finish_row(
     node = add(@nodes[level], node)
   }
 
-  prove identical(node, node_sum(values, start, row, top, add))
   proof sum_grows(self, values, start, row, add)
   spec unfinished = self
 

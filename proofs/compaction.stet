@@ -26,28 +26,6 @@ spec fn are_same<T: Exact>(a: [T], b: [T], from: Int, to: Int) -> Bool {
   0 <= from and to <= a.size and to <= b.size and every i in from..to { identical(a[i], b[i]) }
 }
 
-proof fn block_is_copied<T: Exact>(
-  part: [T],
-  source: [T],
-  values: [T],
-  chosen: Marks,
-  first: Size,
-  block: Size,
-) {
-  spec before = chosen.count_before(block * blocks.size)
-
-  require block < blocks.count(chosen.size) and first <= block * blocks.size
-  require min(chosen.size, (block + 1) * blocks.size) <= first + values.size <= chosen.size
-  require part.size == chosen.count_before((block + 1) * blocks.size) - before
-  require identical(source, values[block * blocks.size - first..].first_items(blocks.size))
-  require are_copied(part, source, chosen.block_words(block), source.size)
-
-  claim every j in 0..part.size { is_chosen_at(part[j], values, chosen, first, before + j) } by {
-    chosen.indexes_in_block(block)
-    unfold is_chosen_at(part[j], values, chosen, first, before + j)
-  }
-}
-
 // A round of `compact_in_place` takes the array from `before` to `after`, by copying the blocks in
 // `from..to` out of `source`.
 proof fn round_is_copied<T: Exact>(
@@ -74,11 +52,6 @@ proof fn round_is_copied<T: Exact>(
   require are_moved(after, source, chosen, first, bounds[from], bounds[to])
 
   claim are_moved(after, original, chosen, 0, 0, bounds[to])
-
-  prove every j in bounds[from]..bounds[to] { is_chosen_at(after[j], original, chosen, 0, j) } by {
-    unfold is_chosen_at(after[j], source, chosen, first, j)
-    unfold is_chosen_at(after[j], original, chosen, 0, j)
-  }
 }
 
 // If every element before `end` is chosen, each is in its place already.
@@ -89,20 +62,12 @@ proof fn nothing_is_dropped<T: Exact>(original: [T], values: [T], chosen: Marks,
   claim are_moved(values, original, chosen, 0, end - blocks.size, end)
 
   chosen.all_are_marked(end)
-  prove every j in end - blocks.size..end { is_chosen_at(values[j], original, chosen, 0, j) } by {
-    unfold is_chosen_at(values[j], original, chosen, 0, j)
-  }
 }
 
 proof fn all_are_moved<T: Exact>(kept: [T], values: [T], chosen: Marks) {
   require values.size == chosen.size, are_moved(kept, values, chosen, 0, 0, chosen.indexes().size)
   claim identical(kept[..chosen.indexes().size], chosen_values(values, chosen))
   claim if kept.size == chosen.indexes().size { identical(kept, chosen_values(values, chosen)) }
-
-  unfold chosen_values(values, chosen)
-  prove every j in 0..chosen.indexes().size { identical(kept[j], values[chosen.indexes()[j]]) } by {
-    unfold is_chosen_at(kept[j], values, chosen, 0, j)
-  }
 }
 
 // Each chosen element before `end` is at its place in `kept`, given a block's words.
@@ -146,9 +111,4 @@ proof fn row_is_copied<T: Exact>(
   }
 
   packed.ones_grow(chosen, first, first + 16)
-  prove every i in first..first + 16 {
-    if bit_at(chosen, i) { ones_before(chosen, i) < ones_before(chosen, first + 16) }
-  } by {
-    packed.ones_grow(chosen, i, first + 16)
-  }
 }

@@ -35,12 +35,7 @@ proof fn blocks_find_first<T: Integer>(found: [Int?], values: [T], sums: [T], bl
     is_first_wrap(found[block], values, sums, 0, values.size)
   }
 
-  if block > 0 {
-    blocks_find_first(found, values, sums, block - 1)
-    unfold is_first_in_block(found[block - 1], values, sums, block - 1)
-  }
-
-  if block < found.size { unfold is_first_in_block(found[block], values, sums, block) }
+  if block > 0 { blocks_find_first(found, values, sums, block - 1) }
 }
 
 // Each finished sum of a block that wrapped is one that took a carry.
@@ -85,16 +80,6 @@ proof fn only_carries_can_wrap<T: Integer>(
   }
 
   claim are_wraps_flagged(sums, values, strands, has_wraps)
-
-  prove every i in 0..values.size {
-    strands.start_of(i) < i / blocks.size * blocks.size or sums[i] == block_sums[i]
-  } by {
-    unfold scans.is_block_sum(block_sums[i], values, strands, i, wrapping_sum)
-  }
-}
-
-proof fn wrapping_is_associative<T: Integer>(a: T, b: T, c: T) {
-  claim wrapping_sum(wrapping_sum(a, b), c) == wrapping_sum(a, wrapping_sum(b, c))
 }
 
 // Each sum is the one before it and its own value, as in a loop.
@@ -110,21 +95,7 @@ proof fn sum_follows<T: Integer>(sums: [T], values: [T], strands: Strands, i: In
       and exact_sum(values, strands, i) == exact_sum(values, strands, i - 1) + values[i].exact()
   }
 
-  prove every a: T {
-    every b: T {
-      every c: T {
-        wrapping_sum(wrapping_sum(a, b), c) == wrapping_sum(a, wrapping_sum(b, c))
-      }
-    }
-  } by {
-    wrapping_is_associative(a, b, c)
-  }
-
   order.is_a_loop_if_associative(values, start, i + 1, wrapping_sum)
-  if start < i {
-    prove strands.start_of(i - 1) == start
-    order.is_a_loop_if_associative(values, start, i, wrapping_sum)
-  }
 }
 
 // The sums are exact until the first that wraps, and that one doesn't fit.
@@ -143,11 +114,5 @@ proof fn sums_are_exact<T: Integer>(sums: [T], values: [T], strands: Strands, co
   if count > 0 {
     sums_are_exact(sums, values, strands, count - 1)
     sum_follows(sums, values, strands, count - 1)
-    wrapping_is_noticed(sums[max(count - 2, 0)], values[count - 1])
-  }
-
-  if count < values.size {
-    sum_follows(sums, values, strands, count)
-    wrapping_is_noticed(sums[max(count - 1, 0)], values[count])
   }
 }

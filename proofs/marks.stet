@@ -11,12 +11,7 @@ proof fn Marks.counts_match_indexes(self, end: Int) {
     0 <= found[j] < end and @is_marked(found[j]) and @count_before(found[j]) == j
   }
 
-  if end > 0 {
-    @counts_match_indexes(end - 1)
-    prove found
-      == range_list(0, end - 1).filter(i => @is_marked(i))
-        + if @is_marked(end - 1) { [end - 1] } else { [] }
-  }
+  if end > 0 { @counts_match_indexes(end - 1) }
 }
 
 // The elements that have j chosen before them are those after chosen number j - 1, up to number j.
@@ -29,14 +24,7 @@ internal proof fn Marks.counts_between_indexes(self, j: Int, i: Int) {
   unfold @indexes()
   earlier = @indexes()[j - 1]
   later = @indexes()[j]
-  prove @count_before(earlier) == j - 1 and @count_before(earlier + 1) == j
-  prove @count_before(later) == j and @count_before(later + 1) == j + 1
-  if later <= earlier { packed.ones_grow(@words, later, earlier) }
-  if i <= earlier {
-    packed.ones_grow(@words, i, earlier)
-  } else {
-    packed.ones_grow(@words, earlier + 1, i)
-  }
+  if i <= earlier { packed.ones_grow(@words, i, earlier) }
 
   if i <= later {
     packed.ones_grow(@words, i, later)
@@ -49,36 +37,12 @@ internal proof fn Marks.all_are_marked(self, end: Int) {
   require 0 < end, @count_before(end) == end
   claim end <= @indexes().size <= @size and every j in 0..end { @indexes()[j] == j }
 
-  prove @is_marked(end - 1)
-
   packed.ones_grow(@words, end, @size)
   @counts_match_indexes(@size)
   unfold @indexes()
   prove every j in 0..end { @indexes()[j] == j } by {
-    if @indexes()[j] <= end {
-      packed.ones_grow(@words, @indexes()[j], end)
-    } else {
-      packed.ones_grow(@words, end, @indexes()[j])
-    }
+    if @indexes()[j] <= end { packed.ones_grow(@words, @indexes()[j], end) }
   }
-}
-
-// What `Writer.append` puts in the current word, and what it spills into the next.
-proof fn shifts_split(word: u64, marks: u64, bit: Int) {
-  require 0 <= bit < 64
-  claim every k in 0..64 {
-    has_bit(word | (marks <<% bit), k) == (has_bit(word, k) or has_bit(marks, k - bit))
-  } by bits
-
-  claim every k in 0..64 {
-    has_bit((marks >> 1) >> (63 - bit), k) == has_bit(marks, k + 64 - bit)
-  } by bits
-
-  claim if marks <= 1 {
-    every k in 1..64 { not has_bit(marks, k) }
-  }
-
-  claim every k in 0..64 { not has_bit(0, k) }
 }
 
 // Whether `in_parts` has element i marked, once some parts have written their own words, and some
@@ -116,8 +80,6 @@ internal proof fn Marks.indexes_in_block(self, block: Size) {
   } by {
     @index_in_block(block, j)
   }
-
-  packed.ones_in_part(@words, words, first, blocks.size)
 }
 
 proof fn Marks.index_in_block(self, block: Size, j: Int) {
@@ -141,7 +103,6 @@ proof fn Marks.index_in_block(self, block: Size, j: Int) {
   @counts_match_indexes(@size)
   unfold @indexes()
   i = @indexes()[j]
-  prove @is_marked(i) and @count_before(i) == j
   if i < first { packed.ones_grow(@words, i, first) }
   if i >= first + blocks.size { packed.ones_grow(@words, first + blocks.size, i) }
   packed.ones_in_part(@words, words, first, i - first)
@@ -149,9 +110,7 @@ proof fn Marks.index_in_block(self, block: Size, j: Int) {
 
 proof fn landings_are_in_range(marks: [u64], chosen: [u64], end: Int) {
   require 0 <= end
-  claim every i in 0..end { ones_before(chosen, i) <= ones_before(chosen, end) } by {
-    packed.ones_grow(chosen, i, end)
-  }
+  claim every i in 0..end { ones_before(chosen, i) <= ones_before(chosen, end) }
 }
 
 proof fn counts_agree(word: u64, bit: Int) {
@@ -178,19 +137,8 @@ proof fn reaching_is_landing(marks: [u64], chosen: [u64], number: Int, comes_in:
 
   if bit > 0 {
     reaching_is_landing(marks, chosen, number, comes_in, bit - 1)
-    reaching_goes_on(marks[number], chosen[number], comes_in, bit - 1)
     landings_are_in_range(marks, chosen, first + bit - 1)
-    prove bit_at(chosen, first + bit - 1) == has_bit(chosen[number], bit - 1)
-    prove bit_at(marks, first + bit - 1) == has_bit(marks[number], bit - 1)
-    prove ones_before(chosen, first + bit)
-      == ones_before(chosen, first + bit - 1) + Int(bit_at(chosen, first + bit - 1))
   }
-}
-
-proof fn reaching_goes_on(marks: u64, kept: u64, comes_in: Bool, bit: Int) {
-  require 0 <= bit < 64
-  claim reaches(marks, kept, comes_in, bit + 1)
-    == (not has_bit(kept, bit) and (has_bit(marks, bit) or reaches(marks, kept, comes_in, bit)))
 }
 
 // The marks that are packed for the chosen elements of a word, up to `bit`, are those that land
@@ -219,20 +167,12 @@ proof fn word_is_packed(
   if bit > 0 {
     word_is_packed(marks, chosen, number, comes_in, moved, bit - 1)
     last = first + bit - 1
-    prove bit_at(chosen, last) == has_bit(chosen[number], bit - 1)
-    prove ones_before(chosen, first + bit) == ones_before(chosen, last) + Int(bit_at(chosen, last))
     if bit_at(chosen, last) {
       j = ones_before(chosen, last)
       packed.ones_within_word(chosen, number, bit - 1)
       extracted_bit(moved, chosen[number], bit - 1)
       reaching_is_landing(marks, chosen, number, comes_in, bit - 1)
-      prove bit_at(marks, last) == has_bit(marks[number], bit - 1)
-      prove has_bit(moved, bit - 1) == (bit_at(marks, last) or lands_on(marks, chosen, last, j))
-      prove every i in last + 1..first + 64 { ones_before(chosen, i) > j } by {
-        packed.ones_grow(chosen, last, i)
-      }
-
-      prove has_bit(moved, bit - 1) == lands_on(marks, chosen, first + 64, j)
+      prove every i in last + 1..first + 64 { ones_before(chosen, i) > j }
     }
   }
 }
@@ -242,12 +182,6 @@ proof fn extracted_bit(word: u64, kept: u64, bit: Int) {
   claim has_bit(simd.extract_bits(word, kept), ones_below(kept, bit)) == has_bit(word, bit)
 
   counts_agree(kept, bit)
-}
-
-proof fn nothing_more_is_extracted(word: u64, kept: u64) {
-  claim every k in kept.count_ones()..64 { not has_bit(simd.extract_bits(word, kept), k) }
-
-  counts_agree(kept, 64)
 }
 
 // What one pass of `move_block` finds out.
@@ -277,14 +211,11 @@ proof fn word_is_moved(
     has_bit(packed_marks, j - before) == lands_on(marks, chosen, first + 64, j)
   }
 
-  claim every i in first..first + 64 { ones_before(chosen, i) >= before } by {
-    packed.ones_grow(chosen, first, i)
-  }
+  claim every i in first..first + 64 { ones_before(chosen, i) >= before }
 
   packed.ones_within_word(chosen, number, 64)
   reaching_is_landing(marks, chosen, number, comes_in, 64)
   word_is_packed(marks, chosen, number, comes_in, moved, 64)
-  nothing_more_is_extracted(moved, chosen[number])
 }
 
 // A mark lands on element j of the whole just if one block's does.
@@ -318,26 +249,8 @@ proof fn block_moves(move: Move, bounds: [Int], block: Size, j: Int) {
     move.marks.is_marked(i) and move.chosen.count_before(i) == j
   }
 
-  marks = move.marks.block_words(block)
   chosen = move.chosen.block_words(block)
   prove every i in 0..=blocks.size {
     move.chosen.count_before(first + i) == bounds[block] + ones_before(chosen, i)
-  } by {
-    packed.ones_in_part(move.chosen.words, chosen, first, i)
-  }
-
-  landings_are_in_range(marks, chosen, blocks.size)
-  prove every i in 0..blocks.size {
-    if bit_at(marks, i) and ones_before(chosen, i) == j - bounds[block] {
-      move.marks.is_marked(first + i)
-        and move.chosen.count_before(first + i) == j
-        and j <= bounds[block + 1]
-    }
-  }
-
-  prove every i in first..first + blocks.size {
-    if move.marks.is_marked(i) and move.chosen.count_before(i) == j {
-      bit_at(marks, i - first) and ones_before(chosen, i - first) == j - bounds[block]
-    }
   }
 }

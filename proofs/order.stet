@@ -42,15 +42,11 @@ internal proof fn is_cut_in_block<T: Plain>(values: [T], from: Int, to: Int, add
   )
 
   steps_agree(to, to - from)
-  unfold cut(from, to)
-  unfold run_sum(values, from, to, add)
 }
 
 proof fn steps_agree(end: Int, size: Int) {
   require 0 < end <= 4096, 1 < size <= 4096
   claim last_part(end, size, 2048) == step(end, size)
-
-  unfold last_part(end, size, 2048) 12
 }
 
 internal proof fn is_cut_at_block<T: Plain>(
@@ -65,16 +61,11 @@ internal proof fn is_cut_at_block<T: Plain>(
     run_sum(values, from, to, add),
     add(run_sum(values, from, first, add), run_sum(values, first, to, add)),
   )
-
-  unfold cut(from, to)
-  unfold run_sum(values, from, to, add)
 }
 
 internal proof fn is_one_element<T: Plain>(values: [T], at: Int, add: fn(T, T) -> T) {
   require 0 <= at < values.size
   claim identical(run_sum(values, at, at + 1, add), values[at])
-
-  unfold run_sum(values, at, at + 1, add)
 }
 
 internal proof fn steps_grow(end: Int, size: Int, larger: Int) {

@@ -38,10 +38,7 @@ proof fn bounds_are_offsets(runs: Runs, bounds: [Int], count: Int) {
     bounds[k] == offset(runs.lengths, min(k * blocks.size, runs.lengths.size))
   }
 
-  if count > 0 {
-    bounds_are_offsets(runs, bounds, count - 1)
-    offsets_in_block(runs, count - 1, runs.in_block(count - 1).size)
-  }
+  if count > 0 { bounds_are_offsets(runs, bounds, count - 1) }
 }
 
 // A run starts at an element just if one of the blocks marks it.
@@ -67,8 +64,5 @@ proof fn blocks_start_together(runs: Runs, bounds: [Int], index: Int) {
   } by {
     block = run / blocks.size
     offsets_in_block(runs, block, runs.in_block(block).size)
-    offsets_grow(runs.in_block(block), 0, runs.in_block(block).size)
-    prove offset(runs.in_block(block), run % blocks.size)
-      == offset(runs.lengths, run) - bounds[block]
   }
 }

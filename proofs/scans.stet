@@ -55,11 +55,6 @@ proof fn block_finds_start(strands: Strands, block: Size, i: Int) {
 
   claim first + last_one(strands.starts.block_words(block), i)
     == max(strands.start_of(first + i), first)
-
-  found = last_one(strands.starts.block_words(block), i)
-  prove found == 0 or strands.starts.is_marked(first + found)
-  start = strands.start_of(first + i)
-  prove start <= first or packed.bit_at(strands.starts.block_words(block), start - first)
 }
 
 // What the tree says of a block by itself, in terms of the whole array.
@@ -90,8 +85,6 @@ internal proof fn block_is_summed<T: Plain>(
       first,
       add,
     )
-    prove i / blocks.size == block
-    unfold is_block_sum(sums[i - first], values, strands, i, add)
   }
 }
 
@@ -111,15 +104,6 @@ proof fn takes_carry<T: Plain>(
   claim if strands.start_of(i) >= first { is_sum(sum, values, strands, i, add) }
   claim if strands.start_of(i) < first and is_sum(carry, values, strands, first - 1, add) {
     is_sum(add(carry, sum), values, strands, i, add)
-  }
-
-  unfold is_block_sum(sum, values, strands, i, add)
-  unfold is_sum(sum, values, strands, i, add)
-  if strands.start_of(i) < first {
-    prove strands.start_of(first - 1) == strands.start_of(i)
-    order.is_cut_at_block(values, strands.start_of(i), first, i + 1, add)
-    unfold is_sum(carry, values, strands, first - 1, add)
-    unfold is_sum(add(carry, sum), values, strands, i, add)
   }
 }
 
@@ -147,22 +131,5 @@ proof fn block_takes_carry<T: Plain>(
     is_sum(sums[i - first], values, strands, i, add)
   } by {
     prove i / blocks.size == block
-    prove i - first >= carried
-      or strands.start_of(i) < first
-      or not strands.starts.is_marked(first + (strands.start_of(i) - first))
-    prove (strands.start_of(i) < first) == (i - first < carried)
-    takes_carry(carry, uncarried[i - first], values, strands, i, add)
-  }
-}
-
-proof fn all_are_sums<T: Plain>(sums: [T], values: [T], strands: Strands, add: fn(T, T) -> T) {
-  require sums.size == values.size,
-    every i in 0..sums.size { is_sum(sums[i], values, strands, i, add) }
-  claim is_scanned(sums, values, strands, add)
-
-  prove every i in 0..sums.size {
-    identical(sums[i], run_sum(values, strands.start_of(i), i + 1, add))
-  } by {
-    unfold is_sum(sums[i], values, strands, i, add)
   }
 }

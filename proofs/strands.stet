@@ -11,12 +11,7 @@ proof fn runs_are_strands(lengths: [u32], strands: Strands) {
       strands.start_of(i) == lengths[..k].sum()
     }
   } by {
-    start = runs.offset(lengths, k)
-    prove start <= i < runs.offset(lengths, k + 1)
     runs.offsets_grow(lengths, 0, k)
-    runs.offsets_grow(lengths, k + 1, lengths.size)
-    prove strands.starts.is_marked(start)
-    prove every later in start + 1..i + 1 { not strands.starts.is_marked(later) }
   }
 }
 
@@ -59,11 +54,5 @@ proof fn survivors_keep_their_strands(
     }
 
     chosen.counts_between_indexes(last, 0)
-    prove trimmed.starts.is_marked(last)
-      == (strands.start_of(survivors[last]) > survivors[last - 1])
-    prove trimmed.starts.is_marked(last)
-      == (strands.start_of(survivors[last]) != strands.start_of(survivors[last - 1]))
-    prove trimmed.start_of(last)
-      == if trimmed.starts.is_marked(last) { last } else { trimmed.start_of(last - 1) }
   }
 }

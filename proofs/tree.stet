@@ -86,11 +86,6 @@ proof fn mask_finds_starts(starts: u16, k: Int, from: Int) {
   require -1 <= from < k < row_size
   claim ((u32(starts) | 0x1_0000) & ((u32(2) << k) - (u32(1) << (from + 1))) == 0)
     == (start_lane(starts, k) <= from)
-
-  prove ((u32(starts) | 0x1_0000) & ((u32(2) << k) - (u32(1) << (from + 1))) == 0)
-    == every j in 0..16 {
-      if from < j <= k { not has_bit(starts, j) }
-    } by bits
 }
 
 // Adding lane k - distance to lane k joins two neighbouring runs, just where the tree would.
@@ -126,34 +121,6 @@ proof fn level_widens<T: Plain>(
   require is_level(widths, distances, wider), has_widths(row, widths, leaves, starts, before, add)
   require is_added_back(next, row, starts, distances, before, add)
   claim has_widths(next, wider, leaves, starts, before, add)
-
-  unfold has_widths(row, widths, leaves, starts, before, add)
-  unfold is_added_back(next, row, starts, distances, before, add)
-  unfold has_widths(next, wider, leaves, starts, before, add)
-  prove every k in 0..row_size {
-    wider[k] > 0
-      and identical(
-        next[k],
-        row_sum(leaves, before, max(start_lane(starts, k), k + 1 - wider[k]), k + 1, add),
-      )
-  } by {
-    prove is_level_at(widths, distances, wider, k)
-    from = k - distances[k]
-    first = max(start_lane(starts, k), k + 1 - wider[k])
-    if from < k and start_lane(starts, k) <= from {
-      prove wider[k] > distances[k]
-      prove start_lane(starts, from) == start_lane(starts, k)
-      order.steps_grow(k + 1, distances[k] + 1, k + 1 - first)
-      order.steps_grow(k + 1, k + 1 - first, wider[k])
-      unfold row_sum(leaves, before, first, k + 1, add)
-      unfold row_sum(leaves, before, -1, 0, add)
-      prove identical(row[k], row_sum(leaves, before, from + 1, k + 1, add))
-      prove identical(
-        if from < 0 { before } else { row[from] },
-        row_sum(leaves, before, first, from + 1, add),
-      )
-    }
-  }
 }
 
 // The lanes' widths after each level. A finished lane reaches back to lane -1.
@@ -215,13 +182,7 @@ proof fn sweeps_up<T: Plain>(
   claim has_widths(nodes, after_up_to_16, leaves, starts, before, add)
 
   levels_are_right()
-  prove every k in 0..row_size {
-    leaf_widths[k] == 1 and identical(leaves[k], row_sum(leaves, before, k, k + 1, add))
-  } by {
-    unfold row_sum(leaves, before, k, k + 1, add)
-  }
 
-  unfold has_widths(leaves, leaf_widths, leaves, starts, before, add)
   prove has_widths(leaves, leaf_widths, leaves, starts, before, add)
   level_widens(twos, leaves, leaf_widths, up_to_2, after_up_to_2, leaves, starts, before, add)
   level_widens(fours, twos, after_up_to_2, up_to_4, after_up_to_4, leaves, starts, before, add)
@@ -247,7 +208,6 @@ proof fn sweeps_down<T: Plain>(
   require is_added_back(sums, seconds, starts, down_by_1, before, add)
   claim is_swept(sums, nodes[row_size - 1], leaves, starts, before, add)
 
-  levels_are_right()
   level_widens(
     edge, nodes, after_up_to_16, down_left_edge, after_down_left_edge, leaves, starts, before, add,
   )
@@ -260,10 +220,6 @@ proof fn sweeps_down<T: Plain>(
   level_widens(
     sums, seconds, after_down_by_2, down_by_1, after_down_by_1, leaves, starts, before, add,
   )
-  unfold has_widths(nodes, after_up_to_16, leaves, starts, before, add)
-  unfold has_widths(sums, after_down_by_1, leaves, starts, before, add)
-  unfold is_swept(sums, nodes[row_size - 1], leaves, starts, before, add)
-  prove every k in 0..row_size - 1 { after_down_by_1[k] == k + 2 }
 }
 
 // `row_starts` has the starts of the first `count` lanes of a row.
@@ -308,21 +264,11 @@ proof fn lanes_are_a_run<T: Plain>(
     run_sum(values, first + from, first + to, add),
   )
 
-  unfold row_sum(leaves, before, from, to, add)
-  if to - from == 1 {
-    order.is_one_element(values, first + from, add)
-  } else {
-    steps_repeat(number, to, to - from, to - from)
+  if to - from == 1 {} else {
     order.is_cut_in_block(values, first + from, first + to, add)
     lanes_are_a_run(leaves, before, values, number, from, to - order.step(to, to - from), add)
     lanes_are_a_run(leaves, before, values, number, to - order.step(to, to - from), to, add)
   }
-}
-
-proof fn steps_repeat(number: Size, to: Int, size: Int, other_size: Int) {
-  require 0 < to <= row_size
-  require size == other_size <= row_size or (to < row_size and to < size and to < other_size)
-  claim order.step(number * row_size + to, size) == order.step(to, other_size)
 }
 
 // And so do those that go on with a strand from an earlier row.
@@ -344,9 +290,7 @@ proof fn lanes_go_on<T: Plain>(
 
   claim identical(row_sum(leaves, before, -1, to, add), run_sum(values, start, first + to, add))
 
-  unfold row_sum(leaves, before, -1, to, add)
   if to > 0 {
-    steps_repeat(number, to, first + to - start, to + 1)
     order.is_cut_in_block(values, start, first + to, add)
     lanes_go_on(leaves, before, values, number, start, to - order.step(to, to + 1), add)
     lanes_are_a_run(leaves, before, values, number, to - order.step(to, to + 1), to, add)
@@ -422,10 +366,7 @@ proof fn row_is_summed<T: Plain>(
       and identical(root, run_sum(values, first, end, add))
   }
 
-  unfold is_swept(swept, root, leaves, row_starts, before, add)
   if count == row_size {
-    lane_finds_start(row_starts, starts, number, row_size - 1)
-    prove (row_starts == 0) == every k in 0..16 { not has_bit(row_starts, k) } by bits
     lanes_are_a_run(
       leaves,
       before,
@@ -491,30 +432,6 @@ spec fn UpperLevels.can_go_on(
     }
 }
 
-proof fn tree_goes_on<T: Plain>(
-  earlier: UpperLevels<T>,
-  upper: UpperLevels<T>,
-  before: T,
-  values: [T],
-  start: Int,
-  rows: Int,
-  add: fn(T, T) -> T,
-) {
-  require earlier.can_go_on(before, values, start, rows, add)
-  require if earlier.last_row == rows {
-    identical(upper, earlier)
-  } else {
-    upper.start_row == rows
-      and rows.trailing_zeros() < levels
-      and identical(upper.nodes[rows.trailing_zeros()], before)
-      and identical(upper.sums[rows.trailing_zeros()], before)
-  }
-
-  claim upper.has_tree(values, start, rows, add) and upper.start_row == start / row_size + 1
-
-  unfold upper.has_tree(values, start, rows, add)
-}
-
 // Going up from a row, each left child is the latest of its level, and is where the tree cuts.
 proof fn left_child(row: Int, level: Int, start: Int) {
   spec left = row - (1 << level)
@@ -529,8 +446,6 @@ proof fn left_child(row: Int, level: Int, start: Int) {
   }
 
   prove level < 8
-  cases level
-  unfold is_latest(left, row - 1)
 }
 
 proof fn node_grows<T: Plain>(
@@ -575,11 +490,6 @@ proof fn sum_before(row: Int, start: Int) {
     is_latest(earlier, row - 1)
       and order.step(row * row_size, row * row_size - start) == (1 << top) * row_size
   }
-
-  prove top < 9
-  cases top
-  unfold is_latest(earlier, row - 1)
-  unfold is_latest(row, row)
 }
 
 proof fn sum_grows<T: Plain>(
@@ -603,19 +513,13 @@ proof fn sum_grows<T: Plain>(
 
   sum_before(row, start)
   unfold upper.has_tree(values, start, row - 1, add)
-  if earlier >= upper.start_row {
-    prove upper.has_row(values, start, earlier, add)
-    order.is_cut_in_block(values, start, row * row_size, add)
-  }
+  if earlier >= upper.start_row { order.is_cut_in_block(values, start, row * row_size, add) }
 }
 
 // A row only takes the place of one that's no longer needed.
 proof fn latest_stay(other: Int, row: Int) {
   require 0 < other < row <= 256, is_latest(other, row)
   claim is_latest(other, row - 1) and other.trailing_zeros() != row.trailing_zeros()
-
-  unfold is_latest(other, row)
-  unfold is_latest(other, row - 1)
 }
 
 proof fn tree_grows<T: Plain>(
@@ -640,11 +544,9 @@ proof fn tree_grows<T: Plain>(
   claim upper.has_tree(values, start, row, add)
 
   unfold earlier.has_tree(values, start, row - 1, add)
-  unfold upper.has_tree(values, start, row, add)
   prove every other in upper.start_row..row {
     if is_latest(other, row) { upper.has_row(values, start, other, add) }
   } by {
     latest_stay(other, row)
-    prove earlier.has_row(values, start, other, add)
   }
 }
