@@ -107,6 +107,9 @@ elements' type has a `where`, it briefly takes about a twelfth more than its out
 2^56. The guards stay in the build, since the compiler only removes one that has a short proof, but
 the last claim shows that none of them can fail.
 
+The claims are on the functions themselves, and their lemmas are in proofs/. With an empty cache,
+`stet prove` takes about five minutes on four cores.
+
 ### Where the proofs stop
 
 - **Threads and vectors.** The proofs are about the source. They take a parallel loop to have the
@@ -123,8 +126,9 @@ the last claim shows that none of them can fail.
 
 ### Tested
 
-The .tests files compare each call with a plain version (plain.tests), which shares no code with the
-package or its claims. The scripts in test/ run built programs:
+The .tests files compare the scans, the compactions and the layouts with plain versions
+(plain.tests), which share no code with the package or its claims. The scripts in test/ run built
+programs:
 
 | Script | What it checks |
 |-|-|
