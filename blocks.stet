@@ -16,6 +16,7 @@ internal fn count(elements: Size) -> Size { elements.ceil_div(size) }
 // none if that end doesn't fit a Size.
 internal fn bounds(output_sizes: [Size]) -> List<Size>? {
   require output_sizes.size <= count(1 << 56)
+  claim if result is none { output_sizes.sum() > 1 << 56 }
   claim if output_sizes.all(output => output <= size) { result is not none }
   claim if result is some(found) { found.size == output_sizes.size + 1 and found[0] == 0 }
   claim if result is some(found) {
@@ -32,6 +33,7 @@ internal fn bounds(output_sizes: [Size]) -> List<Size>? {
 
   var ends = List<Size>.filled(output_sizes.size + 1, 0)
   for block, output in output_sizes {
+    invariant ends[block] == output_sizes[..block].sum()
     invariant if output_sizes.all(other => other <= size) { ends[block] <= block * size }
 
     ends[block + 1] = try Size.of(ends[block] + output)

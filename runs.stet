@@ -15,7 +15,7 @@ internal fn starts_of(lengths: [u32]) -> Marks {
   }
 
   runs = Runs { lengths }
-  bounds = runs.bounds() else too_many_elements()
+  bounds = runs.bounds() else too_many_elements(lengths)
   proof bounds_are_offsets(runs, bounds, runs.count())
   starts = Marks.in_parts(bounds, runs)
   prove every i in 0..starts.size {
@@ -28,11 +28,16 @@ internal fn starts_of(lengths: [u32]) -> Marks {
 }
 
 // No machine could hold them, but a caller can ask for them by giving enough long strands.
-internal fn too_many_elements() -> never { panic("the strands have more than 2^56 elements") }
+internal fn too_many_elements(_lengths: [u32]) -> never {
+  proved require _lengths.sum() > 1 << 56
+
+  panic("the strands have more than 2^56 elements")
+}
 
 type Runs { lengths: [u32] }
 
 fn Runs.bounds(self) -> List<Size>? {
+  claim if result is none { @lengths.sum() > 1 << 56 }
   claim if result is some(bounds) { bounds.size == @count() + 1 }
   claim if result is some(bounds) {
     every k in 0..bounds.size { bounds[k] <= bounds[bounds.size - 1] }
@@ -50,6 +55,7 @@ fn Runs.bounds(self) -> List<Size>? {
     total_of(@lengths.chunk_up_to(block, blocks.size))
   })
 
+  proof totals_are_offsets(self, totals, totals.size)
   blocks.bounds(totals)
 }
 

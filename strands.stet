@@ -34,6 +34,7 @@ pub fn Strands.of_lengths(lengths: [u32]) -> Strands {
     }
   }
 
+  // That can only be called if the lengths add up to more than 2^56.
   claim never panics except [runs.too_many_elements]
 
   strands = Strands.of_starts(runs.starts_of(lengths))

@@ -30,6 +30,18 @@ proof fn offsets_in_block(runs: Runs, block: Size, count: Int) {
   if count > 0 { offsets_in_block(runs, block, count - 1) }
 }
 
+proof fn totals_are_offsets(runs: Runs, totals: [Int], count: Int) {
+  require 0 <= count <= runs.count(), totals.size == runs.count()
+  require every k in 0..runs.count() { totals[k] == runs.size_of(k) }
+  decreases count
+  claim totals[..count].sum() == offset(runs.lengths, min(count * blocks.size, runs.lengths.size))
+
+  if count > 0 {
+    totals_are_offsets(runs, totals, count - 1)
+    offsets_in_block(runs, count - 1, runs.in_block(count - 1).size)
+  }
+}
+
 proof fn bounds_are_offsets(runs: Runs, bounds: [Int], count: Int) {
   require 0 <= count <= runs.count(), bounds.size == runs.count() + 1, bounds[0] == 0
   require every k in 0..runs.count() { bounds[k + 1] == bounds[k] + runs.size_of(k) }
