@@ -1,54 +1,66 @@
 // This file is only here for its proofs. A generic function is proved for the types that it's
 // given, so this gives it each type that README.md speaks of.
+//
+// A call's own claims only cover the arguments that its `require` lets in. So `never panics` here
+// also shows that it lets in every array of the right size.
 
 import ./furscan { Marks, Overflow, Strands }
 import ./order
+import ./runs
 import ./scans
 
 pub fn scan_ints(values: [Int], strands: Strands) -> List<Int> fails Overflow {
   require values.size == strands.size()
+  claim never panics
 
   furscan.scan_integers(values, strands)
 }
 
 pub fn scan_i32s(values: [i32], strands: Strands) -> List<i32> fails Overflow {
   require values.size == strands.size()
+  claim never panics
 
   furscan.scan_integers(values, strands)
 }
 
 pub fn scan_i16s(values: [i16], strands: Strands) -> List<i16> fails Overflow {
   require values.size == strands.size()
+  claim never panics
 
   furscan.scan_integers(values, strands)
 }
 
 pub fn scan_i8s(values: [i8], strands: Strands) -> List<i8> fails Overflow {
   require values.size == strands.size()
+  claim never panics
 
   furscan.scan_integers(values, strands)
 }
 
 pub fn scan_u64s(values: [u64], strands: Strands) -> List<u64> fails Overflow {
   require values.size == strands.size()
+  claim never panics
 
   furscan.scan_integers(values, strands)
 }
 
 pub fn scan_u32s(values: [u32], strands: Strands) -> List<u32> fails Overflow {
   require values.size == strands.size()
+  claim never panics
 
   furscan.scan_integers(values, strands)
 }
 
 pub fn scan_u16s(values: [u16], strands: Strands) -> List<u16> fails Overflow {
   require values.size == strands.size()
+  claim never panics
 
   furscan.scan_integers(values, strands)
 }
 
 pub fn scan_u8s(values: [u8], strands: Strands) -> List<u8> fails Overflow {
   require values.size == strands.size()
+  claim never panics
 
   furscan.scan_integers(values, strands)
 }
@@ -78,6 +90,7 @@ pub fn scan_f32s(edit bends: [F32], strands: Strands) -> List<F32> {
 
   // Both scans give the same bits.
   claim identical(result, bends) and scans.is_scanned(result, old bends, strands, scans.plus)
+  claim never panics
 
   // This has the lemma proved for this type.
   proof if bends.size > 0 { no_bend_leaks(bends, strands, bends, strands, 0) }
@@ -91,6 +104,7 @@ pub fn scan_f64s(edit bends: [F64], strands: Strands) -> List<F64> {
 
   // Both scans give the same bits.
   claim identical(result, bends) and scans.is_scanned(result, old bends, strands, scans.plus)
+  claim never panics
 
   // This has the lemma proved for this type.
   proof if bends.size > 0 { no_bend_leaks(bends, strands, bends, strands, 0) }
@@ -128,7 +142,21 @@ pub fn compact_f32s(edit values: [F32], chosen: Marks) -> (List<F32>, Size) {
   // Both compactions keep the same elements.
   claim result.1 <= values.size and identical(result.0, values[..result.1])
   claim identical(result.0, chosen.indexes().map(i => (old values)[i]))
+  claim never panics
 
   kept = furscan.compact(values, chosen)
   (kept, furscan.compact_in_place(edit values, chosen))
+}
+
+pub fn trim_strands(starts: [Bool], chosen: [Bool]) -> Int {
+  require starts.size == chosen.size
+  claim never panics
+
+  Strands.of_starts(Marks.of(starts)).compact(Marks.of(chosen)).count()
+}
+
+pub fn lay_out(lengths: [u32]) -> Strands {
+  claim never panics except [runs.too_many_elements]
+
+  Strands.of_lengths(lengths)
 }
