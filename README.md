@@ -100,8 +100,8 @@ elements' type has a `where`, it briefly takes about a twelfth more than its out
 - **`Strands.of_lengths` puts each element in the strand that the lengths say.** `Strands.of_starts`
   starts strands at just the marked elements and the first. `Marks.of` and `Marks.by` mark just what
   they're told to, and each `count()` is right.
-- **The scans, the compactions, `Marks.of` and the calls that make a layout don't panic,** apart from
-  the two cases above, a panic in a function that you pass, and running out of memory.
+- **The scans, the compactions, `Marks.of` and the calls that make a layout always end, and don't
+  panic,** apart from the two cases above, running out of memory, and what a function of yours does.
 
 `stet add` still reports 16 guards that could panic, and one `panic`. The `panic` is the limit of
 2^56. The guards stay in the build, since the compiler only removes one that has a short proof, but
@@ -122,7 +122,7 @@ The claims are on the functions themselves, and their lemmas are in proofs/. Wit
 - **Associativity.** Nothing checks that your `combine` is associative. If it is, the lemma
   `is_a_loop_if_associative` shows that the scan gives a left-to-right loop's results.
 - **NaNs** all count as one value, as they do in `bits()`. Nothing is said of a NaN's sign or payload.
-- **Time and memory** are only tested, and so is that each call ends.
+- **Time and memory** are only tested.
 
 ### Tested
 

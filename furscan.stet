@@ -23,6 +23,7 @@ pub fn scan<T: Float>(bends: [T], strands: Strands) -> List<T> {
   require bends.size == strands.size()
   claim scans.is_scanned(result, bends, strands, scans.plus)
   claim never panics
+  claim terminates
 
   scans.scan(bends, strands)
 }
@@ -32,6 +33,7 @@ pub fn scan_in_place<T: Float>(edit bends: [T], strands: Strands) {
   require bends.size == strands.size()
   claim scans.is_scanned(bends, old bends, strands, scans.plus)
   claim never panics
+  claim terminates
 
   scans.scan_in_place(edit bends, strands, scans.plus)
 }
@@ -43,6 +45,7 @@ pub fn scan_integers<T: integers.Integer>(values: [T], strands: Strands) -> List
   claim if succeeds { integers.are_exact(result, values, strands) }
   claim if fails Overflow { index } { integers.is_first_overflow(index, values, strands) }
   claim never panics
+  claim terminates
 
   integers.scan(values, strands)
 }
@@ -68,6 +71,7 @@ pub fn compact<T: Plain>(values: [T], chosen: Marks) -> List<T> {
   require values.size == chosen.size
   claim identical(result, compaction.chosen_values(values, chosen))
   claim never panics
+  claim terminates
 
   compaction.compact(values, chosen)
 }
@@ -79,6 +83,7 @@ pub fn compact_in_place<T: Plain>(edit values: [T], chosen: Marks) -> Size {
   claim result == chosen.indexes().size <= values.size
   claim identical(values[..result], compaction.chosen_values(old values, chosen))
   claim never panics
+  claim terminates
 
   compaction.compact_in_place(edit values, chosen)
 }

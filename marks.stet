@@ -77,6 +77,7 @@ pub fn Marks.of(flags: [Bool]) -> Marks {
   claim result.size == flags.size
   claim every i in 0..flags.size { result.has(i) == flags[i] }
   claim never panics
+  claim terminates
 
   Marks.by(flags.size, i => flags[i])
 }
@@ -121,6 +122,7 @@ pub spec fn Marks.indexes(self) -> [Int] {
 pub fn Marks.count(self) -> Int {
   claim result == @count_before(@size)
   claim never panics
+  claim terminates
 
   proof {
     packed.ones_by_word(@words, @words.size)

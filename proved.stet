@@ -127,6 +127,7 @@ pub fn scan_ends(edit values: [Ends], strands: Strands) {
   }
 
   claim never panics
+  claim terminates
 
   furscan.scan_in_place_with(edit values, strands, join_ends)
   prove every i in 0..values.size {

@@ -19,6 +19,7 @@ pub fn Strands.of_starts(take starts: Marks) -> Strands {
   claim result.size() == old starts.size
   claim every i in 0..result.size() { result.starts.has(i) == (i == 0 or (old starts).has(i)) }
   claim never panics
+  claim terminates
 
   if starts.size > 0 { starts.mark(0) }
   Strands { starts }
@@ -36,6 +37,7 @@ pub fn Strands.of_lengths(lengths: [u32]) -> Strands {
 
   // That can only be called if the lengths add up to more than 2^56.
   claim never panics except [runs.too_many_elements]
+  claim terminates
 
   strands = Strands.of_starts(runs.starts_of(lengths))
   proof runs_are_strands(lengths, strands)
@@ -72,6 +74,7 @@ pub fn Strands.compact(self, chosen: Marks) -> Strands {
   }
 
   claim never panics
+  claim terminates
 
   trimmed = Strands.of_starts(@starts.moved_to_chosen(chosen))
   proof survivors_keep_their_strands(self, chosen, trimmed, survivors.size)
