@@ -20,11 +20,13 @@ type Job =
   | scan_integers
   | compact
   | compact_with_where
+  | compact_wide_with_where
   | compact_in_place
   | compact_layout
 
-// `compaction.new_output` has to take special care of a type like this.
+// `compaction.new_output` has to take special care of types like these.
 type Length = i32 where it > 0
+data Piece { length: Length, pitch: F32, yaw: F32 }
 
 fn main() -> u8 {
   options = cli.read<Options>("footprint") catch e { return cli.report(e) }
@@ -35,6 +37,7 @@ fn main() -> u8 {
   size = strands.size()
   var bends = List.filled_by(size, i => F32(i % 7) - 2.5)
   segments = List<Length>.filled_by(size, i => Length(i32(1 + i % 9)))
+  pieces = List.filled_by(size, i => Piece { length: segments[i], pitch: bends[i], yaw: 0.0 })
   steps = List.filled_by(size, i => i16(1 + i % 9))
   chosen = Marks.by(size, i => i % 3 != 0)
 
@@ -55,6 +58,7 @@ fn main() -> u8 {
     :scan_integers => furscan.scan_integers(steps, strands).size * 2
     :compact => furscan.compact(bends, chosen).size * 4
     :compact_with_where => furscan.compact(segments, chosen).size * 4
+    :compact_wide_with_where => furscan.compact(pieces, chosen).size * 12
     :compact_in_place => {
       _ = furscan.compact_in_place(edit bends, chosen)
       0
@@ -65,7 +69,7 @@ fn main() -> u8 {
   milliseconds = (Clock.monotonic() - start).ms()
 
   // Using the inputs here keeps them all in memory until the job is over.
-  sample = "{lengths[1]},{bends[1]},{segments[1]},{steps[1]},{chosen.count()},{strands.count()}"
-  Console.print("{output_bytes} {milliseconds} {sample}")
+  sample = "{lengths[1]},{bends[1]},{segments[1]},{pieces[1]},{steps[1]}"
+  Console.print("{output_bytes} {milliseconds} {sample},{chosen.count()},{strands.count()}")
   0
 }

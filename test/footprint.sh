@@ -22,14 +22,20 @@ for threads in 1 4; do
   measure nothing
   inputs_kb=$peak_kb
   for job in layout mark scan scan-in-place scan-in-place-with scan-integers \
-    compact compact-with-where compact-in-place compact-layout; do
+    compact compact-with-where compact-wide-with-where compact-in-place compact-layout; do
     measure $job
     used_kb=$((peak_kb - inputs_kb))
     output_kb=$((output_bytes / 1024))
     echo "$job, $threads threads: $milliseconds ms, $used_kb KB for an output of $output_kb KB"
 
     # The 4 MB is for scratch and for rounding to huge pages. It's less than a second Marks takes.
-    [ $used_kb -le $((output_kb + output_kb / 8 + 4096)) ] || { echo "too much memory"; exit 1; }
+    # A list of a type with a `where` is built in parts, and the heap keeps some 8 MB of those.
+    case $job in
+      *-with-where) scratch_kb=12288 ;;
+      *) scratch_kb=4096 ;;
+    esac
+
+    [ $used_kb -le $((output_kb + scratch_kb)) ] || { echo "too much memory"; exit 1; }
     [ $milliseconds -le 5000 ] || { echo "too slow"; exit 1; }
 
     # A peak that was reached while the inputs were made would hide the call's.
