@@ -1,11 +1,12 @@
-// Makes one call of the package on ten million strands, for test/footprint.sh to measure.
+// Makes one call of the package on a large coat, for test/footprint.sh to measure.
 
 import cli
 import furscan { Marks, Strands }
 
 // Makes one call, and prints the bytes in its output and the milliseconds that it took.
 data Options {
-  job: Job = :nothing,  // the call to make
+  job: Job = :nothing,         // the call to make
+  strands: Size = 10_000_000,  // how many strands to grow
 }
 
 Options is cli.Cli { job as "--job" }
@@ -32,7 +33,7 @@ fn main() -> u8 {
   options = cli.read<Options>("footprint") catch e { return cli.report(e) }
 
   // Every job has the same inputs. Making them frees nothing large, which a job could then reuse.
-  lengths = List.filled_by(10_000_000, i => u32(3 + i % 6))
+  lengths = List.filled_by(options.strands, i => u32(3 + i % 6))
   strands = Strands.of_lengths(lengths)
   size = strands.size()
   var bends = List.filled_by(size, i => F32(i % 7) - 2.5)

@@ -13,12 +13,16 @@ mkdir -p $work
 stet build checks/footprint.stet -o $work/program
 
 measure() {
-  STET_CORES=$threads /usr/bin/time -f %M -o $work/peak $work/program --job $1 > $work/report
+  STET_CORES=$threads /usr/bin/time -f %M -o $work/peak \
+    $work/program --strands $strands --job $1 > $work/report
   read -r output_bytes milliseconds _ < $work/report
   read -r peak_kb < $work/peak
 }
 
-for threads in 1 4; do
+check_each_call() {
+  strands=$1
+  threads=$2
+  echo "$strands strands, $threads threads"
   measure nothing
   inputs_kb=$peak_kb
   for job in layout mark scan scan-in-place scan-in-place-with scan-integers \
@@ -26,7 +30,7 @@ for threads in 1 4; do
     measure $job
     used_kb=$((peak_kb - inputs_kb))
     output_kb=$((output_bytes / 1024))
-    echo "$job, $threads threads: $milliseconds ms, $used_kb KB for an output of $output_kb KB"
+    echo "  $job: $milliseconds ms, $used_kb KB for an output of $output_kb KB"
 
     # The 4 MB is for scratch and for rounding to huge pages. It's less than a second Marks takes.
     # A list of a type with a `where` is built in parts, and the heap keeps some 8 MB of those.
@@ -41,4 +45,8 @@ for threads in 1 4; do
     # A peak that was reached while the inputs were made would hide the call's.
     [ $used_kb -ge $((output_kb - 4096)) ] || { echo "the output wasn't measured"; exit 1; }
   done
-done
+}
+
+# What an allocator wastes depends on how it rounds a size, so one size could be lucky.
+for strands in 12400000 6400000 2000000; do check_each_call $strands 4; done
+for threads in 1 4; do check_each_call 10000000 $threads; done
