@@ -83,7 +83,7 @@ threads if a trim drops very little.
 
 Scratch memory is a few numbers for each block, which is under 1 MB at this size. A `Strands` or a
 `Marks` takes 7 MB. `compact` grows its output once, which on Linux needs no second copy. If its
-elements' type has a `where`, it briefly takes about a twelfth more than its output.
+elements' type has a `where`, it takes up to about 9 MB more than its output, on four threads.
 
 ## What's proved and what's tested
 
@@ -135,7 +135,7 @@ programs:
 | threads.sh | At ten million strands, the benchmarks give fixed digests with `STET_CORES` at 1, 2, 3, 4 and 60. |
 | vectors.sh | Whole frames have the same digests with the widest vectors, with `--no-avx512` and with no vectors. |
 | hard_inputs.sh | Those three builds, on those thread counts, give fixed digests or a plain loop's results for F32s and F64s with NaNs, infinities and subnormals, for two operations that aren't commutative, for integers that overflow in several blocks, and for trims. |
-| footprint.sh | At ten million strands, each call takes under 5 s, and no more memory than its output, an eighth of that and 4 MB. It's skipped on a machine without GNU time. |
+| footprint.sh | At four sizes up to 12.4 million strands, each call takes under 5 s, and no more memory than its output and 4 MB, or 12 MB for a type with a `where`. It's skipped on a machine without GNU time. |
 
 Stet uses no more threads than there are CPUs, and so far these have only run on x86-64 machines
 with four. They haven't run on arm64, or as Wasm or JavaScript.

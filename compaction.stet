@@ -84,13 +84,14 @@ const large_output = 1 << 18
 // Returns a list that's to be overwritten.
 //
 // The first touch of new memory is most of a compaction's cost, so it's worth sharing among
-// threads. But if T has a `where`, `parallel.filled_by` briefly needs twice its result's memory.
-// Half of the list is the most that it can fill without ever needing more than the output.
+// threads. But if T has a `where`, `parallel.filled_by` briefly holds its result twice, once in
+// parts that the allocator rounds up by as much as a quarter. Two fifths of the list leaves room
+// for both within the output's own memory.
 fn new_output<T: Plain>(size: Size, filler: T) -> List<T> {
   claim result.size == size
 
   if size < large_output { return List.filled(size, filler) }
-  var output = parallel.filled_by(size / 2, _ => filler)
+  var output = parallel.filled_by(size / 5 * 2, _ => filler)
   output.reserve_exact(size - output.size)
   output.grow_to(size, filler)
   output
