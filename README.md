@@ -135,7 +135,9 @@ programs:
 | threads.sh | At ten million strands, the benchmarks give fixed digests with `STET_CORES` at 1, 2, 3, 4 and 60. |
 | vectors.sh | Whole frames have the same digests with the widest vectors, with `--no-avx512` and with no vectors. |
 | hard_inputs.sh | Those three builds, on those thread counts, give fixed digests or a plain loop's results for F32s and F64s with NaNs, infinities and subnormals, for two operations that aren't commutative, for integers that overflow in several blocks, and for trims. |
+| sixty_threads.sh | Called from C, the same inputs give the same results on sixty real threads, though the caller rounds upward and flushes subnormals. It's skipped without Linux and a C compiler. |
 | footprint.sh | At four sizes up to 12.4 million strands, each call takes under 5 s, and no more memory than its output and 4 MB, or 12 MB for a type with a `where`. It's skipped on a machine without GNU time. |
 
-Stet uses no more threads than there are CPUs, and so far these have only run on x86-64 machines
-with four. They haven't run on arm64, or as Wasm or JavaScript.
+Stet uses no more threads than there are CPUs, so sixty_threads.sh tells it that there are sixty. So
+far these have only run on x86-64 machines with four. They haven't run on arm64, or as Wasm or
+JavaScript.

@@ -5,13 +5,16 @@
 import furscan { Marks, Overflow, Strands }
 import random
 
-data Mismatch { job: Text }
+pub data Mismatch { job: Text }
 
 Mismatch is Shown {
   fn text(self) -> Text { "{@job} gave a wrong answer" }
 }
 
-fn main() {
+fn main() { check_all() }
+
+// sixty_threads.c calls this too.
+export fn check_all() fails Mismatch | Overflow {
   var rng = random.new(2027)
   strands = Strands.of_lengths(mixed_lengths(edit rng))
   Console.print("{strands.count()} strands, {strands.size()} segments")

@@ -1,0 +1,13 @@
+39174 strands, 1191830 segments
+F64 141643b7b26f27cc
+F64 with NaNs and infinities 0096514ffc20427b
+F32 7482c9a963a6953b
+F32 with NaNs and infinities a3935edfb0705eb2
+turns 22e0bf4a12f07ac9
+exact maps match a plain loop
+Int matches a plain loop, and at last overflows at 28716
+i32 matches a plain loop, and at last overflows at 28715
+u8 matches a plain loop, and at last overflows at 28733
+a trim to 11917 segments matches a plain loop
+a trim to 596490 segments matches a plain loop
+a trim to 1190676 segments matches a plain loop
