@@ -139,5 +139,6 @@ programs:
 | footprint.sh | At four sizes up to 12.4 million strands, each call takes under 5 s, and no more memory than its output and 4 MB, or 12 MB for a type with a `where`. It's skipped on a machine without GNU time. |
 
 Stet uses no more threads than there are CPUs, so sixty_threads.sh tells it that there are sixty. So
-far these have only run on x86-64 machines with four. They haven't run on arm64, or as Wasm or
-JavaScript.
+far these have only run on x86-64 machines with four. They haven't run on arm64.
+
+slow/other_targets.sh runs the .tests files as Wasm and as JavaScript. The gate leaves it out.
