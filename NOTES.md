@@ -3,8 +3,13 @@
 ## Open questions
 - **Should a strand round the same wherever it lies in the array?** The spec asks for a tree within
   fixed-size blocks, and such a tree groups a strand's bends by their positions. So a strand that
-  moves, as it does when an earlier one is trimmed, may change in its last bits. Every machine
-  still agrees on those bits. We take that to be what's wanted.
+  moves, as it does when an earlier one is trimmed, may change in its last bits. Trimming one
+  segment of the first of a million strands changed 28% of the other F32 angles, by up to 5e-7.
+  Every machine still agrees on those bits. We take that to be what's wanted. The alternative is to
+  start each strand's tree at its root.
+- **Does "bit for bit" cover a NaN's sign and payload?** Stet code sees one pattern for all NaNs,
+  but a host in C can read the raw bits, and those differ between a development build and an
+  optimized one. We leave them. The alternative is to test every sum, and store a standard NaN.
 - **What does an integer scan do where the left-to-right loop would overflow?** The spec doesn't
   say. It fails, and names the element at which the loop would have.
 
@@ -20,5 +25,7 @@
 - The first element always starts a strand, whether or not it's marked.
 - A strand with no elements, or none that survive a trim, is left out of the layout and its count.
 - A float sum that's too large becomes an infinity, as in ordinary arithmetic, and isn't a failure.
+  That includes the sum of a run inside a strand, so `[-max, 0, max, max]` ends on an infinity,
+  though a loop wouldn't.
 - The block size and the order of additions are part of the interface. Machines that render
   together need versions of the package that agree on them.

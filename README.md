@@ -105,7 +105,9 @@ elements' type has a `where`, it takes up to about 9 MB more than its output, on
 
 `stet add` still reports 16 guards that could panic, and one `panic`. The `panic` is the limit of
 2^56. The guards stay in the build, since the compiler only removes one that has a short proof, but
-the last claim shows that none of them can fail.
+the last claim shows that none of them can fail. A program's `must not panic` line doesn't use that
+claim, and rejects the scans, the compactions and `Strands.of_lengths`. Write `claim never panics`
+on your own function instead.
 
 The claims are on the functions themselves, and their lemmas are in proofs/. With an empty cache,
 `stet prove` takes about five minutes on four cores.
@@ -118,7 +120,10 @@ The claims are on the functions themselves, and their lemmas are in proofs/. Wit
 - **Your own types and functions.** Generic code is proved for the types and functions that this
   folder gives it: the scans for F32, F64 and the eight integer types, and `scan_in_place_with`, the
   compactions and `Marks.by` for those in proved.stet, bench/, checks/ and demo/. Yours run the
-  same code, but no proof covers them.
+  same code, but no proof here covers them. If a claim of yours relies on a call, `stet prove`
+  proves that call again for your types, which takes a few minutes.
+- **What `combine` is given.** The claims are about the results. That it's only ever called on
+  neighbouring runs of one strand is only tested.
 - **Associativity.** Nothing checks that your `combine` is associative. If it is, the lemma
   `is_a_loop_if_associative` shows that the scan gives a left-to-right loop's results.
 - **NaNs** all count as one value, as they do in `bits()`. Nothing is said of a NaN's sign or payload.

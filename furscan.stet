@@ -55,6 +55,9 @@ pub fn scan_integers<T: integers.Integer>(values: [T], strands: Strands) -> List
 //
 // `combine(earlier, later)` only ever gets two neighbouring runs of one strand. It has to be
 // associative, apart from rounding, but needn't be commutative or have an identity.
+//
+// A run needn't begin at its strand's start, so an integer `+` may overflow where a loop's
+// wouldn't. For integers, use `scan_integers`, or combine them with `+%`.
 pub fn scan_in_place_with<T: Plain>(
   edit values: [T],
   strands: Strands,
