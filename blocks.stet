@@ -34,7 +34,6 @@ internal fn bounds(output_sizes: [Size]) -> List<Size>? {
   var ends = List<Size>.filled(output_sizes.size + 1, 0)
   for block, output in output_sizes {
     invariant ends[block] == output_sizes[..block].sum()
-    invariant if output_sizes.all(other => other <= size) { ends[block] <= block * size }
 
     ends[block + 1] = try Size.of(ends[block] + output)
   }

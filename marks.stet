@@ -164,9 +164,6 @@ internal fn Marks.block_bounds(self) -> List<Size> {
   bounds = blocks.bounds(counts) else never
   prove every block in 0..bounds.size { bounds[block] == @count_before(block * blocks.size) }
   proof packed.ones_stay(@words, @size, blocks.count(@size) * blocks.size)
-  prove every k in 0..bounds.size {
-    every j in 0..k { bounds[j] <= bounds[k] }
-  }
 
   bounds
 }

@@ -132,6 +132,7 @@ fn combine_totals<T: Plain>(
     is_sum(totals[block], values, strands, last_in(block, strands), add)
   }
 
+  // Block 0 begins with a start, so its total is finished already.
   proof takes_carry(totals[0], totals[0], values, strands, last_in(0, strands), add)
   for block in 1..totals.size {
     // The totals before this one are finished, and the others are as they came.

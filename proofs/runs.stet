@@ -36,10 +36,7 @@ proof fn totals_are_offsets(runs: Runs, totals: [Int], count: Int) {
   decreases count
   claim totals[..count].sum() == offset(runs.lengths, min(count * blocks.size, runs.lengths.size))
 
-  if count > 0 {
-    totals_are_offsets(runs, totals, count - 1)
-    offsets_in_block(runs, count - 1, runs.in_block(count - 1).size)
-  }
+  if count > 0 { totals_are_offsets(runs, totals, count - 1) }
 }
 
 proof fn bounds_are_offsets(runs: Runs, bounds: [Int], count: Int) {
