@@ -1,17 +1,7 @@
 # Notes
 
 ## Open questions
-- **Should a strand round the same wherever it lies in the array?** The spec asks for a tree within
-  fixed-size blocks, and such a tree groups a strand's bends by their positions. So a strand that
-  moves, as it does when an earlier one is trimmed, may change in its last bits. Trimming one
-  segment of the first of a million strands changed 28% of the other F32 angles, by up to 5e-7.
-  Every machine still agrees on those bits. We take that to be what's wanted. The alternative is to
-  start each strand's tree at its root.
-- **Does "bit for bit" cover a NaN's sign and payload?** Stet code sees one pattern for all NaNs,
-  but a host in C can read the raw bits, and those differ between a development build and an
-  optimized one. We leave them. The alternative is to test every sum, and store a standard NaN.
-- **What does an integer scan do where the left-to-right loop would overflow?** The spec doesn't
-  say. It fails, and names the element at which the loop would have.
+None.
 
 ## Rules that must always hold
 1. The same bends give the same angles, bit for bit, on one thread or sixty.
@@ -20,6 +10,13 @@
 4. Every angle has each of its strand's bends so far, once.
 5. Compaction keeps exactly the chosen elements, in order.
 6. Ten million strands take seconds at most, and little memory beyond the output.
+7. A steady scan gives each strand the bits that the ordinary scan gives it alone. So a steady
+   angle's bits depend only on its own strand's bends from the root up to it, and never on the
+   strand's place, the other strands or the number of threads. Rules 3 and 4 hold for it too.
+8. A steady scan of ten million short strands, or of one strand of fifty million, takes well under
+   a second, is spread over the threads, and needs as little scratch memory as an ordinary one.
+9. The shares of a layout have every strand whole, once and in order, and their steady scans,
+   joined, are bit for bit the whole coat's.
 
 ## Other rules
 - The first element always starts a strand, whether or not it's marked.
@@ -29,3 +26,10 @@
   though a loop wouldn't.
 - The block size and the order of additions are part of the interface. Machines that render
   together need versions of the package that agree on them.
+- An integer scan fails where the left-to-right loop would first overflow, and names that element.
+- All NaNs count as one value, so their sign and payload aren't promised.
+- With n elements, share k of p begins at the first strand start at or after k × n / p, rounded
+  down, or at n if there's none. It ends where share k + 1 begins, and may be empty. Any p of 1 or
+  more is allowed. A p below 1, or a k outside 0 to p − 1, panics.
+- A share's begin and end count from the first element of the layout that was asked. So those of a
+  share of a share are places in the outer share's elements.
