@@ -14,6 +14,10 @@ pub type Marks = marks.Marks
 // Where each strand starts, in an array of strands that lie end to end.
 pub type Strands = strands.Strands
 
+// One machine's part of a layout, from `Strands.share`. It has the elements in `from..to`, and
+// `strands` is a layout of just those.
+pub type Share = strands.Share
+
 // The failure of an integer scan. Its `index` is the first element whose running sum doesn't fit.
 pub type Overflow = integers.Overflow
 

@@ -195,6 +195,34 @@ internal fn Marks.first_in_block(self, block: Size) -> Int? {
   number * 64 + masks.first_set_bit(words[number])
 }
 
+// Returns the first marked element in `from..to`, or `to` if there's none.
+internal inline fn Marks.first_between(self, from: Size, to: Size) -> Size {
+  require from <= to <= @size
+
+  var at = from
+  while at < to {
+    later = @words[at / 64] >> (at % 64)
+    if later != 0 { return min(at + masks.first_set_bit(later), to) }
+    at = min((at / 64 + 1) * 64, to)
+  }
+
+  to
+}
+
+// Returns the marks of just the elements in `from..to`.
+internal fn Marks.slice(self, from: Size, to: Size) -> Marks {
+  require from <= to <= @size
+
+  size = to - from
+  Marks.of_words(size, List.filled_by(size / 64 + 1, number => @word_from(from + number * 64)))
+}
+
+// Returns the marks of the 64 elements from this one on. There are none past the last element.
+inline fn Marks.word_from(self, first: Size) -> u64 {
+  (low, high) = (@words.get(first / 64) else 0, @words.get(first / 64 + 1) else 0)
+  (low >> (first % 64)) | ((high <<% 1) <<% (63 - first % 64))
+}
+
 // Marks that can be written in parts, side by side. The parts needn't end between words.
 internal trait Parts {
   count(self) -> Size uses nothing

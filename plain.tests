@@ -35,6 +35,13 @@ pub fn surviving_starts(starts: [Bool], chosen: [Bool]) -> List<Bool> {
   List.filled_by(kept.size, i => i == 0 or kept[i] != kept[i - 1])
 }
 
+// Where share k of p begins. Share p begins at the end.
+pub fn share_start(starts: [Bool], k: Int, p: Int) -> Int {
+  var at = Int(i128(k) * i128(starts.size) / i128(p))
+  while 0 < at < starts.size and not starts[at] { at += 1 }
+  at
+}
+
 // This is written out, so that a change to the package's block size, and so to its rounding, fails.
 const block_size = 4096
 

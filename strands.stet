@@ -80,3 +80,24 @@ pub fn Strands.compact(self, chosen: Marks) -> Strands {
   proof survivors_keep_their_strands(self, chosen, trimmed, survivors.size)
   trimmed
 }
+
+// One machine's part of a layout: the elements in `from..to`, and a layout of just those.
+pub data Share { from: Size, to: Size, strands: Strands }
+
+// Returns share `number` of `count`, counting from 0. The shares are as even as whole strands
+// allow, so one may be empty. Its `from` and `to` are places in this layout, even if that's a share
+// itself.
+pub fn Strands.share(self, number: Int, count: Int) -> Share {
+  require 0 <= number < count
+
+  (from, to) = (@share_start(number, count), @share_start(number + 1, count))
+  Share { from, to, strands: Strands { starts: @starts.slice(from, to) } }
+}
+
+fn Strands.share_start(self, number: Int, count: Int) -> Size {
+  require 0 <= number <= count, count > 0
+
+  // The product needn't fit an Int.
+  even_start = @size().mul_div(number, count, :floor) else never
+  @starts.first_between(even_start, @size())
+}

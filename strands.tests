@@ -1,4 +1,6 @@
 import random
+import sim
+import tasks
 import ./blocks
 import ./layouts
 import ./plain
@@ -90,4 +92,67 @@ test "a lost root is passed on across whole blocks that are dropped" {
 test "trimming everything leaves no strands" {
   strands = Strands.of_lengths([each(0, 1, 200)])
   expect strands.compact(Marks.by(strands.size(), _ => false)) == Strands.of_lengths([])
+}
+
+fn share_of(from: Size, to: Size, lengths: [u32]) -> Share {
+  Share { from, to, strands: Strands.of_lengths(lengths) }
+}
+
+fn all_shares(lengths: [u32], count: Size) -> List<Share> {
+  List.filled_by(count, number => Strands.of_lengths(lengths).share(number, count))
+}
+
+test "a share begins at the first strand start at or after its even place" {
+  expect all_shares([3, 2, 4, 1], 3)
+    == [share_of(0, 3, [3]), share_of(3, 9, [2, 4]), share_of(9, 10, [1])]
+}
+
+test "a share may be empty" {
+  empty = share_of(10, 10, [])
+  expect all_shares([10, 1, 1], 4)
+    == [share_of(0, 10, [10]), empty, empty, share_of(10, 12, [1, 1])]
+  expect empty.strands.count() == 0
+  expect all_shares([], 2) == [share_of(0, 0, []), share_of(0, 0, [])]
+}
+
+test "a share that doesn't exist panics" {
+  sim.allow_panics(1)
+  (number, count) = each((3, 3), (-1, 3), (0, 0), (-1, 0), (-2, -1), (Int.max_value(), 1))
+  strands = Strands.of_lengths([each(0, 10)])
+  expect tasks.isolated(() => strands.share(number, count)) fails tasks.StopReport { .. }
+}
+
+fn expect_plain_share(starts: [Bool], number: Int, count: Int) {
+  from = plain.share_start(starts, number, count)
+  to = plain.share_start(starts, number + 1, count)
+  expect Strands.of_starts(Marks.of(starts)).share(number, count)
+    == Share { from, to, strands: Strands.of_starts(Marks.of(starts[from..to])) }
+}
+
+test "shares match a plain search, whatever the layout" (seed: u64) {
+  starts = layouts.awkward(seed)
+  for count in [1, 2, 7] {
+    for number in 0..count { expect_plain_share(starts, number, count) }
+  }
+}
+
+test "shares match a plain search, even if there are more than elements" (
+  starts: List<Bool>,
+  more: u8,
+) {
+  for number in 0..=Int(more) { expect_plain_share(starts, number, Int(more) + 1) }
+}
+
+test "there may be as many shares as an Int can count" {
+  count = each(1 << 56, 1 << 62, Int.max_value())
+  number = each(0, 1, count / 3, count / 2 - 1, count / 2, count - 2, count - 1)
+  expect_plain_share(List.filled(1000, true), number, count)
+}
+
+test "a trimmed layout and a share can be shared, and a share trimmed" {
+  chosen = Marks.by(140, i => i != 70)
+  half = Strands.of_lengths([70, 3, 60, 4, 3]).compact(chosen).share(1, 2)
+  expect half == share_of(70, 139, [2, 60, 4, 3])
+  expect half.strands.share(1, 2) == share_of(62, 69, [4, 3])
+  expect half.strands.compact(Marks.by(69, i => i % 2 == 0)) == Strands.of_lengths([1, 30, 2, 2])
 }
