@@ -6,6 +6,7 @@ import ./compaction
 import ./integers
 import ./marks
 import ./scans
+import ./steady
 import ./strands
 
 // A yes or a no for each element of an array, in one bit each.
@@ -71,6 +72,18 @@ pub fn scan_in_place_with<T: Plain>(
   claim scans.is_scanned(values, old values, strands, combine)
 
   scans.scan_in_place(edit values, strands, combine)
+}
+
+// Gives each strand the results that `scan_in_place_with` would if it were alone in the array. It
+// asks the same of `combine`, and gives it only neighbouring runs of one strand, earlier first.
+pub fn steady_scan_in_place_with<T: Plain>(
+  edit values: [T],
+  strands: Strands,
+  combine: pure fn(T, T) -> T,
+) {
+  require values.size == strands.size()
+
+  steady.scan_in_place(edit values, strands, combine)
 }
 
 // Returns the chosen elements, in order.

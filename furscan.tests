@@ -9,7 +9,12 @@ fn expect_own_strand_only(starts: [Bool]) {
   singles = plain.single_spans(starts.size)
   var spans = copy singles
   scan_in_place_with(edit spans, strands_at(starts), plain.join_spans)
-  expect spans == plain.running_sums(singles, starts, plain.join_spans)
+  expected = plain.running_sums(singles, starts, plain.join_spans)
+  expect spans == expected
+
+  var steady_spans = copy singles
+  steady_scan_in_place_with(edit steady_spans, strands_at(starts), plain.join_spans)
+  expect steady_spans == expected
 }
 
 test "each sum has just its own strand so far, whatever the layout" (seed: u64) {

@@ -209,6 +209,25 @@ internal inline fn Marks.first_between(self, from: Size, to: Size) -> Size {
   to
 }
 
+// Returns the last marked element in `from..to`, if there is one.
+internal fn Marks.last_between(self, from: Size, to: Size) -> Size? {
+  require from <= to <= @size
+
+  var end = to
+  while end > from {
+    last = end - 1
+    earlier = @words[last / 64] <<% (63 - last % 64)
+    if earlier != 0 {
+      found = last - earlier.leading_zeros()
+      return if found >= from { found } else { none }
+    }
+
+    end = last / 64 * 64
+  }
+
+  none
+}
+
 // Returns the marks of just the elements in `from..to`.
 internal fn Marks.slice(self, from: Size, to: Size) -> Marks {
   require from <= to <= @size

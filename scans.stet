@@ -155,7 +155,7 @@ fn combine_totals<T: Plain>(
   }
 }
 
-simd fn carry_in<T: Plain>(carry: T, edit sums: [T], add: pure fn(T, T) -> T) {
+internal simd fn carry_in<T: Plain>(carry: T, edit sums: [T], add: pure fn(T, T) -> T) {
   claim every i in 0..sums.size { identical(sums[i], add(carry, (old sums)[i])) }
 
   for edit sum in sums { sum = add(carry, sum) }
