@@ -74,6 +74,21 @@ pub fn scan_in_place_with<T: Plain>(
   scans.scan_in_place(edit values, strands, combine)
 }
 
+// Gives each strand the bits that `scan` would if it were alone in the array. So an angle depends
+// only on its own strand's bends up to it, and never on where the strand lies or on the others.
+pub fn steady_scan<T: Float>(bends: [T], strands: Strands) -> List<T> {
+  require bends.size == strands.size()
+
+  steady.scan(bends, strands)
+}
+
+// Gives the same bits as `steady_scan`, in place of the bends.
+pub fn steady_scan_in_place<T: Float>(edit bends: [T], strands: Strands) {
+  require bends.size == strands.size()
+
+  steady.scan_in_place(edit bends, strands, scans.plus)
+}
+
 // Gives each strand the results that `scan_in_place_with` would if it were alone in the array. It
 // asks the same of `combine`, and gives it only neighbouring runs of one strand, earlier first.
 pub fn steady_scan_in_place_with<T: Plain>(

@@ -65,6 +65,19 @@ test "floats round in the documented order, bit for bit" (seed: u64) {
   expect singles.map(angle => angle.bits()) == expected
 }
 
+test "steady floats round as each strand would alone, bit for bit" (seed: u64) {
+  starts = layouts.awkward(seed)
+  doubles = uneven_bends(starts.size, seed)
+  expect steady_scan(doubles, strands_at(starts)).map(angle => angle.bits())
+    == plain.steady_sums(doubles, starts).map(angle => angle.bits())
+
+  var singles = doubles.map(bend => F32(bend))
+  expected = plain.steady_sums(singles, starts).map(angle => angle.bits())
+  expect steady_scan(singles, strands_at(starts)).map(angle => angle.bits()) == expected
+  steady_scan_in_place(edit singles, strands_at(starts))
+  expect singles.map(angle => angle.bits()) == expected
+}
+
 test "a wild strand changes no bit of its neighbours" {
   wild = each(0.0 / 0.0, F64.infinity(), -F64.infinity(), F64.max_value())
   (from, to) = each((3, 5), (5, blocks.size), (blocks.size - 1, 2 * blocks.size + 1))

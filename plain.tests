@@ -74,6 +74,18 @@ pub fn tree_sums<T: Float>(values: [T], starts: [Bool]) -> List<T> {
   sums
 }
 
+// Each strand's sums as they'd be if it were alone.
+pub fn steady_sums<T: Float>(values: [T], starts: [Bool]) -> List<T> {
+  var sums = List<T>()
+  for end in 1..=values.size {
+    if end == values.size or starts[end] {
+      sums.append(tree_sums(values[sums.size..end], starts[sums.size..end]))
+    }
+  }
+
+  sums
+}
+
 // Adds the two halves of a run, leaving out what comes before `start`.
 fn pairwise_sum<T: Float>(values: [T], from: Int, size: Int, start: Int) -> T {
   if size == 1 { return values[from] }

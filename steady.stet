@@ -6,7 +6,7 @@
 
 import parallel
 import ./blocks
-import ./scans
+import ./scans { carry_in, plus }
 import ./strands { Strands }
 import ./tree
 
@@ -20,6 +20,22 @@ internal fn scan_in_place<T: Plain>(edit values: [T], strands: Strands, add: pur
   })
 
   carry_across_parts(edit values, bounds, strands, add)
+}
+
+// Returns the sum of each value's strand up to there.
+internal fn scan<T: Float>(values: [T], strands: Strands) -> List<T> {
+  require values.size == strands.size()
+
+  // A list of zeros isn't touched until it's written, so each thread brings in its own pages.
+  var all_sums = List<T>.filled(values.size, 0)
+  bounds = part_bounds(strands)
+  parallel.parts(edit all_sums, bounds, (part, edit sums) => {
+    sums.copy_from(values[bounds[part]..bounds[part + 1]])
+    scan_part(edit sums, bounds[part], strands, plus)
+  })
+
+  carry_across_parts(edit all_sums, bounds, strands, plus)
+  all_sums
 }
 
 // Returns where each part starts, and then where the last one ends. A part ends at the last start
@@ -85,6 +101,6 @@ fn carry_across_parts<T: Plain>(
     // Only the strand that began in an earlier part takes the carry. There's none in part 0, whose
     // first element is a start.
     carried = strands.starts.first_between(bounds[part], bounds[part + 1]) - bounds[part]
-    if carried > 0 { scans.carry_in(totals[part - 1], edit sums[..carried], add) }
+    if carried > 0 { carry_in(totals[part - 1], edit sums[..carried], add) }
   })
 }

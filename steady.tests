@@ -1,5 +1,7 @@
 import random
-import ./furscan
+import sim
+import tasks
+import ./furscan { Marks }
 
 // Up to eight strands, whose lengths tend to be within two of a whole number of rows or blocks.
 fn awkward_lengths(seed: u64) -> List<u32> {
@@ -56,4 +58,114 @@ test "an operation needs no identity, and needn't be commutative" {
   })
 
   expect maps == [(2, 1), (6, 7), (30, 41), (2, 0), (2, 7)]
+}
+
+// From these on, only even numbers fit, so a 1 that's added by itself is rounded away.
+const big: F32 = 16_777_216.0
+const big_double: F64 = 9_007_199_254_740_992.0
+
+// Returns the bits of the steady angles, having checked that both scans give them.
+fn steady_bits(bends: [F32], strands: Strands) -> List<u32> {
+  var angles = copy bends
+  furscan.steady_scan_in_place(edit angles, strands)
+  expect bits_of(furscan.steady_scan(bends, strands)) == bits_of(angles)
+  bits_of(angles)
+}
+
+fn bits_of(angles: [F32]) -> List<u32> { angles.map(angle => angle.bits()) }
+
+test "a steady strand's tree starts at its root, and an ordinary one's at its block" {
+  strands = Strands.of_lengths([1, 4])
+  bends: List<F32> = [5.0, big, 1.0, 1.0, 1.0]
+  expect steady_bits(bends, strands) == bits_of([5.0, big, big, big, big + 2.0])
+  expect furscan.scan(bends, strands) == [5.0, big, big, big + 2.0, big + 4.0]
+}
+
+test "a block boundary doesn't cut a steady strand" {
+  (strands, c) = (Strands.of_lengths([4095, 4]), big_double)
+  var bends = List.filled(4095, 0.0) + [c, 1.0, 1.0, 1.0]
+  expect furscan.scan(bends, strands)[4095..] == [c, c, c + 2.0, c + 4.0]
+  expect furscan.steady_scan(bends, strands)[4095..] == [c, c, c, c + 2.0]
+  furscan.steady_scan_in_place(edit bends, strands)
+  expect bends[4095..] == [c, c, c, c + 2.0]
+}
+
+test "a long strand has the same angles wherever it lies" {
+  before = each(0, 1, 4095, 5000)
+  hair = List.filled(10_000, F32(0.1))
+  strands = Strands.of_lengths([u32(before), 10_000])
+  angles = steady_bits(List.filled(before, F32(1)) + hair, strands)[before..]
+  expect angles == bits_of(furscan.scan(hair, Strands.of_lengths([10_000])))
+  expect [angles[4095], angles[4096], angles[9999]] == [0x43cc_cccd, 0x43cc_d99a, 0x447a_0000]
+}
+
+test "a strand that loses its tip keeps its angles, and one that loses its root is a new strand" {
+  strands = Strands.of_lengths([2, 5])
+  bends: List<F32> = [9.0, 9.0, big, 1.0, 1.0, 1.0, 1.0]
+  expect steady_bits(bends, strands) == bits_of([9.0, 18.0, big, big, big, big + 2.0, big + 4.0])
+
+  no_tips = Marks.by(7, i => i != 1 and i != 6)
+  expect steady_bits(furscan.compact(bends, no_tips), strands.compact(no_tips))
+    == bits_of([9.0, big, big, big, big + 2.0])
+
+  no_root = Marks.by(7, i => i != 2)
+  expect steady_bits(furscan.compact(bends, no_root), strands.compact(no_root))
+    == bits_of([9.0, 18.0, 1.0, 2.0, 3.0, 4.0])
+}
+
+test "NaNs and infinities stay in their strands, and negative zeros keep their sign" {
+  (nan, zero, infinity) = (F32(0.0 / 0.0), F32.from_bits(0x8000_0000), F32.infinity())
+  expect steady_bits([nan, 1.0, zero, zero, infinity, 1.0, 2.0], Strands.of_lengths([2, 2, 2, 1]))
+    == bits_of([nan, nan, zero, zero, infinity, infinity, 2.0])
+
+  expect steady_bits(List.filled(9000, zero), Strands.of_lengths([1, 8995, 4]))
+    == List.filled(9000, u32(0x8000_0000))
+}
+
+test "an empty array has no angles" { expect steady_bits([], Strands.of_lengths([])) == [] }
+
+test "an array of the wrong size panics" {
+  sim.allow_panics(1)
+  (size, form) = (each(0, 2, 4), each(0..3))
+  expect tasks.isolated(() => {
+    var bends = List.filled(size, 1.0)
+    strands = Strands.of_lengths([3])
+    match form {
+      0 => _ = furscan.steady_scan(bends, strands)
+      1 => furscan.steady_scan_in_place(edit bends, strands)
+      else => furscan.steady_scan_in_place_with(edit bends, strands, (a, b) => a + b)
+    }
+  }) fails tasks.StopReport { .. }
+}
+
+fn random_bends(size: Size, seed: u64) -> List<F32> {
+  var rng = random.new(seed)
+  List.filled_by(size, _ => F32(rng.float() - 0.5))
+}
+
+test "cutting off tips and whole strands changes no angle that remains" (seed: u64) {
+  lengths = awkward_lengths(seed)
+  strands = Strands.of_lengths(lengths)
+  bends = random_bends(strands.size(), seed)
+  var rng = random.new(~seed), flags = List<Bool>()
+  for length in lengths {
+    kept = [0, rng.below(length), length - 1, length][rng.below(4)]
+    for place in 0..Int(length) { flags.push(place < kept) }
+  }
+
+  chosen = Marks.of(flags)
+  expect steady_bits(furscan.compact(bends, chosen), strands.compact(chosen))
+    == furscan.compact(steady_bits(bends, strands), chosen)
+}
+
+test "the steady scans of the shares, joined, are the whole coat's" (seed: u64, more: u8) {
+  strands = Strands.of_lengths(awkward_lengths(seed))
+  bends = random_bends(strands.size(), seed)
+  var joined = List<u32>()
+  for number in 0..=Int(more) {
+    share = strands.share(number, Int(more) + 1)
+    joined.append(steady_bits(bends[share.from..share.to], share.strands))
+  }
+
+  expect joined == steady_bits(bends, strands)
 }
