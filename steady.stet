@@ -64,6 +64,7 @@ fn scan_part<T: Plain>(edit sums: [T], first: Size, strands: Strands, add: pure 
   var from = 0
   while from < sums.size {
     to = strands.starts.first_between(first + from + 1, first + sums.size) - first
+    sums.prefetch(from + blocks.lookahead)
     scan_strand(edit sums[from..to], add)
     from = to
   }
@@ -75,7 +76,49 @@ const no_starts: [u64; blocks.size / 64] = [0; blocks.size / 64]
 inline fn scan_strand<T: Plain>(edit sums: [T], add: pure fn(T, T) -> T) {
   require 0 < sums.size <= blocks.size
 
-  tree.scan_in_place(edit sums, no_starts[..(sums.size + 63) / 64], add)
+  if sums.size <= short_size {
+    scan_short(edit sums, add)
+  } else {
+    tree.scan_in_place(edit sums, no_starts[..(sums.size + 63) / 64], add)
+  }
+}
+
+// A strand that's no longer than one of the tree's rows is quicker to add without vectors.
+const short_size = 16
+
+// The tree's additions for a short strand, written out.
+inline fn scan_short<T: Plain>(edit sums: [T], add: pure fn(T, T) -> T) {
+  require 0 < sums.size <= short_size
+
+  first = scan_four(edit sums, 0, add) else return
+  sums[3] = first
+  second = scan_four(edit sums, 4, add) else return
+  sums[7] = add(first, second)
+  third = scan_four(edit sums, 8, add) else return
+  sums[11] = add(sums[7], third)
+  fourth = scan_four(edit sums, 12, add) else return
+  sums[15] = add(sums[7], add(third, fourth))
+}
+
+// Finishes the three sums from `at` on, and returns the total of the four values there. It returns
+// none if the strand ends before the fourth.
+inline fn scan_four<T: Plain>(edit sums: [T], at: Size, add: pure fn(T, T) -> T) -> T? {
+  require at <= sums.size
+
+  if sums.size == at { return none }
+  first = sums[at]
+  if at > 0 { sums[at] = add(sums[at - 1], first) }
+
+  if sums.size == at + 1 { return none }
+  pair = add(first, sums[at + 1])
+  sums[at + 1] = if at > 0 { add(sums[at - 1], pair) } else { pair }
+
+  if sums.size == at + 2 { return none }
+  third = sums[at + 2]
+  sums[at + 2] = add(sums[at + 1], third)
+
+  if sums.size == at + 3 { return none }
+  add(pair, add(third, sums[at + 3]))
 }
 
 // Finishes the sums of parts that were each scanned by themselves.
