@@ -7,6 +7,7 @@ import furscan { Marks, Strands }
 data Options {
   job: Job = :nothing,         // the call to make
   strands: Size = 10_000_000,  // how many strands to grow
+  joined: Bool = false,        // lay all their segments out as one strand
 }
 
 Options is cli.Cli { job as "--job" }
@@ -19,6 +20,10 @@ type Job =
   | scan_in_place
   | scan_in_place_with
   | scan_integers
+  | steady_scan
+  | steady_scan_in_place
+  | steady_scan_in_place_with
+  | share
   | compact
   | compact_with_where
   | compact_wide_with_where
@@ -34,7 +39,13 @@ fn main() -> u8 {
 
   // Every job has the same inputs. Making them frees nothing large, which a job could then reuse.
   lengths = List.filled_by(options.strands, i => u32(3 + i % 6))
-  strands = Strands.of_lengths(lengths)
+  total = lengths.sum(length => Int(length))
+  strands = if options.joined {
+    Strands.of_lengths([u32(total)])
+  } else {
+    Strands.of_lengths(lengths)
+  }
+
   size = strands.size()
   var bends = List.filled_by(size, i => F32(i % 7) - 2.5)
   segments = List<Length>.filled_by(size, i => Length(i32(1 + i % 9)))
@@ -57,6 +68,16 @@ fn main() -> u8 {
       0
     }
     :scan_integers => furscan.scan_integers(steps, strands).size * 2
+    :steady_scan => furscan.steady_scan(bends, strands).size * 4
+    :steady_scan_in_place => {
+      furscan.steady_scan_in_place(edit bends, strands)
+      0
+    }
+    :steady_scan_in_place_with => {
+      furscan.steady_scan_in_place_with(edit bends, strands, (a, b) => a + b)
+      0
+    }
+    :share => strands.share(0, 2).strands.size() / 8
     :compact => furscan.compact(bends, chosen).size * 4
     :compact_with_where => furscan.compact(segments, chosen).size * 4
     :compact_wide_with_where => furscan.compact(pieces, chosen).size * 12

@@ -90,8 +90,33 @@ fn scan_floats<T: Float>(
     if not is_wild[i] and wild[i] != calm[i] { fail Mismatch { job: "a calm strand of {name}s" } }
   }
 
+  scan_steadily(name, bends, strands, bits)
   furscan.scan_in_place(edit bends, strands)
   if bends.map(angle => bits(angle)) != wild { fail Mismatch { job: "{name}s in place" } }
+}
+
+// Returns what the ordinary scan gives each strand when it's alone in the array.
+fn scanned_alone<T: Plain>(values: [T], strands: Strands, add: pure fn(T, T) -> T) -> List<T> {
+  var sums = copy values, from = 0
+  for to in 1..=sums.size {
+    if to < sums.size and not strands.starts.has(to) { continue }
+    furscan.scan_in_place_with(edit sums[from..to], Strands.of_lengths([u32(to - from)]), add)
+    from = to
+  }
+
+  sums
+}
+
+fn scan_steadily<T: Float>(name: Str, bends: [T], strands: Strands, bits: fn(T) -> u64) {
+  alone = scanned_alone(bends, strands, (a, b) => a + b).map(angle => bits(angle))
+  var angles = copy bends
+  furscan.steady_scan_in_place(edit angles, strands)
+  if angles.map(angle => bits(angle)) != alone
+      or furscan.steady_scan(bends, strands).map(angle => bits(angle)) != alone {
+    fail Mismatch { job: "a steady scan of {name}s" }
+  }
+
+  Console.print("steady {name} {digest(alone)}")
 }
 
 // A turn and then a step, in the plane. Joining two isn't commutative, and it has products that a
@@ -112,6 +137,14 @@ fn scan_turns(strands: Strands, edit rng: random.Rng) {
     sin = rng.float() - 0.5
     Turn { cos: F32((1.0 - sin * sin).sqrt()), sin: F32(sin), x: F32(rng.float()), y: 0.0 }
   })
+
+  var steady = copy turns
+  furscan.steady_scan_in_place_with(edit steady, strands, (a, b) => a.then(b))
+  if steady != scanned_alone(turns, strands, (a, b) => a.then(b)) {
+    fail Mismatch { job: "the steady scan of turns" }
+  }
+
+  Console.print("steady turns match each strand alone")
 
   furscan.scan_in_place_with(edit turns, strands, (a, b) => a.then(b))
   numbers = turns.flat_map(turn => [turn.cos, turn.sin, turn.x, turn.y])

@@ -1,5 +1,6 @@
 #!/bin/sh
 # On ten million strands, each call takes seconds at most, and little memory beyond its output.
+# A steady scan takes under a second.
 # A call's memory is how much it adds to the peak of a run that only makes the inputs.
 set -e
 
@@ -14,19 +15,23 @@ stet build checks/footprint.stet -o $work/program
 
 measure() {
   STET_CORES=$threads /usr/bin/time -f %M -o $work/peak \
-    $work/program --strands $strands --job $1 > $work/report
+    $work/program --strands $strands $layout --job $1 > $work/report
   read -r output_bytes milliseconds _ < $work/report
   read -r peak_kb < $work/peak
 }
 
+steady_jobs="steady-scan steady-scan-in-place steady-scan-in-place-with share"
+jobs="layout mark scan scan-in-place scan-in-place-with scan-integers $steady_jobs
+  compact compact-with-where compact-wide-with-where compact-in-place compact-layout"
+
 check_each_call() {
   strands=$1
   threads=$2
-  echo "$strands strands, $threads threads"
+  layout=$3
+  echo "$strands strands, $threads threads $layout"
   measure nothing
   inputs_kb=$peak_kb
-  for job in layout mark scan scan-in-place scan-in-place-with scan-integers \
-    compact compact-with-where compact-wide-with-where compact-in-place compact-layout; do
+  for job in $jobs; do
     measure $job
     used_kb=$((peak_kb - inputs_kb))
     output_kb=$((output_bytes / 1024))
@@ -39,8 +44,13 @@ check_each_call() {
       *) scratch_kb=4096 ;;
     esac
 
+    case $job in
+      steady-*) most_milliseconds=1000 ;;
+      *) most_milliseconds=5000 ;;
+    esac
+
     [ $used_kb -le $((output_kb + scratch_kb)) ] || { echo "too much memory"; exit 1; }
-    [ $milliseconds -le 5000 ] || { echo "too slow"; exit 1; }
+    [ $milliseconds -le $most_milliseconds ] || { echo "too slow"; exit 1; }
 
     # A peak that was reached while the inputs were made would hide the call's.
     [ $used_kb -ge $((output_kb - 4096)) ] || { echo "the output wasn't measured"; exit 1; }
@@ -50,3 +60,7 @@ check_each_call() {
 # What an allocator wastes depends on how it rounds a size, so one size could be lucky.
 for strands in 12400000 6400000 2000000; do check_each_call $strands 4; done
 for threads in 1 4; do check_each_call 10000000 $threads; done
+
+# One strand of 55 million.
+jobs=$steady_jobs
+check_each_call 10000000 4 --joined
