@@ -13,8 +13,17 @@ Mismatch is Shown {
 
 fn main() { check_all() }
 
-// sixty_threads.c calls this too.
-export fn check_all() fails Mismatch | Overflow {
+// sixty_threads.c calls this.
+export fn passes() -> Bool {
+  check_all() catch e {
+    Log.line("{e}")
+    return false
+  }
+
+  true
+}
+
+fn check_all() {
   var rng = random.new(2027)
   strands = Strands.of_lengths(mixed_lengths(edit rng))
   Console.print("{strands.count()} strands, {strands.size()} segments")

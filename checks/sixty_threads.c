@@ -1,7 +1,7 @@
-// Runs hard_inputs.stet's checks on sixty real threads, for test/sixty_threads.sh.
+// Runs the checks of hard_inputs.stet or large_coat.stet on sixty real threads, for test/sixty_threads.sh.
 
 #define _GNU_SOURCE
-#include "hard_inputs.h"
+#include "checks.h"
 #include <fenv.h>
 #include <pthread.h>
 #include <sched.h>
@@ -56,7 +56,7 @@ int main(void) {
   _mm_setcsr(_mm_getcsr() | 0x8040);  // flush subnormals to zero, going in and coming out
 #endif
 
-  if (hard_inputs_check_all().kind != hard_inputs_NothingOrMismatchOrOverflow_ok) {
+  if (!checks_passes()) {
     fputs("a check gave a wrong answer\n", stderr);
     return 1;
   }

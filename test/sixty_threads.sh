@@ -1,6 +1,6 @@
 #!/bin/sh
-# The hard inputs give the same bits on sixty real threads, however few CPUs this machine has. The
-# other scripts can't show that, since STET_CORES only lowers the number of threads.
+# The hard inputs and the large coat give the same bits on sixty real threads, however few CPUs this
+# machine has. The other scripts can't show that, since STET_CORES only lowers the number of threads.
 set -e
 
 if [ "$(uname)" != Linux ] || ! command -v cc > /dev/null; then
@@ -8,15 +8,17 @@ if [ "$(uname)" != Linux ] || ! command -v cc > /dev/null; then
   exit 0
 fi
 
-work=tmp/sixty_threads
-mkdir -p $work
-stet build checks/hard_inputs.stet --lib c -o $work/lib
-cc -O2 -iquote $work/lib checks/sixty_threads.c $work/lib/hard_inputs_rt.c \
-  $work/lib/libhard_inputs.a -pthread -lm -Wl,--wrap=sched_getaffinity,--wrap=pthread_create \
-  -o $work/program
+for checks in hard_inputs large_coat; do
+  work=tmp/sixty_threads/$checks
+  mkdir -p $work
+  stet build checks/$checks.stet --lib c --name checks -o $work/lib
+  cc -O2 -iquote $work/lib checks/sixty_threads.c $work/lib/checks_rt.c \
+    $work/lib/libchecks.a -pthread -lm -Wl,--wrap=sched_getaffinity,--wrap=pthread_create \
+    -o $work/program
 
-# Which thread gets which block differs from run to run.
-for run in 1 2 3; do
-  STET_CORES=60 $work/program > $work/actual
-  diff checks/hard_inputs.expected $work/actual || { echo "that was run $run"; exit 1; }
+  # Which thread gets which block differs from run to run.
+  for run in 1 2 3; do
+    STET_CORES=60 $work/program > $work/actual
+    diff checks/$checks.expected $work/actual || { echo "that was $checks, run $run"; exit 1; }
+  done
 done
