@@ -50,10 +50,10 @@ fn grow(hairs: [Hair]) -> Coat {
   strands = Strands.of_lengths(hairs.map(hair => hair.length))
 
   // One scan turns bends into angles, and another turns steps into distances from the root.
-  angles = furscan.scan(hairs.flat_map(hair => hair.bends()), strands)
+  angles = furscan.steady_scan(hairs.flat_map(hair => hair.bends()), strands)
   steps = angles.map(angle => heading(angle) * segment_length)
   var reaches = copy steps
-  furscan.scan_in_place_with(edit reaches, strands, (a, b) => a + b)
+  furscan.steady_scan_in_place_with(edit reaches, strands, (a, b) => a + b)
 
   var segments = List<Segment>()
   for hair in hairs {
@@ -71,7 +71,7 @@ fn grow(hairs: [Hair]) -> Coat {
 fn Coat.trimmed(self) -> Coat {
   // A segment falls if it's outside the shape, or if one nearer its root is.
   var falls = @segments.map(segment => not is_in_shape(segment.to))
-  furscan.scan_in_place_with(edit falls, @strands, (a, b) => a or b)
+  furscan.steady_scan_in_place_with(edit falls, @strands, (a, b) => a or b)
   chosen = Marks.by(falls.size, i => not falls[i])
   Coat { segments: furscan.compact(@segments, chosen), strands: @strands.compact(chosen) }
 }

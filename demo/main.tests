@@ -10,3 +10,8 @@ test "a haircut leaves each remaining hair in one piece" {
     expect gap.x.abs() + gap.y.abs() < 1e-9
   }
 }
+
+test "plucking a hair moves no other, even by a bit" {
+  hairs = plant_hairs()[..900]
+  expect grow(hairs[1..]).segments == grow(hairs).segments[Int(hairs[0].length)..]
+}
