@@ -198,9 +198,14 @@ internal fn Marks.first_in_block(self, block: Size) -> Int? {
 // Returns the first marked element in `from..to`, or `to` if there's none.
 internal inline fn Marks.first_between(self, from: Size, to: Size) -> Size {
   require from <= to <= @size
+  claim from <= result <= to
+  claim result == to or @is_marked(result)
+  claim every i in from..result { not @is_marked(i) }
 
   var at = from
   while at < to {
+    invariant from <= at <= to and every i in from..at { not @is_marked(i) }
+
     later = @words[at / 64] >> (at % 64)
     if later != 0 { return min(at + masks.first_set_bit(later), to) }
     at = min((at / 64 + 1) * 64, to)
@@ -212,25 +217,43 @@ internal inline fn Marks.first_between(self, from: Size, to: Size) -> Size {
 // Returns the last marked element in `from..to`, if there is one.
 internal fn Marks.last_between(self, from: Size, to: Size) -> Size? {
   require from <= to <= @size
+  claim if result is some(found) { from <= found < to and @is_marked(found) }
+  claim every i in from..to {
+    if @is_marked(i) { result is some(found) and i <= found }
+  }
 
   var end = to
   while end > from {
-    last = end - 1
-    earlier = @words[last / 64] <<% (63 - last % 64)
-    if earlier != 0 {
-      found = last - earlier.leading_zeros()
-      return if found >= from { found } else { none }
+    invariant end <= to and every i in end..to { not @is_marked(i) }
+
+    first = (end - 1) / 64 * 64
+    if last_set_bit(@words[first / 64], end - first) is some(bit) {
+      return if first + bit >= from { first + bit } else { none }
     }
 
-    end = last / 64 * 64
+    end = first
   }
 
   none
 }
 
+// Returns the last of a word's first `count` bits that's set.
+inline fn last_set_bit(word: u64, count: Int) -> Int? {
+  require 0 < count <= 64
+  claim if result is some(bit) { 0 <= bit < count and has_bit(word, bit) } by bits
+  claim every bit in 0..64 {
+    if (result else -1) < bit < count { not has_bit(word, bit) }
+  } by bits
+
+  earlier = word <<% (64 - count)
+  if earlier == 0 { none } else { count - 1 - earlier.leading_zeros() }
+}
+
 // Returns the marks of just the elements in `from..to`.
 internal fn Marks.slice(self, from: Size, to: Size) -> Marks {
   require from <= to <= @size
+  claim result.size == to - from
+  claim every i in 0..result.size { result.is_marked(i) == @is_marked(from + i) }
 
   size = to - from
   Marks.of_words(size, List.filled_by(size / 64 + 1, number => @word_from(from + number * 64)))
@@ -238,6 +261,8 @@ internal fn Marks.slice(self, from: Size, to: Size) -> Marks {
 
 // Returns the marks of the 64 elements from this one on. There are none past the last element.
 inline fn Marks.word_from(self, first: Size) -> u64 {
+  claim every bit in 0..64 { has_bit(result, bit) == @is_marked(first + bit) }
+
   (low, high) = (@words.get(first / 64) else 0, @words.get(first / 64 + 1) else 0)
   (low >> (first % 64)) | ((high <<% 1) <<% (63 - first % 64))
 }

@@ -4,7 +4,7 @@
 // A call's own claims only cover the arguments that its `require` lets in. So `never panics` here
 // also shows that it lets in every array of the right size.
 
-import ./furscan { Marks, Overflow, Strands }
+import ./furscan { Marks, Overflow, Share, Strands }
 import ./order
 import ./runs
 import ./scans
@@ -160,4 +160,22 @@ pub fn lay_out(lengths: [u32]) -> Strands {
   claim never panics except [runs.too_many_elements]
 
   Strands.of_lengths(lengths)
+}
+
+// The shares have every element once and in order: the first begins at 0, each ends where the next
+// begins, and the last ends at the end.
+pub proof fn shares_lie_end_to_end(strands: Strands, number: Int, count: Int) {
+  require 0 <= number < count
+
+  claim strands.share(0, count).from == 0 and strands.share(count - 1, count).to == strands.size()
+  claim if number > 0 {
+    strands.share(number - 1, count).to == strands.share(number, count).from
+  }
+}
+
+pub fn share_out(strands: Strands, number: Int, count: Int) -> Share {
+  require 0 <= number < count
+  claim never panics
+
+  strands.share(number, count)
 }

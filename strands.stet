@@ -89,6 +89,17 @@ pub data Share { from: Size, to: Size, strands: Strands }
 // itself.
 pub fn Strands.share(self, number: Int, count: Int) -> Share {
   require 0 <= number < count
+  claim @is_first_start_from(number * @size() / count, result.from)
+  claim @is_first_start_from((number + 1) * @size() / count, result.to)
+  claim result.from <= result.to and result.strands.size() == result.to - result.from
+
+  // Each element's strand starts at the same element as before, so none is split or joined.
+  claim every i in 0..result.strands.size() {
+    result.from + result.strands.start_of(i) == @start_of(result.from + i)
+  }
+
+  claim never panics
+  claim terminates
 
   (from, to) = (@share_start(number, count), @share_start(number + 1, count))
   Share { from, to, strands: Strands { starts: @starts.slice(from, to) } }
@@ -96,8 +107,16 @@ pub fn Strands.share(self, number: Int, count: Int) -> Share {
 
 fn Strands.share_start(self, number: Int, count: Int) -> Size {
   require 0 <= number <= count, count > 0
+  claim @is_first_start_from(number * @size() / count, result)
 
   // The product needn't fit an Int.
   even_start = @size().mul_div(number, count, :floor) else never
   @starts.first_between(even_start, @size())
+}
+
+// Whether `index` is the first start at or after `place`, or the end if there's none.
+pub spec fn Strands.is_first_start_from(self, place: Int, index: Int) -> Bool {
+  0 <= place <= index <= @size()
+    and (index == @size() or @starts.is_marked(index))
+    and every i in place..index { not @starts.is_marked(i) }
 }
