@@ -78,6 +78,9 @@ pub fn scan_in_place_with<T: Plain>(
 // only on its own strand's bends up to it, and never on where the strand lies or on the others.
 pub fn steady_scan<T: Float>(bends: [T], strands: Strands) -> List<T> {
   require bends.size == strands.size()
+  claim steady.is_scanned(result, bends, strands, scans.plus)
+  claim never panics
+  claim terminates
 
   steady.scan(bends, strands)
 }
@@ -85,6 +88,9 @@ pub fn steady_scan<T: Float>(bends: [T], strands: Strands) -> List<T> {
 // Gives the same bits as `steady_scan`, in place of the bends.
 pub fn steady_scan_in_place<T: Float>(edit bends: [T], strands: Strands) {
   require bends.size == strands.size()
+  claim steady.is_scanned(bends, old bends, strands, scans.plus)
+  claim never panics
+  claim terminates
 
   steady.scan_in_place(edit bends, strands, scans.plus)
 }
@@ -97,6 +103,7 @@ pub fn steady_scan_in_place_with<T: Plain>(
   combine: pure fn(T, T) -> T,
 ) {
   require values.size == strands.size()
+  claim steady.is_scanned(values, old values, strands, combine)
 
   steady.scan_in_place(edit values, strands, combine)
 }

@@ -74,6 +74,30 @@ pub proof fn only_the_run_counts<T: Plain>(
   }
 }
 
+// The sum that `values[from..to]` would have if it were the whole array. Steady scans give this.
+pub spec fn sum_alone<T: Plain>(values: [T], from: Int, to: Int, add: fn(T, T) -> T) -> T {
+  opaque
+
+  require 0 <= from < to <= values.size
+
+  run_sum(values[from..to], 0, to - from, add)
+}
+
+// That's also the sum of the same run at the front of any array, whatever follows it.
+pub proof fn is_sum_at_front<T: Plain>(
+  values: [T],
+  others: [T],
+  from: Int,
+  to: Int,
+  add: fn(T, T) -> T,
+) {
+  require 0 <= from < to <= values.size, to - from <= others.size
+  require every i in 0..to - from { identical(others[i], values[from + i]) }
+  claim identical(sum_alone(values, from, to, add), run_sum(others, 0, to - from, add))
+
+  only_the_run_counts(values[from..to], others, 0, to - from, 0, add)
+}
+
 pub spec fn is_associative<T: Plain>(add: fn(T, T) -> T) -> Bool {
   every a: T {
     every b: T {
@@ -98,4 +122,18 @@ pub proof fn is_a_loop_if_associative<T: Plain>(
     is_a_loop_if_associative(values, cut(from, to), to, add)
     loops_join(values, from, cut(from, to), to, add)
   }
+}
+
+pub proof fn alone_is_a_loop_if_associative<T: Plain>(
+  values: [T],
+  from: Int,
+  to: Int,
+  add: fn(T, T) -> T,
+) {
+  require 0 <= from < to <= values.size, is_associative(add)
+  claim identical(sum_alone(values, from, to, add), loop_sum(values, from, to, add))
+
+  is_sum_at_front(values, values[from..], from, to, add)
+  is_a_loop_if_associative(values[from..], 0, to - from, add)
+  loops_shift(values, from, to, add)
 }

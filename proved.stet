@@ -8,6 +8,7 @@ import ./furscan { Marks, Overflow, Share, Strands }
 import ./order
 import ./runs
 import ./scans
+import ./steady
 
 pub fn scan_ints(values: [Int], strands: Strands) -> List<Int> fails Overflow {
   require values.size == strands.size()
@@ -113,6 +114,111 @@ pub fn scan_f64s(edit bends: [F64], strands: Strands) -> List<F64> {
   angles
 }
 
+// A steady angle has the bits that the ordinary scan gives it if its strand is alone in the array.
+// `hair` has the strand's bends, up to element i at least, and `alone` has no start but its first.
+pub proof fn steady_is_as_if_alone<T: Float>(
+  bends: [T],
+  strands: Strands,
+  i: Int,
+  hair: [T],
+  alone: Strands,
+) {
+  spec start = strands.start_of(i)
+
+  require bends.size == strands.size(), hair.size == alone.size()
+  require 0 <= i < bends.size, i - start < hair.size, alone.start_of(i - start) == 0
+  require every k in 0..i + 1 - start { identical(hair[k], bends[start + k]) }
+
+  claim identical(furscan.steady_scan(bends, strands)[i], furscan.scan(hair, alone)[i - start])
+
+  order.is_sum_at_front(bends, hair, start, i + 1, scans.plus)
+}
+
+// Nothing but its own bends can change a steady angle. If elements i and j of two coats have the
+// same bends from their roots up to them, then their angles have the same bits, wherever they lie.
+pub proof fn only_own_bends_count<T: Float>(
+  bends: [T],
+  strands: Strands,
+  i: Int,
+  other_bends: [T],
+  other_strands: Strands,
+  j: Int,
+) {
+  spec start = strands.start_of(i)
+  spec other_start = other_strands.start_of(j)
+
+  require bends.size == strands.size(), other_bends.size == other_strands.size()
+  require 0 <= i < bends.size, 0 <= j < other_bends.size, i - start == j - other_start
+  require every k in 0..i + 1 - start { identical(bends[start + k], other_bends[other_start + k]) }
+
+  claim identical(
+    furscan.steady_scan(bends, strands)[i],
+    furscan.steady_scan(other_bends, other_strands)[j],
+  )
+
+  order.is_sum_at_front(bends, bends[start..], start, i + 1, scans.plus)
+  order.is_sum_at_front(other_bends, bends[start..], other_start, j + 1, scans.plus)
+}
+
+// A share's steady angles are those of the same elements in the whole coat.
+pub proof fn share_scans_as_the_whole<T: Float>(
+  bends: [T],
+  strands: Strands,
+  number: Int,
+  count: Int,
+  i: Int,
+) {
+  spec share = strands.share(number, count)
+
+  require bends.size == strands.size(), 0 <= number < count, share.from <= i < share.to
+
+  claim identical(
+    furscan.steady_scan(bends[share.from..share.to], share.strands)[i - share.from],
+    furscan.steady_scan(bends, strands)[i],
+  )
+
+  own = bends[share.from..share.to]
+  only_own_bends_count(bends, strands, i, own, share.strands, i - share.from)
+}
+
+// This has those three lemmas proved for a type.
+proof fn steady_lemmas_hold<T: Float>(bends: [T], strands: Strands) {
+  require bends.size == strands.size()
+
+  if bends.size > 0 {
+    steady_is_as_if_alone(bends, strands, 0, bends, strands)
+    share_scans_as_the_whole(bends, strands, 0, 1, 0)
+  }
+}
+
+pub fn scan_f32s_steadily(edit bends: [F32], strands: Strands) -> List<F32> {
+  require bends.size == strands.size()
+
+  // Both scans give the same bits.
+  claim identical(result, bends) and steady.is_scanned(result, old bends, strands, scans.plus)
+  claim never panics
+
+  // This has the lemmas proved for this type.
+  proof steady_lemmas_hold(bends, strands)
+  angles = furscan.steady_scan(bends, strands)
+  furscan.steady_scan_in_place(edit bends, strands)
+  angles
+}
+
+pub fn scan_f64s_steadily(edit bends: [F64], strands: Strands) -> List<F64> {
+  require bends.size == strands.size()
+
+  // Both scans give the same bits.
+  claim identical(result, bends) and steady.is_scanned(result, old bends, strands, scans.plus)
+  claim never panics
+
+  // This has the lemmas proved for this type.
+  proof steady_lemmas_hold(bends, strands)
+  angles = furscan.steady_scan(bends, strands)
+  furscan.steady_scan_in_place(edit bends, strands)
+  angles
+}
+
 // An operation that's associative, but not commutative: it keeps the first and the last of a run.
 pub data Ends { first: u32, last: u32 }
 
@@ -134,6 +240,23 @@ pub fn scan_ends(edit values: [Ends], strands: Strands) {
     values[i] == order.loop_sum(old values, strands.start_of(i), i + 1, join_ends)
   } by {
     order.is_a_loop_if_associative(old values, strands.start_of(i), i + 1, join_ends)
+  }
+}
+
+pub fn scan_ends_steadily(edit values: [Ends], strands: Strands) {
+  require values.size == strands.size()
+  claim every i in 0..values.size {
+    values[i] == order.loop_sum(old values, strands.start_of(i), i + 1, join_ends)
+  }
+
+  claim never panics
+  claim terminates
+
+  furscan.steady_scan_in_place_with(edit values, strands, join_ends)
+  prove every i in 0..values.size {
+    values[i] == order.loop_sum(old values, strands.start_of(i), i + 1, join_ends)
+  } by {
+    order.alone_is_a_loop_if_associative(old values, strands.start_of(i), i + 1, join_ends)
   }
 }
 

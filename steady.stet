@@ -6,35 +6,55 @@
 
 import parallel
 import ./blocks
+import ./order { run_sum, sum_alone }
 import ./scans { carry_in, plus }
 import ./strands { Strands }
 import ./tree
 
+part proofs/steady
+
+// Each sum is that of its own strand so far, in the order that it would have in an array by itself.
+pub spec fn is_scanned<T: Plain>(
+  sums: [T],
+  values: [T],
+  strands: Strands,
+  add: fn(T, T) -> T,
+) -> Bool {
+  sums.size == values.size and every i in 0..sums.size {
+    identical(sums[i], sum_alone(values, strands.start_of(i), i + 1, add))
+  }
+}
+
 // Replaces each value by the sum of its strand up to there.
 internal fn scan_in_place<T: Plain>(edit values: [T], strands: Strands, add: pure fn(T, T) -> T) {
   require values.size == strands.size()
+  claim is_scanned(values, old values, strands, add)
 
+  original: ProofOnly<List<T>> = proof_only(values)
   bounds = part_bounds(strands)
   parallel.parts(edit values, bounds, (part, edit sums) => {
-    scan_part(edit sums, bounds[part], strands, add)
+    scan_part(edit sums, bounds[part], strands, add, original)
   })
 
-  carry_across_parts(edit values, bounds, strands, add)
+  carry_across_parts(edit values, bounds, strands, add, original)
 }
 
 // Returns the sum of each value's strand up to there.
 internal fn scan<T: Float>(values: [T], strands: Strands) -> List<T> {
   require values.size == strands.size()
+  claim is_scanned(result, values, strands, plus)
+
+  original: ProofOnly<List<T>> = proof_only(values)
 
   // A list of zeros isn't touched until it's written, so each thread brings in its own pages.
   var all_sums = List<T>.filled(values.size, 0)
   bounds = part_bounds(strands)
   parallel.parts(edit all_sums, bounds, (part, edit sums) => {
     sums.copy_from(values[bounds[part]..bounds[part + 1]])
-    scan_part(edit sums, bounds[part], strands, plus)
+    scan_part(edit sums, bounds[part], strands, plus, original)
   })
 
-  carry_across_parts(edit all_sums, bounds, strands, plus)
+  carry_across_parts(edit all_sums, bounds, strands, plus, original)
   all_sums
 }
 
@@ -42,8 +62,17 @@ internal fn scan<T: Float>(values: [T], strands: Strands) -> List<T> {
 // that keeps it within a block's size, and so only cuts a strand a whole block from where it began.
 // Any two neighbours together are longer than a block, which keeps the list short.
 fn part_bounds(strands: Strands) -> List<Size> {
+  claim are_parts(result, strands)
+  claim (result.size - 2) * blocks.size <= 2 * strands.size()
+
   var bounds: List<Size> = [0], from = 0
   while from < strands.size() {
+    decreases strands.size() - from
+    invariant 0 <= from <= strands.size()
+    invariant are_parts_up_to(bounds, strands, from)
+    invariant from == strands.size() or starts_own_block(strands, from)
+    invariant are_few(bounds, strands)
+
     limit = from + blocks.size
     from = if limit < strands.size() {
       strands.starts.last_between(from + 1, limit + 1) else limit
@@ -58,14 +87,36 @@ fn part_bounds(strands: Strands) -> List<Size> {
 }
 
 // Scans each strand of a part by itself. `sums` begins at element `first`.
-fn scan_part<T: Plain>(edit sums: [T], first: Size, strands: Strands, add: pure fn(T, T) -> T) {
+fn scan_part<T: Plain>(
+  edit sums: [T],
+  first: Size,
+  strands: Strands,
+  add: pure fn(T, T) -> T,
+  values: ProofOnly<List<T>>,
+) {
   require sums.size <= blocks.size, first + sums.size <= strands.size()
+  proved require values.size == strands.size() and starts_own_block(strands, first)
+  proved require every i in 0..sums.size { identical(sums[i], values[first + i]) }
+  claim every i in first..first + sums.size {
+    is_part_sum(sums[i - first], values, strands, i, add)
+  }
 
   var from = 0
   while from < sums.size {
+    decreases sums.size - from
+    invariant 0 <= from <= sums.size
+    invariant from == sums.size or starts_own_block(strands, first + from)
+    invariant every i in first..first + from {
+      is_part_sum(sums[i - first], values, strands, i, add)
+    }
+
+    invariant every i in from..sums.size { identical(sums[i], values[first + i]) }
+
     to = strands.starts.first_between(first + from + 1, first + sums.size) - first
     sums.prefetch(from + blocks.lookahead)
+    spec added = sums[from..to]
     scan_strand(edit sums[from..to], add)
+    proof strand_is_summed(sums[from..to], added, values, strands, first + from, add)
     from = to
   }
 }
@@ -75,6 +126,7 @@ const no_starts: [u64; blocks.size / 64] = [0; blocks.size / 64]
 // Scans one strand, or one block of a long strand, with a tree that starts where it does.
 inline fn scan_strand<T: Plain>(edit sums: [T], add: pure fn(T, T) -> T) {
   require 0 < sums.size <= blocks.size
+  claim are_finished(sums, old sums, sums.size, add)
 
   if sums.size <= short_size {
     scan_short(edit sums, add)
@@ -88,23 +140,37 @@ const short_size = 16
 
 // The tree's additions for a short strand, written out.
 inline fn scan_short<T: Plain>(edit sums: [T], add: pure fn(T, T) -> T) {
-  require 0 < sums.size <= short_size
+  spec values = old sums
 
-  first = scan_four(edit sums, 0, add) else return
+  require 0 < sums.size <= short_size
+  claim are_finished(sums, values, sums.size, add)
+
+  proof fours_join(values, add)
+  first = scan_four(edit sums, 0, add, proof_only(values)) else return
   sums[3] = first
-  second = scan_four(edit sums, 4, add) else return
+  second = scan_four(edit sums, 4, add, proof_only(values)) else return
   sums[7] = add(first, second)
-  third = scan_four(edit sums, 8, add) else return
+  third = scan_four(edit sums, 8, add, proof_only(values)) else return
   sums[11] = add(sums[7], third)
-  fourth = scan_four(edit sums, 12, add) else return
+  fourth = scan_four(edit sums, 12, add, proof_only(values)) else return
   sums[15] = add(sums[7], add(third, fourth))
 }
 
 // Finishes the three sums from `at` on, and returns the total of the four values there. It returns
 // none if the strand ends before the fourth.
-inline fn scan_four<T: Plain>(edit sums: [T], at: Size, add: pure fn(T, T) -> T) -> T? {
+inline fn scan_four<T: Plain>(
+  edit sums: [T],
+  at: Size,
+  add: pure fn(T, T) -> T,
+  values: ProofOnly<List<T>>,
+) -> T? {
   require at <= sums.size
+  proved require at % 4 == 0 and sums.size <= short_size and are_finished(sums, values, at, add)
+  claim (result is none) == (sums.size < at + 4)
+  claim are_finished(sums, values, min(at + 3, sums.size), add)
+  claim if result is some(total) { identical(total, run_sum(values, at, at + 4, add)) }
 
+  proof four_is_cut(values, at, add)
   if sums.size == at { return none }
   first = sums[at]
   if at > 0 { sums[at] = add(sums[at - 1], first) }
@@ -127,23 +193,65 @@ fn carry_across_parts<T: Plain>(
   bounds: [Size],
   strands: Strands,
   add: pure fn(T, T) -> T,
+  values: ProofOnly<List<T>>,
 ) {
-  require all_sums.size == strands.size()
+  require all_sums.size == strands.size(), bounds.size > 0
+  proved require are_parts(bounds, strands)
+  proved require are_part_sums(all_sums, values, strands, 0, all_sums.size, add)
+  claim is_scanned(all_sums, values, strands, add)
 
-  if bounds.size <= 2 { return }
-
-  // Each total becomes the finished sum at the end of its part. The last part's isn't needed.
-  var totals = parallel.filled_by(bounds.size - 2, part => all_sums[bounds[part + 1] - 1])
-  for part in 1..totals.size {
-    if strands.starts.first_between(bounds[part], bounds[part + 1]) == bounds[part + 1] {
-      totals[part] = add(totals[part - 1], totals[part])
-    }
-  }
-
+  var totals = parallel.filled_by(bounds.size - 1, part => all_sums[bounds[part + 1] - 1])
+  combine_totals(edit totals, bounds, strands, add, values)
   parallel.parts(edit all_sums, bounds, (part, edit sums) => {
+    invariant every i in 0..bounds[part] { is_sum(all_sums[i], values, strands, i, add) }
+    invariant are_part_sums(all_sums, values, strands, bounds[part], all_sums.size, add)
+
+    spec uncarried = sums
+
     // Only the strand that began in an earlier part takes the carry. There's none in part 0, whose
     // first element is a start.
     carried = strands.starts.first_between(bounds[part], bounds[part + 1]) - bounds[part]
     if carried > 0 { carry_in(totals[part - 1], edit sums[..carried], add) }
+    proof part_takes_carry(
+      sums,
+      uncarried,
+      totals[max(part - 1, 0)],
+      carried,
+      values,
+      strands,
+      bounds[part],
+      add,
+    )
   })
+}
+
+// Each total comes in as the sum of the part's last strand within that part, and leaves with that
+// strand's earlier parts added, from left to right.
+fn combine_totals<T: Plain>(
+  edit totals: [T],
+  bounds: [Size],
+  strands: Strands,
+  add: pure fn(T, T) -> T,
+  values: ProofOnly<List<T>>,
+) {
+  require totals.size == bounds.size - 1
+  proved require are_parts(bounds, strands) and values.size == strands.size()
+  proved require every k in 0..totals.size {
+    is_part_sum(totals[k], values, strands, bounds[k + 1] - 1, add)
+  }
+
+  claim every k in 0..totals.size { is_sum(totals[k], values, strands, bounds[k + 1] - 1, add) }
+
+  for part in 0..totals.size {
+    invariant every k in 0..part { is_sum(totals[k], values, strands, bounds[k + 1] - 1, add) }
+    invariant every k in part..totals.size {
+      is_part_sum(totals[k], values, strands, bounds[k + 1] - 1, add)
+    }
+
+    (from, to) = (bounds[part], bounds[part + 1])
+    proof takes_carry(totals[max(part - 1, 0)], totals[part], values, strands, from, to - 1, add)
+    if strands.starts.first_between(from, to) == to {
+      totals[part] = add(totals[part - 1], totals[part])
+    }
+  }
 }

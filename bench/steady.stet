@@ -20,6 +20,8 @@ Options is cli.Cli
 data Point { x: F32, y: F32, z: F32 }
 Point is vector
 
+fn add_points(a: Point, b: Point) -> Point { a + b }
+
 fn main() -> u8 {
   options = cli.read<Options>("steady") catch e { return cli.report(e) }
   var rng = random.new(2027)
@@ -38,11 +40,11 @@ fn main() -> u8 {
   time("scan_in_place", frames, () => furscan.scan_in_place(edit angles, strands))
   time("steady_scan_in_place", frames, () => furscan.steady_scan_in_place(edit angles, strands))
   time("scan_in_place_with", frames, () => {
-    furscan.scan_in_place_with(edit points, strands, (a, b) => a + b)
+    furscan.scan_in_place_with(edit points, strands, add_points)
   })
 
   time("steady_scan_in_place_with", frames, () => {
-    furscan.steady_scan_in_place_with(edit points, strands, (a, b) => a + b)
+    furscan.steady_scan_in_place_with(edit points, strands, add_points)
   })
 
   time("share", frames, () => { _ = strands.share(0, 1) })

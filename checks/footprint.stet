@@ -34,6 +34,8 @@ type Job =
 type Length = i32 where it > 0
 data Piece { length: Length, pitch: F32, yaw: F32 }
 
+fn add(a: F32, b: F32) -> F32 { a + b }
+
 fn main() -> u8 {
   options = cli.read<Options>("footprint") catch e { return cli.report(e) }
 
@@ -64,7 +66,7 @@ fn main() -> u8 {
       0
     }
     :scan_in_place_with => {
-      furscan.scan_in_place_with(edit bends, strands, (a, b) => a + b)
+      furscan.scan_in_place_with(edit bends, strands, add)
       0
     }
     :scan_integers => furscan.scan_integers(steps, strands).size * 2
@@ -74,7 +76,7 @@ fn main() -> u8 {
       0
     }
     :steady_scan_in_place_with => {
-      furscan.steady_scan_in_place_with(edit bends, strands, (a, b) => a + b)
+      furscan.steady_scan_in_place_with(edit bends, strands, add)
       0
     }
     :share => strands.share(0, 2).strands.size() / 8

@@ -105,11 +105,11 @@ fn scan_floats<T: Float>(
 }
 
 // Returns what the ordinary scan gives each strand when it's alone in the array.
-fn scanned_alone<T: Plain>(values: [T], strands: Strands, add: pure fn(T, T) -> T) -> List<T> {
+fn scanned_alone<T: Plain>(values: [T], strands: Strands, scan: fn(edit [T], Strands)) -> List<T> {
   var sums = copy values, from = 0
   for to in 1..=sums.size {
     if to < sums.size and not strands.starts.has(to) { continue }
-    furscan.scan_in_place_with(edit sums[from..to], Strands.of_lengths([u32(to - from)]), add)
+    scan(edit sums[from..to], Strands.of_lengths([u32(to - from)]))
     from = to
   }
 
@@ -117,7 +117,12 @@ fn scanned_alone<T: Plain>(values: [T], strands: Strands, add: pure fn(T, T) -> 
 }
 
 fn scan_steadily<T: Float>(name: Str, bends: [T], strands: Strands, bits: fn(T) -> u64) {
-  alone = scanned_alone(bends, strands, (a, b) => a + b).map(angle => bits(angle))
+  alone = scanned_alone(
+    bends,
+    strands,
+    (edit hair, layout) => furscan.scan_in_place(edit hair, layout),
+  ).map(angle => bits(angle))
+
   var angles = copy bends
   furscan.steady_scan_in_place(edit angles, strands)
   if angles.map(angle => bits(angle)) != alone
@@ -148,14 +153,15 @@ fn scan_turns(strands: Strands, edit rng: random.Rng) {
   })
 
   var steady = copy turns
-  furscan.steady_scan_in_place_with(edit steady, strands, (a, b) => a.then(b))
-  if steady != scanned_alone(turns, strands, (a, b) => a.then(b)) {
-    fail Mismatch { job: "the steady scan of turns" }
-  }
+  furscan.steady_scan_in_place_with(edit steady, strands, Turn.then)
+  alone = scanned_alone(turns, strands, (edit hair, layout) => {
+    furscan.scan_in_place_with(edit hair, layout, Turn.then)
+  })
 
+  if steady != alone { fail Mismatch { job: "the steady scan of turns" } }
   Console.print("steady turns match each strand alone")
 
-  furscan.scan_in_place_with(edit turns, strands, (a, b) => a.then(b))
+  furscan.scan_in_place_with(edit turns, strands, Turn.then)
   numbers = turns.flat_map(turn => [turn.cos, turn.sin, turn.x, turn.y])
   Console.print("turns {digest(numbers.map(number => u64(number.bits())))}")
 }

@@ -11,6 +11,14 @@ proof fn loops_join<T: Plain>(values: [T], from: Int, middle: Int, to: Int, add:
   if to - middle > 1 { loops_join(values, from, middle, to - 1, add) }
 }
 
+proof fn loops_shift<T: Plain>(values: [T], from: Int, to: Int, add: fn(T, T) -> T) {
+  require 0 <= from < to <= values.size
+  decreases to - from
+  claim identical(loop_sum(values[from..], 0, to - from, add), loop_sum(values, from, to, add))
+
+  if to - from > 1 { loops_shift(values, from, to - 1, add) }
+}
+
 // `last_part` with its recursion written out, which leaves only division by constants.
 internal spec fn step(end: Int, size: Int) -> Int {
   claim 1 <= result < max(size, 2)
@@ -71,4 +79,23 @@ internal proof fn is_one_element<T: Plain>(values: [T], at: Int, add: fn(T, T) -
 internal proof fn steps_grow(end: Int, size: Int, larger: Int) {
   require size <= larger
   claim step(end, size) <= step(end, larger)
+}
+
+internal proof fn is_cut_at_own_block<T: Plain>(
+  values: [T],
+  from: Int,
+  first: Int,
+  to: Int,
+  add: fn(T, T) -> T,
+) {
+  require 0 <= from < first < to <= values.size, (first - from) % 4096 == 0, to <= first + 4096
+  claim identical(
+    sum_alone(values, from, to, add),
+    add(sum_alone(values, from, first, add), sum_alone(values, first, to, add)),
+  )
+
+  run = values[from..to]
+  is_cut_at_block(run, 0, first - from, to - from, add)
+  is_sum_at_front(values, run, from, first, add)
+  only_the_run_counts(values[first..to], run, 0, to - first, first - from, add)
 }

@@ -1,0 +1,225 @@
+part of steady
+
+// `sum` is the finished sum of element i.
+spec fn is_sum<T: Plain>(
+  sum: T,
+  values: [T],
+  strands: Strands,
+  i: Int,
+  add: fn(T, T) -> T,
+) -> Bool {
+  opaque
+
+  0 <= i < values.size and identical(sum, sum_alone(values, strands.start_of(i), i + 1, add))
+}
+
+// Where element i's block starts, if the blocks are counted from its strand's root.
+spec fn own_block_start(strands: Strands, i: Int) -> Int {
+  opaque
+
+  i - (i - strands.start_of(i)) % blocks.size
+}
+
+spec fn starts_own_block(strands: Strands, i: Int) -> Bool {
+  opaque
+
+  claim if i == 0 or strands.starts.is_marked(i) { result }
+
+  (i - strands.start_of(i)) % blocks.size == 0
+}
+
+// `sum` is that of element i's strand so far, within its part.
+spec fn is_part_sum<T: Plain>(
+  sum: T,
+  values: [T],
+  strands: Strands,
+  i: Int,
+  add: fn(T, T) -> T,
+) -> Bool {
+  opaque
+
+  0 <= own_block_start(strands, i) <= i < values.size
+    and identical(sum, sum_alone(values, own_block_start(strands, i), i + 1, add))
+}
+
+spec fn are_part_sums<T: Plain>(
+  sums: [T],
+  values: [T],
+  strands: Strands,
+  from: Int,
+  to: Int,
+  add: fn(T, T) -> T,
+) -> Bool {
+  sums.size == values.size
+    and 0 <= from
+    and to <= sums.size
+    and every i in from..to { is_part_sum(sums[i], values, strands, i, add) }
+}
+
+spec fn are_parts_up_to(bounds: [Int], strands: Strands, end: Int) -> Bool {
+  bounds.size > 0
+    and bounds[0] == 0
+    and bounds[bounds.size - 1] == end
+    and every k in 0..bounds.size - 1 {
+      0 <= bounds[k] < bounds[k + 1] <= min(bounds[k] + blocks.size, end)
+        and starts_own_block(strands, bounds[k])
+    }
+}
+
+spec fn are_parts(bounds: [Int], strands: Strands) -> Bool {
+  are_parts_up_to(bounds, strands, strands.size())
+}
+
+// The last part couldn't have been longer, so the next one will end over a block after its start.
+spec fn are_few(bounds: [Int], strands: Strands) -> Bool {
+  if bounds.size < 2 { return true }
+  (from, to) = (bounds[bounds.size - 2], bounds[bounds.size - 1])
+  (bounds.size - 2) * blocks.size <= from + to
+    and from < to
+    and (to == strands.size()
+      or (from + blocks.size < strands.size()
+        and every i in to + 1..from + blocks.size + 1 { not strands.starts.is_marked(i) }))
+}
+
+// The first `count` sums of one strand are finished, and the others are still its values.
+spec fn are_finished<T: Plain>(sums: [T], values: [T], count: Int, add: fn(T, T) -> T) -> Bool {
+  sums.size == values.size and every i in 0..sums.size {
+    identical(sums[i], if i < count { run_sum(values, 0, i + 1, add) } else { values[i] })
+  }
+}
+
+// If the strand reaches `to`, then the tree cuts `from..to` at `middle`.
+spec fn is_cut<T: Plain>(values: [T], from: Int, middle: Int, to: Int, add: fn(T, T) -> T) -> Bool {
+  require 0 <= from < middle < to
+
+  to > values.size
+    or identical(
+      run_sum(values, from, to, add),
+      add(run_sum(values, from, middle, add), run_sum(values, middle, to, add)),
+    )
+}
+
+proof fn cuts<T: Plain>(values: [T], from: Int, middle: Int, to: Int, add: fn(T, T) -> T) {
+  require 0 <= from < middle < to <= short_size, middle == to - order.step(to, to - from)
+  claim is_cut(values, from, middle, to, add)
+
+  if to <= values.size { order.is_cut_in_block(values, from, to, add) }
+}
+
+proof fn four_is_cut<T: Plain>(values: [T], at: Int, add: fn(T, T) -> T) {
+  require 0 <= at, at % 4 == 0, at <= values.size <= short_size
+
+  claim every i in 0..values.size { identical(run_sum(values, i, i + 1, add), values[i]) } by {
+    order.is_one_element(values, i, add)
+  }
+
+  claim if at > 0 {
+    is_cut(values, 0, at, at + 1, add) and is_cut(values, 0, at, at + 2, add)
+  }
+
+  claim is_cut(values, 0, at + 2, at + 3, add) and is_cut(values, at, at + 2, at + 4, add)
+  claim is_cut(values, at, at + 1, at + 2, add) and is_cut(values, at + 2, at + 3, at + 4, add)
+
+  if at < short_size {
+    if at > 0 {
+      cuts(values, 0, at, at + 1, add)
+      cuts(values, 0, at, at + 2, add)
+    }
+
+    cuts(values, 0, at + 2, at + 3, add)
+    cuts(values, at, at + 2, at + 4, add)
+    cuts(values, at, at + 1, at + 2, add)
+    cuts(values, at + 2, at + 3, at + 4, add)
+  }
+}
+
+proof fn fours_join<T: Plain>(values: [T], add: fn(T, T) -> T) {
+  claim is_cut(values, 0, 4, 8, add) and is_cut(values, 0, 8, 12, add)
+  claim is_cut(values, 8, 12, 16, add) and is_cut(values, 0, 8, 16, add)
+
+  cuts(values, 0, 4, 8, add)
+  cuts(values, 0, 8, 12, add)
+  cuts(values, 8, 12, 16, add)
+  cuts(values, 0, 8, 16, add)
+}
+
+// Within a part, a strand's block starts where the strand or the part does.
+proof fn finds_own_block(strands: Strands, first: Int, i: Int) {
+  require 0 <= first <= i < first + blocks.size, starts_own_block(strands, first)
+  claim own_block_start(strands, i) == max(strands.start_of(i), first)
+  claim if strands.start_of(i) < first { strands.start_of(i) == strands.start_of(first) }
+  claim if strands.start_of(i) < first { strands.start_of(i) == strands.start_of(first - 1) }
+}
+
+// What the tree says of a strand by itself, in terms of the whole array.
+proof fn strand_is_summed<T: Plain>(
+  sums: [T],
+  added: [T],
+  values: [T],
+  strands: Strands,
+  first: Int,
+  add: fn(T, T) -> T,
+) {
+  require 0 <= first, first + sums.size <= values.size, sums.size <= blocks.size
+  require starts_own_block(strands, first), are_finished(sums, added, sums.size, add)
+  require every i in first + 1..first + sums.size { not strands.starts.is_marked(i) }
+  require every i in 0..added.size { identical(added[i], values[first + i]) }
+
+  claim every i in first..first + sums.size {
+    is_part_sum(sums[i - first], values, strands, i, add)
+  } by {
+    finds_own_block(strands, first, i)
+    order.is_sum_at_front(values, added, first, i + 1, add)
+  }
+}
+
+// A part's sum is finished already, or else takes the finished sum just before that part.
+proof fn takes_carry<T: Plain>(
+  carry: T,
+  sum: T,
+  values: [T],
+  strands: Strands,
+  first: Int,
+  i: Int,
+  add: fn(T, T) -> T,
+) {
+  require 0 <= first <= i < first + blocks.size, starts_own_block(strands, first)
+  require is_part_sum(sum, values, strands, i, add)
+
+  claim if strands.start_of(i) >= first { is_sum(sum, values, strands, i, add) }
+  claim if strands.start_of(i) < first and is_sum(carry, values, strands, first - 1, add) {
+    is_sum(add(carry, sum), values, strands, i, add)
+  }
+
+  finds_own_block(strands, first, i)
+  unfold is_part_sum(sum, values, strands, i, add)
+  if strands.start_of(i) < first {
+    order.is_cut_at_own_block(values, strands.start_of(i), first, i + 1, add)
+  }
+}
+
+proof fn part_takes_carry<T: Plain>(
+  sums: [T],
+  uncarried: [T],
+  carry: T,
+  carried: Int,
+  values: [T],
+  strands: Strands,
+  first: Int,
+  add: fn(T, T) -> T,
+) {
+  require sums.size == uncarried.size <= blocks.size, 0 <= carried <= sums.size
+  require 0 <= first, starts_own_block(strands, first)
+  require every i in first..first + carried { not strands.starts.is_marked(i) }
+  require carried == sums.size or strands.starts.is_marked(first + carried)
+  require carried == 0 or (first > 0 and is_sum(carry, values, strands, first - 1, add))
+  require every i in 0..sums.size { is_part_sum(uncarried[i], values, strands, first + i, add) }
+  require every i in 0..carried { identical(sums[i], add(carry, uncarried[i])) }
+  require every i in carried..sums.size { identical(sums[i], uncarried[i]) }
+
+  claim every i in first..first + sums.size {
+    is_sum(sums[i - first], values, strands, i, add)
+  } by {
+    takes_carry(carry, uncarried[i - first], values, strands, first, i, add)
+  }
+}
