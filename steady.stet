@@ -1,7 +1,7 @@
 // The steady scan of a whole array, in which each strand rounds as it would by itself.
 //
 // Alone in an array, a strand would be cut into blocks from its root. So here the array is cut into
-// parts, each of which is either some whole strands or starts with one of those blocks. Threads
+// parts that fit a block, and a strand is only cut where one of its own blocks starts. Threads
 // share out the parts, and the blocks of a long strand are then joined as in the ordinary scan.
 
 import parallel
