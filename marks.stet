@@ -217,7 +217,8 @@ internal inline fn Marks.first_between(self, from: Size, to: Size) -> Size {
 // Returns the last marked element in `from..to`, if there is one.
 internal fn Marks.last_between(self, from: Size, to: Size) -> Size? {
   require from <= to <= @size
-  claim if result is some(found) { from <= found < to and @is_marked(found) }
+  claim if result is some(found) { from <= found < to }
+  claim if result is some(found) { @is_marked(found) }
   claim every i in from..to {
     if @is_marked(i) { result is some(found) and i <= found }
   }

@@ -202,6 +202,8 @@ fn carry_across_parts<T: Plain>(
 
   var totals = parallel.filled_by(bounds.size - 1, part => all_sums[bounds[part + 1] - 1])
   combine_totals(edit totals, bounds, strands, add, values)
+
+  // allow(slow-guard): it checks one bound for each part.
   parallel.parts(edit all_sums, bounds, (part, edit sums) => {
     invariant every i in 0..bounds[part] { is_sum(all_sums[i], values, strands, i, add) }
     invariant are_part_sums(all_sums, values, strands, bounds[part], all_sums.size, add)
