@@ -26,10 +26,3 @@ None.
   though a loop wouldn't.
 - The block size and the order of additions are part of the interface. Machines that render
   together need versions of the package that agree on them.
-- An integer scan fails where the left-to-right loop would first overflow, and names that element.
-- All NaNs count as one value, so their sign and payload aren't promised.
-- With n elements, share k of p begins at the first strand start at or after k × n / p, rounded
-  down, or at n if there's none. It ends where share k + 1 begins, and may be empty. Any p of 1 or
-  more is allowed. A p below 1, or a k outside 0 to p − 1, panics.
-- A share's begin and end count from the first element of the layout that was asked. So those of a
-  share of a share are places in the outer share's elements.

@@ -2,7 +2,8 @@
 
 Parallel segmented prefix sums and compaction for fur, as a Stet package. Strands lie end to end in
 one array, with their starts marked. A scan turns each strand's bends into running angles, with the
-same bits on any number of cores. A compaction keeps the elements that survive a trim.
+same bits on any number of cores. A steady scan also gives a strand the same bits wherever it lies,
+and whichever machine has it. A compaction keeps the elements that survive a trim.
 
 Add it to a program with `stet add PATH/TO/THIS/FOLDER studio/furscan`. It needs no permissions.
 
@@ -12,14 +13,14 @@ import studio/furscan { Marks, Strands }
 fn main() {
   strands = Strands.of_lengths([3, 2])
   bends: List<F32> = [0.5, 0.25, 0.25, -1.0, 0.5]
-  angles = furscan.scan(bends, strands)
+  angles = furscan.steady_scan(bends, strands)
   Console.print("{angles}")  // [0.5, 0.75, 1, -1, -0.5]
 
   // A trim compacts the elements, and the layout with them.
   chosen = Marks.by(angles.size, i => angles[i].abs() < 1.0)
   kept = furscan.compact(bends, chosen)
   trimmed = strands.compact(chosen)
-  Console.print("{furscan.scan(kept, trimmed)}")  // [0.5, 0.75, 0.5]
+  Console.print("{furscan.steady_scan(kept, trimmed)}")  // [0.5, 0.75, 0.5]
 }
 ```
 
@@ -31,16 +32,59 @@ fn main() {
 | `scan_in_place(edit bends, strands)` | Gives the same bits without a new array, which suits a buffer that's refilled every frame. |
 | `scan_integers(values, strands)` | Returns a left-to-right loop's sums, for integers of 8 to 64 bits. Where that loop would overflow, it fails with `Overflow { index }`. |
 | `scan_in_place_with(edit values, strands, combine)` | Scans with your own associative operation, as for vectors or rotations. |
+| `steady_scan`, `steady_scan_in_place`, `steady_scan_in_place_with` | Take the same arguments as `scan`, `scan_in_place` and `scan_in_place_with`, and give each strand the bits that those would if it were alone in the array. |
 | `compact(values, chosen)` | Returns the chosen elements in order. They may be any plain type. |
 | `compact_in_place(edit values, chosen)` | Moves them to the front of `values` instead, and returns their count. It's about three times as fast, if you don't need the untrimmed array again. |
 | `strands.compact(chosen)` | Returns the layout of those elements. A strand that loses its root starts at its first survivor. |
+| `strands.share(k, p)` | Returns share k of p, counting from 0. That `Share` has the elements in `from..to`, and `strands` is a layout of just those. |
 
 An array has to have as many elements as its `Strands` or `Marks`, or the call panics. So does
-`Strands.of_lengths` if the lengths add up to more than 2^56.
+`Strands.of_lengths` if the lengths add up to more than 2^56, and `share` unless 0 ≤ k < p.
+
+## Which scan to choose
+
+- **Use a steady scan for anything that rounds and is animated, trimmed or shared out.** Adding,
+  removing, reordering or trimming other strands changes none of a strand's angles, and cutting off
+  its tip changes none that remain. If it loses its root or a middle segment, it's scanned as a new
+  strand of the survivors.
+- **Use an ordinary scan if the layout never changes and the coat is always scanned whole,** or if
+  your operation is exact. It's two to five times as fast on short strands. But a strand that moves
+  in the array may change in its last bits.
+- **Use `scan_integers` for integers.** It's exact, and so needs no steady form.
+
+Don't mix the two kinds on one coat, since they round differently.
+
+## Sharing out a coat
+
+Each machine asks the same layout for its own share, and only needs that share's bends. The shares'
+steady angles, joined, are bit for bit the whole coat's.
+
+```stet
+import studio/furscan { Strands }
+
+fn main() {
+  strands = Strands.of_lengths([3, 2, 4, 1])
+  bends = List.filled(strands.size(), F32(0.5))
+  for machine in 0..3 {
+    share = strands.share(machine, 3)
+    angles = furscan.steady_scan(bends[share.from..share.to], share.strands)
+    Console.print("{share.from} to {share.to}: {angles}")
+  }
+
+  // 0 to 3: [0.5, 1, 1.5]
+  // 3 to 9: [0.5, 1, 0.5, 1, 1.5, 2]
+  // 9 to 10: [0.5]
+}
+```
+
+With n elements, share k begins at the first strand start at or after k × n / p, rounded down, or at
+n if there's none. It ends where the next begins. So no strand is split, and a share may be empty.
+A share's layout can be scanned, trimmed or shared like any other. `from` and `to` are places in the
+layout that you asked, so for a share of a share, add the outer `from` to find them in the coat.
 
 ## The demo
 
-demo/main.stet grows a shaggy creature, gives it a haircut, and draws both.
+demo/main.stet grows a shaggy creature with the steady scans, gives it a haircut, and draws both.
 
     stet build demo/main.stet -o tmp/demo && tmp/demo > tmp/creature.svg
 
@@ -50,10 +94,10 @@ demo/main.stet grows a shaggy creature, gives it a haircut, and draws both.
 2. The totals of a strand that crosses blocks are added from left to right.
 3. That carry is added to each of the strand's sums in the next block.
 
-Threads only decide who handles which block. So an angle's bits depend on its own strand's bends and
-on where that strand starts in its block, and on nothing else. They may differ from a loop's, and a
-strand that a trim has moved may round differently than it did. A NaN or an infinity stays in its
-own strand.
+An ordinary scan counts its blocks from the start of the array, and a steady scan from each strand's
+root. Threads only decide who handles which block. So a steady angle's bits depend only on its own
+strand's bends up to it, and an ordinary one's also on where that strand starts in its block. Either
+may differ from a loop's. A NaN or an infinity stays in its own strand.
 
 ## Speed and memory
 
@@ -81,9 +125,30 @@ prefer the calls that work in place. With only AVX2, the scan of points takes ov
 the other scans a quarter longer, and the rest about the same. `compact_in_place` gets less from
 threads if a trim drops very little.
 
-Scratch memory is a few numbers for each block, which is under 1 MB at this size. A `Strands` or a
-`Marks` takes 7 MB. `compact` grows its output once, which on Linux needs no second copy. If its
-elements' type has a `where`, it takes up to about 9 MB more than its output, on four threads.
+Scratch memory is a few numbers for each block, which is under 1 MB at this size, for the steady
+scans too. A `Strands` or a `Marks` takes 7 MB. `compact` grows its output once, which on Linux needs
+no second copy. If its elements' type has a `where`, it takes up to about 9 MB more than its output,
+on four threads.
+
+### Ordinary and steady scans
+
+    stet build bench/steady.stet -o tmp/steady && tmp/steady
+    tmp/steady --strands 1 --shortest 50000000 --longest 50000000
+
+Those time both kinds on ten million strands of 3 to 8 segments, and on one strand of fifty million.
+These are the quickest of 12 frames, on the same kind of machine.
+
+| | Short strands, 1 thread | 4 threads | One strand, 1 thread | 4 threads |
+|-|-:|-:|-:|-:|
+| `scan` of F32s | 102 ms | 49 ms | 146 ms | 57 ms |
+| `steady_scan` | 324 ms | 93 ms | 193 ms | 66 ms |
+| `scan_in_place` | 49 ms | 16 ms | 96 ms | 29 ms |
+| `steady_scan_in_place` | 237 ms | 63 ms | 105 ms | 39 ms |
+| `scan_in_place_with` of points | 131 ms | 41 ms | 226 ms | 72 ms |
+| `steady_scan_in_place_with` | 253 ms | 77 ms | 230 ms | 77 ms |
+
+A steady scan takes short strands one at a time, where an ordinary one fits several in a vector.
+`strands.share` takes up to 3 ms on these coats.
 
 ## What's proved and what's tested
 
@@ -93,6 +158,13 @@ elements' type has a `where`, it takes up to about 9 MB more than its output, on
   that order down, and `scan`, `scan_in_place` and `scan_in_place_with` give just its bits.
 - **No bend leaks.** An angle has the same bits whatever the other strands hold, NaNs and infinities
   included, and however they're laid out, as long as its own strand stays in its place.
+- **A steady scan gives each strand the bits that `scan` or `scan_in_place_with` gives it alone.** So
+  it too has each of the strand's bends so far once, and no others.
+- **A steady angle depends only on its own strand's bends, from the root up to it.** Two elements
+  that have those in common get the same bits, wherever they lie and whatever else their coats hold.
+- **A share begins and ends where the rule above says, for any p,** and has its strands whole. The
+  shares lie end to end, and cover the layout.
+- **`steady_scan` of a share gives the same bits as it gives those elements in the whole coat.**
 - **An integer scan gives the exact running sums, or fails at the first that doesn't fit.** That's
   for each of the eight types.
 - **`compact` and `compact_in_place` give just the chosen elements, in order.**
@@ -101,13 +173,13 @@ elements' type has a `where`, it takes up to about 9 MB more than its output, on
   starts strands at just the marked elements and the first. `Marks.of` and `Marks.by` mark just what
   they're told to, and each `count()` is right.
 - **The scans, the compactions, `Marks.of` and the calls that make a layout always end, and don't
-  panic,** apart from the two cases above, running out of memory, and what a function of yours does.
+  panic,** apart from the three cases above, running out of memory, and what a function of yours does.
 
-`stet add` still reports 16 guards that could panic, and one `panic`. The `panic` is the limit of
+`stet add` still reports 37 guards that could panic, and one `panic`. The `panic` is the limit of
 2^56. The guards stay in the build, since the compiler only removes one that has a short proof, but
 the last claim shows that none of them can fail. A program's `must not panic` line doesn't use that
-claim, and rejects the scans, the compactions and `Strands.of_lengths`. Write `claim never panics`
-on your own function instead.
+claim, and rejects the scans, the compactions, `Strands.of_lengths` and `share`. Write
+`claim never panics` on your own function instead.
 
 The claims are on the functions themselves, and their lemmas are in proofs/. With an empty cache,
 `stet prove` takes about five minutes on four cores.
@@ -118,14 +190,15 @@ The claims are on the functions themselves, and their lemmas are in proofs/. Wit
   result of an ordinary one, and std's vector operations to do what they claim. That the built code
   gives the same bits on any threads and any vectors is only tested.
 - **Your own types and functions.** Generic code is proved for the types and functions that this
-  folder gives it: the scans for F32, F64 and the eight integer types, and `scan_in_place_with`, the
-  compactions and `Marks.by` for those in proved.stet, bench/, checks/ and demo/. Yours run the
+  folder gives it: the scans for F32, F64 and the eight integer types, and the two that take a `combine`,
+  the compactions and `Marks.by` for those in proved.stet, bench/, checks/ and demo/. Yours run the
   same code, but no proof here covers them. If a claim of yours relies on a call, `stet prove`
   proves that call again for your types, which takes a few minutes.
 - **What `combine` is given.** The claims are about the results. That it's only ever called on
   neighbouring runs of one strand is only tested.
-- **Associativity.** Nothing checks that your `combine` is associative. If it is, the lemma
-  `is_a_loop_if_associative` shows that the scan gives a left-to-right loop's results.
+- **Associativity.** Nothing checks that your `combine` is associative. If it is, the lemmas
+  `is_a_loop_if_associative` and `alone_is_a_loop_if_associative` show that the ordinary scan and the
+  steady one give a left-to-right loop's results.
 - **NaNs** all count as one value, as they do in `bits()`. Nothing is said of a NaN's sign or payload.
 - **Time and memory** are only tested.
 
@@ -139,9 +212,10 @@ programs:
 |-|-|
 | threads.sh | At ten million strands, the benchmarks give fixed digests with `STET_CORES` at 1, 2, 3, 4 and 60. |
 | vectors.sh | Whole frames have the same digests with the widest vectors, with `--no-avx512` and with no vectors. |
-| hard_inputs.sh | Those three builds, on those thread counts, give fixed digests or a plain loop's results for F32s and F64s with NaNs, infinities and subnormals, for two operations that aren't commutative, for integers that overflow in several blocks, and for trims. |
-| sixty_threads.sh | Called from C, the same inputs give the same results on sixty real threads, though the caller rounds upward and flushes subnormals. It's skipped without Linux and a C compiler. |
-| footprint.sh | At four sizes up to 12.4 million strands, each call takes under 5 s, and no more memory than its output and 4 MB, or 12 MB for a type with a `where`. It's skipped on a machine without GNU time. |
+| hard_inputs.sh | Those three builds, on those thread counts, give fixed digests or a plain loop's results for F32s and F64s with NaNs, infinities and subnormals, for two operations that aren't commutative, for integers that overflow in several blocks, and for trims. The steady scans match the ordinary scan of each strand alone. |
+| large_coat.sh | On those thread counts, the steady angles of ten million strands have a fixed digest, and are the same in 1, 7 or 60 shares and after the first tip is cut. A strand of fifty million matches the ordinary scan of it alone. |
+| sixty_threads.sh | Called from C, the inputs of those two scripts give the same results on sixty real threads, though the caller rounds upward and flushes subnormals. It's skipped without Linux and a C compiler. |
+| footprint.sh | At four sizes up to 12.4 million strands, each call takes under 5 s, and no more memory than its output and 4 MB, or 12 MB for a type with a `where`. A steady scan takes under 1 s, and is also measured on one strand of 55 million. It's skipped on a machine without GNU time. |
 
 Stet uses no more threads than there are CPUs, so sixty_threads.sh tells it that there are sixty. So
 far these have only run on x86-64 machines with four. They haven't run on arm64.
