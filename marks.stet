@@ -204,8 +204,6 @@ internal inline fn Marks.first_between(self, from: Size, to: Size) -> Size {
 
   var at = from
   while at < to {
-    invariant from <= at <= to and every i in from..at { not @is_marked(i) }
-
     later = @words[at / 64] >> (at % 64)
     if later != 0 { return min(at + masks.first_set_bit(later), to) }
     at = min((at / 64 + 1) * 64, to)

@@ -155,9 +155,6 @@ pub proof fn only_own_bends_count<T: Float>(
     furscan.steady_scan(bends, strands)[i],
     furscan.steady_scan(other_bends, other_strands)[j],
   )
-
-  order.is_sum_at_front(bends, bends[start..], start, i + 1, scans.plus)
-  order.is_sum_at_front(other_bends, bends[start..], other_start, j + 1, scans.plus)
 }
 
 // A share's steady angles are those of the same elements in the whole coat.

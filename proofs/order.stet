@@ -95,7 +95,6 @@ internal proof fn is_cut_at_own_block<T: Plain>(
   )
 
   run = values[from..to]
-  is_cut_at_block(run, 0, first - from, to - from, add)
   is_sum_at_front(values, run, from, first, add)
   only_the_run_counts(values[first..to], run, 0, to - first, first - from, add)
 }

@@ -136,19 +136,6 @@ proof fn four_is_cut<T: Plain>(values: [T], at: Int, add: fn(T, T) -> T) {
 proof fn fours_join<T: Plain>(values: [T], add: fn(T, T) -> T) {
   claim is_cut(values, 0, 4, 8, add) and is_cut(values, 0, 8, 12, add)
   claim is_cut(values, 8, 12, 16, add) and is_cut(values, 0, 8, 16, add)
-
-  cuts(values, 0, 4, 8, add)
-  cuts(values, 0, 8, 12, add)
-  cuts(values, 8, 12, 16, add)
-  cuts(values, 0, 8, 16, add)
-}
-
-// Within a part, a strand's block starts where the strand or the part does.
-proof fn finds_own_block(strands: Strands, first: Int, i: Int) {
-  require 0 <= first <= i < first + blocks.size, starts_own_block(strands, first)
-  claim own_block_start(strands, i) == max(strands.start_of(i), first)
-  claim if strands.start_of(i) < first { strands.start_of(i) == strands.start_of(first) }
-  claim if strands.start_of(i) < first { strands.start_of(i) == strands.start_of(first - 1) }
 }
 
 // What the tree says of a strand by itself, in terms of the whole array.
@@ -168,7 +155,6 @@ proof fn strand_is_summed<T: Plain>(
   claim every i in first..first + sums.size {
     is_part_sum(sums[i - first], values, strands, i, add)
   } by {
-    finds_own_block(strands, first, i)
     order.is_sum_at_front(values, added, first, i + 1, add)
   }
 }
@@ -191,8 +177,6 @@ proof fn takes_carry<T: Plain>(
     is_sum(add(carry, sum), values, strands, i, add)
   }
 
-  finds_own_block(strands, first, i)
-  unfold is_part_sum(sum, values, strands, i, add)
   if strands.start_of(i) < first {
     order.is_cut_at_own_block(values, strands.start_of(i), first, i + 1, add)
   }
