@@ -182,7 +182,7 @@ claim, and rejects the scans, the compactions, `Strands.of_lengths` and `share`.
 `claim never panics` on your own function instead.
 
 The claims are on the functions themselves, and their lemmas are in proofs/. With an empty cache,
-`stet prove` takes about five minutes on four cores.
+`stet prove` takes about a quarter of an hour on four cores.
 
 ### Where the proofs stop
 
@@ -215,7 +215,8 @@ programs:
 | hard_inputs.sh | Those three builds, on those thread counts, give fixed digests or a plain loop's results for F32s and F64s with NaNs, infinities and subnormals, for two operations that aren't commutative, for integers that overflow in several blocks, and for trims. The steady scans match the ordinary scan of each strand alone. |
 | large_coat.sh | On those thread counts, the steady angles of ten million strands have a fixed digest, and are the same in 1, 7 or 60 shares and after the first tip is cut. A strand of fifty million matches the ordinary scan of it alone. |
 | sixty_threads.sh | Called from C, the inputs of those two scripts give the same results on sixty real threads, though the caller rounds upward and flushes subnormals. It's skipped without Linux and a C compiler. |
-| footprint.sh | At four sizes up to 12.4 million strands, each call takes under 5 s, and no more memory than its output and 4 MB, or 12 MB for a type with a `where`. A steady scan takes under 1 s, and is also measured on one strand of 55 million. It's skipped on a machine without GNU time. |
+| footprint.sh | At four sizes up to 12.4 million strands, each call takes under 5 s, and no more memory than its output and 4 MB, or 12 MB for a type with a `where`. It's skipped on a machine without GNU time. |
+| steady_footprint.sh | The same for `share` and the steady scans, which have to take under 1 s, and also on one strand of 55 million. |
 
 Stet uses no more threads than there are CPUs, so sixty_threads.sh tells it that there are sixty. So
 far these have only run on x86-64 machines with four. They haven't run on arm64.

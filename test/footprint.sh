@@ -9,7 +9,7 @@ if ! /usr/bin/time -f %M true 2> /dev/null; then
   exit 0
 fi
 
-work=tmp/footprint
+work=tmp/footprint/${1:-ordinary}
 mkdir -p $work
 stet build checks/footprint.stet -o $work/program
 
@@ -20,9 +20,13 @@ measure() {
   read -r peak_kb < $work/peak
 }
 
-steady_jobs="steady-scan steady-scan-in-place steady-scan-in-place-with share"
-jobs="layout mark scan scan-in-place scan-in-place-with scan-integers $steady_jobs
-  compact compact-with-where compact-wide-with-where compact-in-place compact-layout"
+# steady_footprint.sh asks for the steady calls, since all of them together take over a minute.
+if [ "$1" = steady ]; then
+  jobs="steady-scan steady-scan-in-place steady-scan-in-place-with share"
+else
+  jobs="layout mark scan scan-in-place scan-in-place-with scan-integers
+    compact compact-with-where compact-wide-with-where compact-in-place compact-layout"
+fi
 
 check_each_call() {
   strands=$1
@@ -62,5 +66,4 @@ for strands in 12400000 6400000 2000000; do check_each_call $strands 4; done
 for threads in 1 4; do check_each_call 10000000 $threads; done
 
 # One strand of 55 million.
-jobs=$steady_jobs
-check_each_call 10000000 4 --joined
+if [ "$1" = steady ]; then check_each_call 10000000 4 --joined; fi
