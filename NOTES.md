@@ -1,7 +1,11 @@
 # Notes
 
 ## Open questions
-None.
+- **Should a refresh whose range ends inside a strand go on to that strand's tip?** The ticket says
+  that the angles outside the range are left as they were. But the rest of that strand's angles add
+  up the combed bends too, so leaving them would break rules 4 and 7, and kink the strand. We keep
+  the rules, and write those angles as well. The alternatives are to leave them stale, or to panic.
+  A range that's empty, or ends where a strand does, isn't affected.
 
 ## Rules that must always hold
 1. The same bends give the same angles, bit for bit, on one thread or sixty.
@@ -17,6 +21,9 @@ None.
    a second, is spread over the threads, and needs as little scratch memory as an ordinary one.
 9. The shares of a layout have every strand whole, once and in order, and their steady scans,
    joined, are bit for bit the whole coat's.
+10. If the angles were the steady ones before a stroke, then after a refresh of the combed range
+    they're bit for bit those of a new steady scan of the whole coat.
+11. Refreshing a few short strands takes about as long in a coat of ten million as in a small one.
 
 ## Other rules
 - The first element always starts a strand, whether or not it's marked.
@@ -26,3 +33,9 @@ None.
   though a loop wouldn't.
 - The block size and the order of additions are part of the interface. Machines that render
   together need versions of the package that agree on them.
+- A refresh writes the steady angles from the start of its range to the tip of the last strand that
+  the range touches, and no others. An empty range touches none.
+- A range that begins inside a strand still gets that strand's bends from its root. The angles that
+  it writes never depend on the old ones.
+- A refresh panics unless the bends, the angles and the layout have one size, and the range runs
+  forwards within it.
