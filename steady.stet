@@ -25,13 +25,19 @@ pub spec fn is_scanned<T: Plain>(
   }
 }
 
+// Each sum outside `from..to` is as it was.
+pub spec fn are_kept_outside<T: Plain>(sums: [T], before: [T], from: Int, to: Int) -> Bool {
+  sums.size == before.size
+    and every i in 0..sums.size { from <= i < to or identical(sums[i], before[i]) }
+}
+
 // Replaces each value by the sum of its strand up to there.
 internal fn scan_in_place<T: Plain>(edit values: [T], strands: Strands, add: pure fn(T, T) -> T) {
   require values.size == strands.size()
   claim is_scanned(values, old values, strands, add)
 
   original: ProofOnly<List<T>> = proof_only(values)
-  bounds = part_bounds(strands)
+  bounds = part_bounds(strands, 0, strands.size())
   parallel.parts(edit values, bounds, (part, edit sums) => {
     scan_part(edit sums, bounds[part], strands, add, original)
   })
@@ -48,7 +54,7 @@ internal fn scan<T: Float>(values: [T], strands: Strands) -> List<T> {
 
   // A list of zeros isn't touched until it's written, so each thread brings in its own pages.
   var all_sums = List<T>.filled(values.size, 0)
-  bounds = part_bounds(strands)
+  bounds = part_bounds(strands, 0, strands.size())
   parallel.parts(edit all_sums, bounds, (part, edit sums) => {
     sums.copy_from(values[bounds[part]..bounds[part + 1]])
     scan_part(edit sums, bounds[part], strands, plus, original)
@@ -58,26 +64,28 @@ internal fn scan<T: Float>(values: [T], strands: Strands) -> List<T> {
   all_sums
 }
 
-// Returns where each part starts, and then where the last one ends. A part ends at the last start
-// that keeps it within a block's size, and so only cuts a strand a whole block from where it began.
-// Any two neighbours together are longer than a block, which keeps the list short.
-fn part_bounds(strands: Strands) -> List<Size> {
-  claim are_parts(result, strands)
-  claim (result.size - 2) * blocks.size <= 2 * strands.size()
+// Returns where each part of `root..end` starts, and then where the last one ends. A part ends at
+// the last start that keeps it within a block's size, and so only cuts a strand a whole block from
+// where it began. Any two neighbours together are longer than a block, which keeps the list short.
+fn part_bounds(strands: Strands, root: Size, end: Size) -> List<Size> {
+  require root <= end <= strands.size()
+  proved require root == end or strands.starts.is_marked(root)
+  claim are_parts(result, strands, root, end)
+  claim (result.size - 2) * blocks.size <= 2 * (end - root)
 
-  var bounds: List<Size> = [0], from = 0
-  while from < strands.size() {
-    decreases strands.size() - from
-    invariant 0 <= from <= strands.size()
-    invariant are_parts_up_to(bounds, strands, from)
-    invariant from == strands.size() or starts_own_block(strands, from)
-    invariant are_few(bounds, strands)
+  var bounds: List<Size> = [root], from: Int = root
+  while from < end {
+    decreases end - from
+    invariant root <= from <= end
+    invariant are_parts(bounds, strands, root, from)
+    invariant from == end or starts_own_block(strands, from)
+    invariant are_few(bounds, strands, end)
 
     limit = from + blocks.size
-    from = if limit < strands.size() {
+    from = if limit < end {
       strands.starts.last_between(from + 1, limit + 1) else limit
     } else {
-      strands.size()
+      end
     }
 
     bounds.push(from)
@@ -196,28 +204,56 @@ fn carry_across_parts<T: Plain>(
   values: ProofOnly<List<T>>,
 ) {
   require all_sums.size == strands.size(), bounds.size > 0
-  proved require are_parts(bounds, strands)
+  proved require are_parts(bounds, strands, 0, strands.size())
   proved require are_part_sums(all_sums, values, strands, 0, all_sums.size, add)
   claim is_scanned(all_sums, values, strands, add)
 
   var totals = parallel.filled_by(bounds.size - 1, part => all_sums[bounds[part + 1] - 1])
   combine_totals(edit totals, bounds, strands, add, values)
+  add_carries(edit all_sums, 0, totals, bounds, strands, add, values)
+}
+
+// Finishes the parts' sums from element `from` on, given the finished sum at the end of each part.
+fn add_carries<T: Plain>(
+  edit all_sums: [T],
+  from: Size,
+  totals: [T],
+  bounds: [Size],
+  strands: Strands,
+  add: pure fn(T, T) -> T,
+  values: ProofOnly<List<T>>,
+) {
+  spec end = bounds[totals.size]
+
+  require all_sums.size == strands.size(), totals.size == bounds.size - 1
+  proved require are_parts(bounds, strands, bounds[0], end) and bounds[0] <= from
+  proved require are_part_sums(all_sums, values, strands, from, end, add)
+  proved require every k in 0..totals.size {
+    is_sum(totals[k], values, strands, bounds[k + 1] - 1, add)
+  }
+
+  claim every i in from..end { is_sum(all_sums[i], values, strands, i, add) }
+  claim are_kept_outside(all_sums, old all_sums, from, end)
+
+  spec unfinished = all_sums
 
   // allow(slow-guard): it checks one bound for each part.
   parallel.parts(edit all_sums, bounds, (part, edit sums) => {
-    invariant every i in 0..bounds[part] { is_sum(all_sums[i], values, strands, i, add) }
-    invariant are_part_sums(all_sums, values, strands, bounds[part], all_sums.size, add)
+    invariant every i in from..bounds[part] { is_sum(all_sums[i], values, strands, i, add) }
+    invariant are_kept_outside(all_sums, unfinished, from, bounds[part])
 
     spec uncarried = sums
 
     // Only the strand that began in an earlier part takes the carry. There's none in part 0, whose
     // first element is a start.
     carried = strands.starts.first_between(bounds[part], bounds[part + 1]) - bounds[part]
-    if carried > 0 { carry_in(totals[part - 1], edit sums[..carried], add) }
+    skipped = max(from - bounds[part], 0)
+    if skipped < carried { carry_in(totals[part - 1], edit sums[skipped..carried], add) }
     proof part_takes_carry(
       sums,
       uncarried,
       totals[max(part - 1, 0)],
+      skipped,
       carried,
       values,
       strands,
@@ -237,7 +273,8 @@ fn combine_totals<T: Plain>(
   values: ProofOnly<List<T>>,
 ) {
   require totals.size == bounds.size - 1
-  proved require are_parts(bounds, strands) and values.size == strands.size()
+  proved require are_parts(bounds, strands, bounds[0], bounds[totals.size])
+  proved require values.size == strands.size()
   proved require every k in 0..totals.size {
     is_part_sum(totals[k], values, strands, bounds[k + 1] - 1, add)
   }

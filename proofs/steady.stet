@@ -56,28 +56,26 @@ spec fn are_part_sums<T: Plain>(
     and every i in from..to { is_part_sum(sums[i], values, strands, i, add) }
 }
 
-spec fn are_parts_up_to(bounds: [Int], strands: Strands, end: Int) -> Bool {
+spec fn are_parts(bounds: [Int], strands: Strands, root: Int, end: Int) -> Bool {
   bounds.size > 0
-    and bounds[0] == 0
+    and bounds[0] == root
     and bounds[bounds.size - 1] == end
+    and 0 <= root <= end <= strands.size()
+    and (root == end or strands.starts.is_marked(root))
     and every k in 0..bounds.size - 1 {
-      0 <= bounds[k] < bounds[k + 1] <= min(bounds[k] + blocks.size, end)
+      root <= bounds[k] < bounds[k + 1] <= min(bounds[k] + blocks.size, end)
         and starts_own_block(strands, bounds[k])
     }
 }
 
-spec fn are_parts(bounds: [Int], strands: Strands) -> Bool {
-  are_parts_up_to(bounds, strands, strands.size())
-}
-
 // The last part couldn't have been longer, so the next one will end over a block after its start.
-spec fn are_few(bounds: [Int], strands: Strands) -> Bool {
+spec fn are_few(bounds: [Int], strands: Strands, end: Int) -> Bool {
   if bounds.size < 2 { return true }
   (from, to) = (bounds[bounds.size - 2], bounds[bounds.size - 1])
-  (bounds.size - 2) * blocks.size <= from + to
+  (bounds.size - 2) * blocks.size <= from + to - 2 * bounds[0]
     and from < to
-    and (to == strands.size()
-      or (from + blocks.size < strands.size()
+    and (to == end
+      or (from + blocks.size < end
         and every i in to + 1..from + blocks.size + 1 { not strands.starts.is_marked(i) }))
 }
 
@@ -186,6 +184,7 @@ proof fn part_takes_carry<T: Plain>(
   sums: [T],
   uncarried: [T],
   carry: T,
+  skipped: Int,
   carried: Int,
   values: [T],
   strands: Strands,
@@ -193,15 +192,18 @@ proof fn part_takes_carry<T: Plain>(
   add: fn(T, T) -> T,
 ) {
   require sums.size == uncarried.size <= blocks.size, 0 <= carried <= sums.size
-  require 0 <= first, starts_own_block(strands, first)
+  require 0 <= first, 0 <= skipped, starts_own_block(strands, first)
   require every i in first..first + carried { not strands.starts.is_marked(i) }
   require carried == sums.size or strands.starts.is_marked(first + carried)
   require carried == 0 or (first > 0 and is_sum(carry, values, strands, first - 1, add))
-  require every i in 0..sums.size { is_part_sum(uncarried[i], values, strands, first + i, add) }
-  require every i in 0..carried { identical(sums[i], add(carry, uncarried[i])) }
+  require every i in skipped..sums.size {
+    is_part_sum(uncarried[i], values, strands, first + i, add)
+  }
+
+  require every i in skipped..carried { identical(sums[i], add(carry, uncarried[i])) }
   require every i in carried..sums.size { identical(sums[i], uncarried[i]) }
 
-  claim every i in first..first + sums.size {
+  claim every i in first + skipped..first + sums.size {
     is_sum(sums[i - first], values, strands, i, add)
   } by {
     takes_carry(carry, uncarried[i - first], values, strands, first, i, add)
