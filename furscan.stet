@@ -108,6 +108,18 @@ pub fn steady_scan_in_place_with<T: Plain>(
   steady.scan_in_place(edit values, strands, combine)
 }
 
+// Brings a coat's steady angles up to date, after the bends in `from..to` have changed. It writes
+// the bits that `steady_scan` of the whole coat would, in that range and on to the tip of its last
+// strand, since those angles add up the changed bends too. The others are left as they were.
+pub fn refresh<T: Float>(bends: [T], strands: Strands, edit angles: [T], from: Int, to: Int) {
+  require bends.size == angles.size == strands.size(), 0 <= from <= to <= strands.size()
+  claim steady.is_refreshed(angles, old angles, bends, strands, from, to)
+  claim never panics
+  claim terminates
+
+  steady.refresh(bends, strands, edit angles, from, to)
+}
+
 // Returns the chosen elements, in order.
 pub fn compact<T: Plain>(values: [T], chosen: Marks) -> List<T> {
   require values.size == chosen.size

@@ -86,6 +86,16 @@ pub fn steady_sums<T: Float>(values: [T], starts: [Bool]) -> List<T> {
   sums
 }
 
+// Which angles add up one of the bends in `from..to`.
+pub fn reached_by(starts: [Bool], from: Int, to: Int) -> List<Bool> {
+  var reached = List<Bool>()
+  for i, is_start in starts {
+    reached.push(from <= i < to or (i > 0 and not is_start and reached[i - 1]))
+  }
+
+  reached
+}
+
 // Adds the two halves of a run, leaving out what comes before `start`.
 fn pairwise_sum<T: Float>(values: [T], from: Int, size: Int, start: Int) -> T {
   if size == 1 { return values[from] }

@@ -1,4 +1,4 @@
-// The steady scan of a whole array, in which each strand rounds as it would by itself.
+// The steady scan of an array or a patch of it, in which each strand rounds as it would by itself.
 //
 // Alone in an array, a strand would be cut into blocks from its root. So here the array is cut into
 // parts that fit a block, and a strand is only cut where one of its own blocks starts. Threads
@@ -22,6 +22,25 @@ pub spec fn is_scanned<T: Plain>(
 ) -> Bool {
   sums.size == values.size and every i in 0..sums.size {
     identical(sums[i], sum_alone(values, strands.start_of(i), i + 1, add))
+  }
+}
+
+// Each sum from `from` on whose strand has an element in `from..to` is as in `is_scanned`, and the
+// others are as they were.
+pub spec fn is_refreshed<T: Float>(
+  sums: [T],
+  before: [T],
+  values: [T],
+  strands: Strands,
+  from: Int,
+  to: Int,
+) -> Bool {
+  sums.size == before.size == values.size and every i in 0..sums.size {
+    if from < to and from <= i and strands.start_of(i) < to {
+      identical(sums[i], sum_alone(values, strands.start_of(i), i + 1, plus))
+    } else {
+      identical(sums[i], before[i])
+    }
   }
 }
 
@@ -62,6 +81,38 @@ internal fn scan<T: Float>(values: [T], strands: Strands) -> List<T> {
 
   carry_across_parts(edit all_sums, bounds, strands, plus, original)
   all_sums
+}
+
+// Writes the sums that the values in `from..to` go into, which run on to their last strand's tip.
+internal fn refresh<T: Float>(
+  values: [T],
+  strands: Strands,
+  edit all_sums: [T],
+  from: Size,
+  to: Size,
+) {
+  require values.size == all_sums.size == strands.size(), from <= to <= strands.size()
+  claim is_refreshed(all_sums, old all_sums, values, strands, from, to)
+
+  if from == to { return }
+
+  original: ProofOnly<List<T>> = proof_only(values)
+  root = strands.starts.last_between(0, from + 1) else never
+  end = strands.starts.first_between(to, strands.size())
+  bounds = part_bounds(strands, root, end)
+
+  // The first strand is added up from its root, but its sums before `from` mustn't be written. So
+  // each part is scanned in a copy.
+  var totals = parallel.map_parts(edit all_sums, bounds, (part, edit sums) => {
+    var scanned = copy values[bounds[part]..bounds[part + 1]]
+    scan_part(edit scanned, bounds[part], strands, plus, original)
+    skipped = max(from - bounds[part], 0)
+    if skipped < sums.size { sums[skipped..].copy_from(scanned[skipped..]) }
+    scanned[scanned.size - 1]
+  })
+
+  combine_totals(edit totals, bounds, strands, plus, original)
+  add_carries(edit all_sums, from, totals, bounds, strands, plus, original)
 }
 
 // Returns where each part of `root..end` starts, and then where the last one ends. A part ends at
