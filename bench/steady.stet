@@ -47,6 +47,7 @@ fn main() -> u8 {
     furscan.steady_scan_in_place_with(edit points, strands, add_points)
   })
 
+  time("refresh", frames, () => furscan.refresh(bends, strands, edit angles, 0, bends.size))
   time("share", frames, () => { _ = strands.share(0, 1) })
   0
 }

@@ -24,6 +24,8 @@ type Job =
   | steady_scan_in_place
   | steady_scan_in_place_with
   | share
+  | refresh
+  | refresh_last
   | compact
   | compact_with_where
   | compact_wide_with_where
@@ -50,6 +52,7 @@ fn main() -> u8 {
 
   size = strands.size()
   var bends = List.filled_by(size, i => F32(i % 7) - 2.5)
+  var angles = copy bends
   segments = List<Length>.filled_by(size, i => Length(i32(1 + i % 9)))
   pieces = List.filled_by(size, i => Piece { length: segments[i], pitch: bends[i], yaw: 0.0 })
   steps = List.filled_by(size, i => i16(1 + i % 9))
@@ -80,6 +83,14 @@ fn main() -> u8 {
       0
     }
     :share => strands.share(0, 2).strands.size() / 8
+    :refresh => {
+      furscan.refresh(bends, strands, edit angles, 0, size)
+      0
+    }
+    :refresh_last => {
+      furscan.refresh(bends, strands, edit angles, size - 1, size)
+      0
+    }
     :compact => furscan.compact(bends, chosen).size * 4
     :compact_with_where => furscan.compact(segments, chosen).size * 4
     :compact_wide_with_where => furscan.compact(pieces, chosen).size * 12
@@ -93,7 +104,7 @@ fn main() -> u8 {
   milliseconds = (Clock.monotonic() - start).ms()
 
   // Using the inputs here keeps them all in memory until the job is over.
-  sample = "{lengths[1]},{bends[1]},{segments[1]},{pieces[1]},{steps[1]}"
+  sample = "{lengths[1]},{bends[1]},{angles[1]},{segments[1]},{pieces[1]},{steps[1]}"
   Console.print("{output_bytes} {milliseconds} {sample},{chosen.count()},{strands.count()}")
   0
 }

@@ -130,6 +130,13 @@ fn scan_steadily<T: Float>(name: Str, bends: [T], strands: Strands, bits: fn(T) 
     fail Mismatch { job: "a steady scan of {name}s" }
   }
 
+  // These patches begin and end anywhere in a strand.
+  angles = copy bends
+  for from in 0..bends.size by 10_007 {
+    furscan.refresh(bends, strands, edit angles, from, min(from + 10_007, bends.size))
+  }
+
+  if angles.map(angle => bits(angle)) != alone { fail Mismatch { job: "a refresh of {name}s" } }
   Console.print("steady {name} {digest(alone)}")
 }
 

@@ -1,5 +1,5 @@
-// Checks the built package's steady scans and shares on coats of their real size, and prints their
-// digests for test/large_coat.sh to compare.
+// Checks the built package's steady scans, shares and refreshes on coats of their real size, and
+// prints their digests for test/large_coat.sh to compare.
 
 import furscan { Marks, Strands }
 import random
@@ -34,6 +34,9 @@ fn check_all() {
   for count in [1, 7, 60] { share_out(bends, strands, angles, count) }
   cut_off(Int(lengths[0]) - 1, bends, strands, angles)
   scan_long_hair(bends[..50_000_001])
+  comb(0, bends.size, bends, strands)
+  comb(1_000_001, 40_000_000, bends, strands)
+  comb(30_000_000, 30_000_300, bends[..50_000_001], Strands.of_lengths([1, 50_000_000]))
 }
 
 fn share_out(bends: [F32], strands: Strands, angles: [F32], count: Int) {
@@ -73,6 +76,17 @@ fn scan_long_hair(bends: [F32]) {
   }
 
   Console.print("a hair of {length} segments matches the ordinary scan of it alone")
+}
+
+fn comb(from: Int, to: Int, uncombed: [F32], strands: Strands) {
+  var bends = copy uncombed, angles = furscan.steady_scan(uncombed, strands)
+  for edit bend in bends[from..to] { bend += 0.25 }
+  furscan.refresh(bends, strands, edit angles, from, to)
+  if not have_same_bits(angles, furscan.steady_scan(bends, strands)) {
+    fail Mismatch { job: "the refresh of {from} to {to}" }
+  }
+
+  Console.print("refreshing {from} to {to} of {strands.count()} strands matches a new scan")
 }
 
 fn have_same_bits(angles: [F32], others: [F32]) -> Bool {

@@ -1,6 +1,6 @@
 #!/bin/sh
 # On ten million strands, each call takes seconds at most, and little memory beyond its output.
-# A steady scan takes under a second.
+# A steady scan or a refresh takes under a second.
 # A call's memory is how much it adds to the peak of a run that only makes the inputs.
 set -e
 
@@ -22,7 +22,7 @@ measure() {
 
 # steady_footprint.sh asks for the steady calls, since all of them together take over a minute.
 if [ "$1" = steady ]; then
-  jobs="steady-scan steady-scan-in-place steady-scan-in-place-with share"
+  jobs="steady-scan steady-scan-in-place steady-scan-in-place-with share refresh refresh-last"
 else
   jobs="layout mark scan scan-in-place scan-in-place-with scan-integers
     compact compact-with-where compact-wide-with-where compact-in-place compact-layout"
@@ -49,7 +49,7 @@ check_each_call() {
     esac
 
     case $job in
-      steady-*) most_milliseconds=1000 ;;
+      steady-* | refresh*) most_milliseconds=1000 ;;
       *) most_milliseconds=5000 ;;
     esac
 

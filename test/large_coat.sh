@@ -1,6 +1,7 @@
 #!/bin/sh
-# On ten million strands, the steady angles are the same whole, in shares and after a trim, on any
-# number of threads. The digest is written out, so that every machine is compared with every other.
+# On ten million strands, the steady angles are the same whole, in shares, after a trim and after a
+# refresh, on any number of threads. The digest is written out, so that every machine is compared
+# with every other.
 set -e
 
 work=tmp/large_coat
