@@ -216,6 +216,40 @@ pub fn scan_f64s_steadily(edit bends: [F64], strands: Strands) -> List<F64> {
   angles
 }
 
+// A refresh leaves no angle stale. If the angles were the steady ones of `uncombed`, and only bends
+// in `from..to` have changed, then they come out as a new scan's, wherever that range cuts a
+// strand.
+fn show_stroke<T: Float>(
+  uncombed: [T],
+  bends: [T],
+  strands: Strands,
+  from: Int,
+  to: Int,
+) -> List<T> {
+  require uncombed.size == bends.size == strands.size(), 0 <= from <= to <= bends.size
+  claim if steady.are_kept_outside(bends, uncombed, from, to) {
+    steady.is_scanned(result, bends, strands, scans.plus)
+  }
+
+  var angles = furscan.steady_scan(uncombed, strands)
+  furscan.refresh(bends, strands, edit angles, from, to)
+  angles
+}
+
+pub fn comb_f32s(uncombed: [F32], bends: [F32], strands: Strands, from: Int, to: Int) -> List<F32> {
+  require uncombed.size == bends.size == strands.size(), 0 <= from <= to <= bends.size
+  claim never panics
+
+  show_stroke(uncombed, bends, strands, from, to)
+}
+
+pub fn comb_f64s(uncombed: [F64], bends: [F64], strands: Strands, from: Int, to: Int) -> List<F64> {
+  require uncombed.size == bends.size == strands.size(), 0 <= from <= to <= bends.size
+  claim never panics
+
+  show_stroke(uncombed, bends, strands, from, to)
+}
+
 // An operation that's associative, but not commutative: it keeps the first and the last of a run.
 pub data Ends { first: u32, last: u32 }
 

@@ -96,40 +96,64 @@ internal fn refresh<T: Float>(
 
   if from == to { return }
 
-  original: ProofOnly<List<T>> = proof_only(values)
   root = strands.starts.last_between(0, from + 1) else never
   end = strands.starts.first_between(to, strands.size())
   bounds = part_bounds(strands, root, end)
 
-  // The first strand is added up from its root, but its sums before `from` mustn't be written. So
-  // each part is scanned in a copy.
+  spec stale = all_sums
   var totals = parallel.map_parts(edit all_sums, bounds, (part, edit sums) => {
-    var scanned = copy values[bounds[part]..bounds[part + 1]]
-    scan_part(edit scanned, bounds[part], strands, plus, original)
-    skipped = max(from - bounds[part], 0)
-    if skipped < sums.size { sums[skipped..].copy_from(scanned[skipped..]) }
-    scanned[scanned.size - 1]
+    invariant are_part_sums(all_sums, values, strands, from, bounds[part], plus)
+    invariant are_kept_outside(all_sums, stale, from, bounds[part])
+
+    refresh_part(edit sums, bounds[part], from, values, strands)
   })
 
-  combine_totals(edit totals, bounds, strands, plus, original)
-  add_carries(edit all_sums, from, totals, bounds, strands, plus, original)
+  combine_totals(edit totals, bounds, strands, plus, proof_only(values))
+  add_carries(edit all_sums, from, totals, bounds, strands, plus, proof_only(values))
+}
+
+// Scans the part that begins at element `first`, and returns its last sum. The sums before element
+// `from` mustn't be written, though later ones need their values, so it works in a copy.
+fn refresh_part<T: Float>(
+  edit sums: [T],
+  first: Size,
+  from: Size,
+  values: [T],
+  strands: Strands,
+) -> T {
+  require 0 < sums.size <= blocks.size, first + sums.size <= values.size == strands.size()
+  proved require starts_own_block(strands, first)
+  claim is_part_sum(result, values, strands, first + sums.size - 1, plus)
+  claim are_kept_outside(sums, old sums, from - first, sums.size)
+  claim every i in max(first, from)..first + sums.size {
+    is_part_sum(sums[i - first], values, strands, i, plus)
+  }
+
+  var scanned = copy values[first..first + sums.size]
+  scan_part(edit scanned, first, strands, plus, proof_only(values))
+  skipped = max(from - first, 0)
+  if skipped < sums.size { sums[skipped..].copy_from(scanned[skipped..]) }
+  scanned[sums.size - 1]
 }
 
 // Returns where each part of `root..end` starts, and then where the last one ends. A part ends at
 // the last start that keeps it within a block's size, and so only cuts a strand a whole block from
 // where it began. Any two neighbours together are longer than a block, which keeps the list short.
 fn part_bounds(strands: Strands, root: Size, end: Size) -> List<Size> {
+  // With this as a `proved require`, the laws in proved.stet can't tell that the call returns.
+  spec is_root = root == end or strands.starts.is_marked(root)
+
   require root <= end <= strands.size()
-  proved require root == end or strands.starts.is_marked(root)
-  claim are_parts(result, strands, root, end)
+  claim if is_root { are_parts(result, strands, root, end) }
   claim (result.size - 2) * blocks.size <= 2 * (end - root)
 
   var bounds: List<Size> = [root], from: Int = root
   while from < end {
     decreases end - from
     invariant root <= from <= end
-    invariant are_parts(bounds, strands, root, from)
-    invariant from == end or starts_own_block(strands, from)
+    invariant bounds.size > 0 and bounds[0] == root and bounds[bounds.size - 1] == from
+    invariant if is_root { are_parts(bounds, strands, root, from) }
+    invariant if is_root and from < end { starts_own_block(strands, from) }
     invariant are_few(bounds, strands, end)
 
     limit = from + blocks.size
