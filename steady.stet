@@ -150,8 +150,12 @@ fn part_bounds(strands: Strands, root: Size, end: Size) -> List<Size> {
   var bounds: List<Size> = [root], from: Int = root
   while from < end {
     decreases end - from
+
+    // The last bound is `from`, which stays in the range.
     invariant root <= from <= end
     invariant bounds.size > 0 and bounds[0] == root and bounds[bounds.size - 1] == from
+
+    // The parts so far are sound, and the next one begins where a strand or one of its blocks does.
     invariant if is_root { are_parts(bounds, strands, root, from) }
     invariant if is_root and from < end { starts_own_block(strands, from) }
     invariant are_few(bounds, strands, end)
