@@ -33,9 +33,3 @@
   though a loop wouldn't.
 - The block size and the order of additions are part of the interface. Machines that render
   together need versions of the package that agree on them.
-- A refresh writes the steady angles from the start of its range to the tip of the last strand that
-  the range touches, and no others. An empty range touches none.
-- A range that begins inside a strand still gets that strand's bends from its root. The angles that
-  it writes never depend on the old ones.
-- A refresh panics unless the bends, the angles and the layout have one size, and the range runs
-  forwards within it.

@@ -3,7 +3,8 @@
 Parallel segmented prefix sums and compaction for fur, as a Stet package. Strands lie end to end in
 one array, with their starts marked. A scan turns each strand's bends into running angles, with the
 same bits on any number of cores. A steady scan also gives a strand the same bits wherever it lies,
-and whichever machine has it. A compaction keeps the elements that survive a trim.
+and whichever machine has it. A refresh scans again just the patch that you combed. A compaction
+keeps the elements that survive a trim.
 
 Add it to a program with `stet add PATH/TO/THIS/FOLDER studio/furscan`. It needs no permissions.
 
@@ -33,13 +34,15 @@ fn main() {
 | `scan_integers(values, strands)` | Returns a left-to-right loop's sums, for integers of 8 to 64 bits. Where that loop would overflow, it fails with `Overflow { index }`. |
 | `scan_in_place_with(edit values, strands, combine)` | Scans with your own associative operation, as for vectors or rotations. |
 | `steady_scan`, `steady_scan_in_place`, `steady_scan_in_place_with` | Take the same arguments as `scan`, `scan_in_place` and `scan_in_place_with`, and give each strand the bits that those would if it were alone in the array. |
+| `refresh(bends, strands, edit angles, from, to)` | Brings steady angles of F32s or F64s up to date, after the bends in `from..to` have changed. |
 | `compact(values, chosen)` | Returns the chosen elements in order. They may be any plain type. |
 | `compact_in_place(edit values, chosen)` | Moves them to the front of `values` instead, and returns their count. It's about three times as fast, if you don't need the untrimmed array again. |
 | `strands.compact(chosen)` | Returns the layout of those elements. A strand that loses its root starts at its first survivor. |
 | `strands.share(k, p)` | Returns share k of p, counting from 0. That `Share` has the elements in `from..to`, and `strands` is a layout of just those. |
 
 An array has to have as many elements as its `Strands` or `Marks`, or the call panics. So does
-`Strands.of_lengths` if the lengths add up to more than 2^56, and `share` unless 0 ≤ k < p.
+`Strands.of_lengths` if the lengths add up to more than 2^56, `share` unless 0 ≤ k < p, and
+`refresh` unless 0 ≤ from ≤ to ≤ the array's size.
 
 ## Which scan to choose
 
@@ -53,6 +56,41 @@ An array has to have as many elements as its `Strands` or `Marks`, or the call p
 - **Use `scan_integers` for integers.** It's exact, and so needs no steady form.
 
 Don't mix the two kinds on one coat, since they round differently.
+
+## Combing a patch
+
+After a stroke, give `refresh` the range that you combed, from `from` up to but not including `to`.
+If the angles were the steady ones before the stroke, they come out bit for bit as a new
+`steady_scan` of the whole coat would give them.
+
+```stet
+import studio/furscan { Strands }
+
+fn main() {
+  strands = Strands.of_lengths([3, 2, 4])
+  var bends = List.filled(strands.size(), F32(0.5))
+  var angles = furscan.steady_scan(bends, strands)
+
+  // Comb the second strand.
+  (bends[3], bends[4]) = (1.0, -3.0)
+  furscan.refresh(bends, strands, edit angles, 3, 5)
+  Console.print("{angles}")  // [0.5, 1, 1.5, 1, -2, 0.5, 1, 1.5, 2]
+
+  // Comb one bend of the third, which turns the rest of that strand too.
+  bends[6] = 2.5
+  furscan.refresh(bends, strands, edit angles, 6, 7)
+  Console.print("{angles}")  // [0.5, 1, 1.5, 1, -2, 0.5, 3, 3.5, 4]
+}
+```
+
+- **If the range ends inside a strand, the angles are written on to that strand's tip,** since they
+  add up the combed bends too. Allow for that if you copy the changed angles elsewhere.
+- If it begins inside a strand, that strand's earlier bends still count.
+- Every other angle is left as it was, and an empty range changes nothing. What's written depends
+  only on the bends, and never on the old angles.
+
+It works on any layout. With a share's, give it the share's bends and angles, and count the range
+from the share's first element.
 
 ## Sharing out a coat
 
@@ -150,6 +188,18 @@ These are the quickest of 12 frames, on the same kind of machine.
 A steady scan takes short strands one at a time, where an ordinary one fits several in a vector.
 `strands.share` takes up to 3 ms on these coats.
 
+### Refreshes
+
+    stet build bench/strokes.stet -o tmp/comb && tmp/comb
+
+That combs and refreshes 100 neighbouring strands ten thousand times, all over a coat of ten million,
+which takes about 35 ms in all. If the comb stays within a thousand strands, whose bends are then in
+the cache, it takes about 12 ms, and so it does in a coat of just a thousand.
+
+A refresh's time follows the whole length of the strands that it touches, so one bend of a very long
+strand costs a scan of that strand. Refreshing the whole coat takes about as long as `steady_scan`.
+Either is spread over the threads, and needs under 1 MB of scratch memory.
+
 ## What's proved and what's tested
 
 ### Proved, for arrays of any size and any layout
@@ -165,6 +215,10 @@ A steady scan takes short strands one at a time, where an ordinary one fits seve
 - **A share begins and ends where the rule above says, for any p,** and has its strands whole. The
   shares lie end to end, and cover the layout.
 - **`steady_scan` of a share gives the same bits as it gives those elements in the whole coat.**
+- **`refresh` writes the steady angles from `from` to the tip of the range's last strand, and no
+  others.** An empty range changes nothing.
+- **A refresh leaves no angle stale.** If the angles came from `steady_scan`, and only bends in the
+  range have changed since, then they come out with the bits of a new `steady_scan`.
 - **An integer scan gives the exact running sums, or fails at the first that doesn't fit.** That's
   for each of the eight types.
 - **`compact` and `compact_in_place` give just the chosen elements, in order.**
@@ -172,13 +226,14 @@ A steady scan takes short strands one at a time, where an ordinary one fits seve
 - **`Strands.of_lengths` puts each element in the strand that the lengths say.** `Strands.of_starts`
   starts strands at just the marked elements and the first. `Marks.of` and `Marks.by` mark just what
   they're told to, and each `count()` is right.
-- **The scans, the compactions, `Marks.of` and the calls that make a layout always end, and don't
-  panic,** apart from the three cases above, running out of memory, and what a function of yours does.
+- **The scans, `refresh`, the compactions, `Marks.of` and the calls that make a layout always end, and
+  don't panic,** apart from the four cases above, running out of memory, and what a function of yours
+  does.
 
-`stet add` still reports 37 guards that could panic, and one `panic`. The `panic` is the limit of
+`stet add` still reports 42 guards that could panic, and one `panic`. The `panic` is the limit of
 2^56. The guards stay in the build, since the compiler only removes one that has a short proof, but
 the last claim shows that none of them can fail. A program's `must not panic` line doesn't use that
-claim, and rejects the scans, the compactions, `Strands.of_lengths` and `share`. Write
+claim, and rejects the scans, `refresh`, the compactions, `Strands.of_lengths` and `share`. Write
 `claim never panics` on your own function instead.
 
 The claims are on the functions themselves, and their lemmas are in proofs/. With an empty cache,
@@ -190,10 +245,11 @@ The claims are on the functions themselves, and their lemmas are in proofs/. Wit
   result of an ordinary one, and std's vector operations to do what they claim. That the built code
   gives the same bits on any threads and any vectors is only tested.
 - **Your own types and functions.** Generic code is proved for the types and functions that this
-  folder gives it: the scans for F32, F64 and the eight integer types, and the two that take a `combine`,
-  the compactions and `Marks.by` for those in proved.stet, bench/, checks/ and demo/. Yours run the
-  same code, but no proof here covers them. If a claim of yours relies on a call, `stet prove`
-  proves that call again for your types, which takes a few minutes.
+  folder gives it: the scans for F32, F64 and the eight integer types, `refresh` for F32 and F64,
+  and the two that take a `combine`, the compactions and `Marks.by` for those in proved.stet,
+  bench/, checks/ and demo/. Yours run the same code, but no proof here covers them. If a claim of
+  yours relies on a call, `stet prove` proves that call again for your types, which takes a few
+  minutes.
 - **What `combine` is given.** The claims are about the results. That it's only ever called on
   neighbouring runs of one strand is only tested.
 - **Associativity.** Nothing checks that your `combine` is associative. If it is, the lemmas
@@ -204,7 +260,7 @@ The claims are on the functions themselves, and their lemmas are in proofs/. Wit
 
 ### Tested
 
-The .tests files compare the scans, the compactions and the layouts with plain versions
+The .tests files compare the scans, `refresh`, the compactions and the layouts with plain versions
 (plain.tests), which share no code with the package or its claims. The scripts in test/ run built
 programs:
 
@@ -212,11 +268,12 @@ programs:
 |-|-|
 | threads.sh | At ten million strands, the benchmarks give fixed digests with `STET_CORES` at 1, 2, 3, 4 and 60. |
 | vectors.sh | Whole frames have the same digests with the widest vectors, with `--no-avx512` and with no vectors. |
-| hard_inputs.sh | Those three builds, on those thread counts, give fixed digests or a plain loop's results for F32s and F64s with NaNs, infinities and subnormals, for two operations that aren't commutative, for integers that overflow in several blocks, and for trims. The steady scans match the ordinary scan of each strand alone. |
-| large_coat.sh | On those thread counts, the steady angles of ten million strands have a fixed digest, and are the same in 1, 7 or 60 shares and after the first tip is cut. A strand of fifty million matches the ordinary scan of it alone. |
+| hard_inputs.sh | Those three builds, on those thread counts, give fixed digests or a plain loop's results for F32s and F64s with NaNs, infinities and subnormals, for two operations that aren't commutative, for integers that overflow in several blocks, and for trims. The steady scans and `refresh` match the ordinary scan of each strand alone. |
+| large_coat.sh | On those thread counts, the steady angles of ten million strands have a fixed digest, and are the same in 1, 7 or 60 shares and after the first tip is cut. A strand of fifty million matches the ordinary scan of it alone. Refreshes of both coats match a new scan. |
 | sixty_threads.sh | Called from C, the inputs of those two scripts give the same results on sixty real threads, though the caller rounds upward and flushes subnormals. It's skipped without Linux and a C compiler. |
 | footprint.sh | At four sizes up to 12.4 million strands, each call takes under 5 s, and no more memory than its output and 4 MB, or 12 MB for a type with a `where`. It's skipped on a machine without GNU time. |
-| steady_footprint.sh | The same for `share` and the steady scans, which have to take under 1 s, and also on one strand of 55 million. |
+| steady_footprint.sh | The same for `share`, and for the steady scans and `refresh`, which have to take under 1 s, and also on one strand of 55 million. |
+| strokes.sh | Ten thousand refreshes of 100 strands take under half a second in a coat of ten million. Within a thousand of its strands, they take at most three times as long as in a coat of a thousand. |
 
 Stet uses no more threads than there are CPUs, so sixty_threads.sh tells it that there are sixty. So
 far these have only run on x86-64 machines with four. They haven't run on arm64.
