@@ -204,16 +204,17 @@ Either is spread over the threads, and needs under 1 MB of scratch memory.
 
 ### Proved, for arrays of any size and any layout
 
-- **Each angle has its own strand's bends so far, once each, in the order above.** order.stet writes
-  that order down, and `scan`, `scan_in_place` and `scan_in_place_with` give just its bits.
+- **Each angle has its own strand's bends so far, once each.** `scan`, `scan_in_place` and
+  `scan_in_place_with` add them in just the order under "How floats round", which order.stet writes
+  down.
 - **No bend leaks.** An angle has the same bits whatever the other strands hold, NaNs and infinities
   included, and however they're laid out, as long as its own strand stays in its place.
 - **A steady scan gives each strand the bits that `scan` or `scan_in_place_with` gives it alone.** So
   it too has each of the strand's bends so far once, and no others.
 - **A steady angle depends only on its own strand's bends, from the root up to it.** Two elements
   that have those in common get the same bits, wherever they lie and whatever else their coats hold.
-- **A share begins and ends where the rule above says, for any p,** and has its strands whole. The
-  shares lie end to end, and cover the layout.
+- **A share begins and ends where "Sharing out a coat" says,** however many shares there are, and
+  has its strands whole. The shares lie end to end, and cover the layout.
 - **`steady_scan` of a share gives the same bits as it gives those elements in the whole coat.**
 - **`refresh` writes the steady angles from `from` to the tip of the range's last strand, and no
   others.** An empty range changes nothing.
@@ -225,16 +226,20 @@ Either is spread over the threads, and needs under 1 MB of scratch memory.
 - **After `strands.compact`, two neighbouring survivors share a strand just if they did before.**
 - **`Strands.of_lengths` puts each element in the strand that the lengths say.** `Strands.of_starts`
   starts strands at just the marked elements and the first. `Marks.of` and `Marks.by` mark just what
-  they're told to, and each `count()` is right.
+  they're told to.
+- **`count()` gives the number of marks, or of strands that have an element.** A strand of length 0,
+  or one that's trimmed away, isn't counted.
 - **The scans, `refresh`, the compactions, `Marks.of` and the calls that make a layout always end, and
-  don't panic,** apart from the four cases above, running out of memory, and what a function of yours
-  does.
+  don't panic,** unless memory runs out or an argument is wrong. The wrong ones are sizes that don't
+  match, lengths that add up to more than 2^56, a share that doesn't exist, and a range that runs
+  backwards or leaves the array. For the two scans that take a `combine`, this is only proved with
+  one sample operation, in proved.stet.
 
-`stet add` still reports 42 guards that could panic, and one `panic`. The `panic` is the limit of
-2^56. The guards stay in the build, since the compiler only removes one that has a short proof, but
-the last claim shows that none of them can fail. A program's `must not panic` line doesn't use that
-claim, and rejects the scans, `refresh`, the compactions, `Strands.of_lengths` and `share`. Write
-`claim never panics` on your own function instead.
+`stet add` still reports one `panic`, which is the limit of 2^56, and 42 guards that could panic.
+Those are checks that stay in the build, since the compiler only removes one that has a short proof.
+The proof that the calls don't panic covers them. But a program's `must not panic` line doesn't use
+that proof, and rejects the scans, `refresh`, the compactions, `Strands.of_lengths` and `share`.
+Write `claim never panics` on your own function instead.
 
 The claims are on the functions themselves, and their lemmas are in proofs/. With an empty cache,
 `stet prove` takes about a quarter of an hour on four cores.
@@ -244,18 +249,19 @@ The claims are on the functions themselves, and their lemmas are in proofs/. Wit
 - **Threads and vectors.** The proofs are about the source. They take a parallel loop to have the
   result of an ordinary one, and std's vector operations to do what they claim. That the built code
   gives the same bits on any threads and any vectors is only tested.
-- **Your own types and functions.** Generic code is proved for the types and functions that this
-  folder gives it: the scans for F32, F64 and the eight integer types, `refresh` for F32 and F64,
-  and the two that take a `combine`, the compactions and `Marks.by` for those in proved.stet,
-  bench/, checks/ and demo/. Yours run the same code, but no proof here covers them. If a claim of
-  yours relies on a call, `stet prove` proves that call again for your types, which takes a few
-  minutes.
+- **Your own types and functions.** The float scans and `refresh` are proved for F32 and F64, and
+  `scan_integers` for its eight types. The scans that take a `combine`, the compactions and
+  `Marks.by` are only proved for the types and functions that proved.stet, bench/, checks/ and demo/
+  give them. Yours run the same code, but no proof here covers them. If a claim of yours relies on a
+  call, `stet prove` proves that call again for your types, which takes a few minutes.
 - **What `combine` is given.** The claims are about the results. That it's only ever called on
   neighbouring runs of one strand is only tested.
-- **Associativity.** Nothing checks that your `combine` is associative. If it is, the lemmas
-  `is_a_loop_if_associative` and `alone_is_a_loop_if_associative` show that the ordinary scan and the
-  steady one give a left-to-right loop's results.
-- **NaNs** all count as one value, as they do in `bits()`. Nothing is said of a NaN's sign or payload.
+- **Associativity.** Nothing checks that your `combine` is associative. If it's exactly so, with no
+  rounding, the lemmas `is_a_loop_if_associative` and `alone_is_a_loop_if_associative` show that the
+  ordinary scan and the steady one give a left-to-right loop's results. For one that rounds, as
+  floats do, nothing says how close to a loop's they come.
+- **NaNs** all count as one value, as they do in `bits()`. A NaN's sign and payload may differ from
+  one build to another, which shows if you hash or compare the angles' raw bytes.
 - **Time and memory** are only tested.
 
 ### Tested
