@@ -1,0 +1,13 @@
+# For scripts to source. Stet proves and exports the package differently from inside its own folder,
+# so what callers are promised has to be tried from a project of their own.
+
+package=$PWD
+callers=$(mktemp -d)
+trap 'rm -rf "$callers"' EXIT
+
+# Makes a `tool` or a `package` with this name, which has added furscan, and goes into its folder.
+new_caller() {
+  stet new "$callers/$2" "$1" empty > /dev/null
+  cd "$callers/$2"
+  stet add "$package" studio/furscan > /dev/null
+}
