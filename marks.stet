@@ -278,13 +278,21 @@ internal trait Parts {
 
   // Writes a part's marks from bit `from` of `words` on. The word in which the part ends belongs to
   // a later part, so it returns its marks for that one.
+  //
+  // The words have to be clear, but that isn't a `proved require`. A pass of a parallel loop has to
+  // meet those whatever the other passes have done, which an importer's proof may fail to show.
   write(self, part: Size, from: Size, edit words: [u64]) -> u64 uses nothing
     require part < @count()
     proved require from < 64 and words.size == (from + @size_of(part)) / 64
-    proved require every n in 0..words.size { words[n] == 0 }
-    claim every i in 0..(words.size + 1) * 64 {
-      is_written(words, result, i) == (0 <= i - from <= @size_of(part) and @marks(part, i - from))
+    claim if are_clear(old words) {
+      every i in 0..(words.size + 1) * 64 {
+        is_written(words, result, i) == (0 <= i - from <= @size_of(part) and @marks(part, i - from))
+      }
     }
+}
+
+internal spec fn are_clear(words: [u64]) -> Bool {
+  every n in 0..words.size { words[n] == 0 }
 }
 
 // Whether a part marks this element of the whole.
@@ -383,11 +391,13 @@ internal spec fn Writer.is_ready(self, words: [u64]) -> Bool {
 // Moves on by `count` elements, whose marks are `marks`. If they're more than 64, only the first
 // may be marked. The word after `words` is never stored, and is left in the writer.
 internal inline fn Writer.append(edit self, marks: u64, count: Int, edit words: [u64]) {
-  proved require @is_ready(words) and 0 <= count and (@next + count) / 64 <= words.size
+  proved require 0 <= count and (@next + count) / 64 <= words.size
   proved require marks <= 1 or (count <= 64 and every k in count + 1..64 { not has_bit(marks, k) })
-  claim @next == old @next + count and @is_ready(words)
-  claim every i in 0..(words.size + 1) * 64 {
-    @has(words, i) == ((old self).has(old words, i) or has_bit(marks, i - old @next))
+  claim @next == old @next + count
+  claim if (old self).is_ready(old words) {
+    @is_ready(words) and every i in 0..(words.size + 1) * 64 {
+      @has(words, i) == ((old self).has(old words, i) or has_bit(marks, i - old @next))
+    }
   }
 
   (number, bit) = (@next / 64, @next % 64)
@@ -462,18 +472,23 @@ spec fn lands_on(marks: [u64], chosen: [u64], end: Int, j: Int) -> Bool {
 
 // Writes a block's moved marks from bit `from` on, and returns those for the word after `words`.
 simd fn move_block(marks: [u64], chosen: [u64], from: Size, edit words: [u64]) -> u64 {
+  spec were_clear = are_clear(old words)
+
   require marks.size == chosen.size
   proved require from < 64 and words.size == (from + ones_before(chosen, chosen.size * 64)) / 64
-  proved require every n in 0..words.size { words[n] == 0 }
-  claim every i in 0..(words.size + 1) * 64 {
-    is_written(words, result, i) == lands_on(marks, chosen, marks.size * 64, i - from)
+  claim if were_clear {
+    every i in 0..(words.size + 1) * 64 {
+      is_written(words, result, i) == lands_on(marks, chosen, marks.size * 64, i - from)
+    }
   }
 
   var writer = Writer { next: from }, is_moving = false
   for number, kept in chosen {
-    invariant writer.is_ready(words) and writer.next == from + ones_before(chosen, number * 64)
-    invariant every i in 0..(words.size + 1) * 64 {
-      writer.has(words, i) == (i < writer.next and lands_on(marks, chosen, number * 64, i - from))
+    invariant writer.next == from + ones_before(chosen, number * 64)
+    invariant if were_clear {
+      writer.is_ready(words) and every i in 0..(words.size + 1) * 64 {
+        writer.has(words, i) == (i < writer.next and lands_on(marks, chosen, number * 64, i - from))
+      }
     }
 
     // A mark that lands on the next chosen element waits in `is_moving` until there is one.

@@ -3,7 +3,7 @@
 import parallel
 import cpu/simd512
 import ./blocks
-import ./marks { Marks, Parts, Writer, is_marked_by, is_written }
+import ./marks { Marks, Parts, Writer, are_clear, is_marked_by, is_written }
 
 part proofs/runs
 
@@ -110,15 +110,18 @@ simd fn total_of(lengths: [u32]) -> Size {
 // Marks runs that begin at bit `from`, and returns the marks for the word after `words`. An empty
 // run needs no test, since it marks the same element as the run after it.
 simd fn mark_run_starts(lengths: [u32], from: Size, edit words: [u64]) -> u64 {
+  spec were_clear = are_clear(old words)
+
   proved require from < 64 and words.size == (from + offset(lengths, lengths.size)) / 64
-  proved require every n in 0..words.size { words[n] == 0 }
-  claim every i in 0..(words.size + 1) * 64 {
-    is_written(words, result, i) == has_start_at(lengths, 0, lengths.size, i - from)
+  claim if were_clear {
+    every i in 0..(words.size + 1) * 64 {
+      is_written(words, result, i) == has_start_at(lengths, 0, lengths.size, i - from)
+    }
   }
 
   var writer = Writer { next: from }
   for group in 0..lengths.size / 8 {
-    invariant has_written(writer, words, lengths, from, group * 8)
+    invariant has_written(writer, words, were_clear, lengths, from, group * 8)
 
     lengths.prefetch(group * 8 + 512)
     (marks, total) = mark_eight(lengths, group)
@@ -128,7 +131,7 @@ simd fn mark_run_starts(lengths: [u32], from: Size, edit words: [u64]) -> u64 {
       writer.append(marks, total, edit words)
     } else {
       for k, length in lengths.chunk(group, 8) {
-        invariant has_written(writer, words, lengths, from, group * 8 + k)
+        invariant has_written(writer, words, were_clear, lengths, from, group * 8 + k)
 
         writer.append(1, length, edit words)
       }
@@ -136,7 +139,7 @@ simd fn mark_run_starts(lengths: [u32], from: Size, edit words: [u64]) -> u64 {
   }
 
   for k, length in lengths.last_items(lengths.size % 8) {
-    invariant has_written(writer, words, lengths, from, lengths.size / 8 * 8 + k)
+    invariant has_written(writer, words, were_clear, lengths, from, lengths.size / 8 * 8 + k)
 
     writer.append(1, length, edit words)
   }

@@ -9,13 +9,22 @@ internal proof fn offsets_grow(lengths: [u32], from: Int, to: Int) {
   if from < to { offsets_grow(lengths, from, to - 1) }
 }
 
-// The writer began at bit `from`, and has marked the first `count` runs.
-spec fn has_written(writer: Writer, words: [u64], lengths: [u32], from: Int, count: Int) -> Bool {
+// The writer began at bit `from`, and has passed the first `count` runs. If the words were clear,
+// they have just those runs' marks.
+spec fn has_written(
+  writer: Writer,
+  words: [u64],
+  were_clear: Bool,
+  lengths: [u32],
+  from: Int,
+  count: Int,
+) -> Bool {
   0 <= count <= lengths.size
-    and writer.is_ready(words)
     and writer.next == from + offset(lengths, count)
-    and every i in 0..(words.size + 1) * 64 {
-      writer.has(words, i) == has_start_at(lengths, 0, count, i - from)
+    and if were_clear {
+      writer.is_ready(words) and every i in 0..(words.size + 1) * 64 {
+        writer.has(words, i) == has_start_at(lengths, 0, count, i - from)
+      }
     }
 }
 
