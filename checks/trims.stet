@@ -1,0 +1,47 @@
+// Trims a coat frame after frame, for test/trim_frames.sh to measure.
+
+import cli
+import furscan { Marks }
+
+// Makes the job's call in each frame and drops its output. Prints the bytes in the largest output.
+data Options {
+  job: Job = :pieces,           // what to trim
+  elements: Size = 55_000_000,  // how many elements there are before a trim
+  frames: Size = 24,            // with none, it only makes the inputs
+  least: Percent = 80,          // the least that a frame keeps
+  most: Percent = 80,           // the most that a frame keeps
+} where least <= most, "--least can't be more than --most"
+
+Options is cli.Cli { job as "--job" }
+
+type Percent = Int where 0 <= it <= 100
+type Job = pieces | wide_pieces
+
+type Length = i32 where it > 0
+data Piece<n> { length: Length, angles: [F32; n] }
+
+fn main() -> u8 {
+  options = cli.read<Options>("trims") catch e { return cli.report(e) }
+  match options.job {
+    :pieces => trim(Piece<2> { length: 1, angles: [0.5; 2] }, 12, options)
+    :wide_pieces => trim(Piece<15> { length: 1, angles: [0.5; 15] }, 64, options)
+  }
+
+  0
+}
+
+fn trim<T: Plain>(element: T, element_bytes: Int, options: Options) {
+  values = List.filled(options.elements, element)
+  animate(options, chosen => furscan.compact(values, chosen).size * element_bytes)
+}
+
+fn animate(options: Options, output_bytes: fn(Marks) -> Int) {
+  // This keeps one element. So a run of no frames has used its inputs, and has made one Marks.
+  var largest = output_bytes(Marks.by(options.elements, i => i == 0))
+  for frame in 0..options.frames {
+    percent = options.least + 37 * frame % (options.most - options.least + 1)
+    largest = max(largest, output_bytes(Marks.by(options.elements, i => i % 100 < percent)))
+  }
+
+  Console.print("{largest}")
+}
