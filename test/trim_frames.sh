@@ -1,5 +1,5 @@
 #!/bin/sh
-# Over many frames, a trim's peak is at most 9 MB beyond its inputs and its largest output.
+# Over many frames, a call's peak is at most 9 MB beyond its inputs and its largest output.
 set -e
 
 if ! /usr/bin/time -f %M true 2> /dev/null; then
@@ -34,8 +34,30 @@ check() {
   [ $extra_kb -ge -4096 ] || { echo "  the output wasn't measured"; failed=yes; }
 }
 
+# Each job, with the bytes in one of its elements.
+jobs="lengths:4 pieces:12 wide-pieces:64 huge-pieces:1024 floats:4
+  scan:4 steady-scan:4 scan-integers:4"
+
+# Takes the megabytes in the untrimmed array, the frames, and the least and the most percent to keep.
+check_each_job() {
+  for job in $jobs; do
+    check 4 $2 --job ${job%:*} --elements $(($1 * 1000000 / ${job#*:})) --least $3 --most $4
+  done
+}
+
 # A peak never falls, so each run also stands for those of fewer frames.
-for threads in 1 4; do check $threads 24 --job pieces --elements 55000000; done
-check 4 400 --job wide-pieces --elements 2000000 --least 20 --most 80
+if [ "$1" = slow ]; then
+  for threads in 1 4; do check $threads 100 --job pieces --elements 55000000; done
+
+  # What the heap keeps depends on the sizes that it's asked for, and on the order that they come in.
+  for megabytes in 5 12 30 45 128 300; do
+    check_each_job $megabytes 50 80 80
+    check_each_job $megabytes 50 1 100
+  done
+else
+  for threads in 1 4; do check $threads 24 --job pieces --elements 55000000; done
+  check 4 400 --job wide-pieces --elements 2000000 --least 20 --most 80
+  check_each_job 50 50 1 100
+fi
 
 [ -z "$failed" ]
