@@ -1,6 +1,13 @@
 # Notes
 
 ## Open questions
+- **Is a slower `compact` of types without a `where` a fair price for the promise about memory?**
+  The ticket asks for both that promise and every call's old speed. On four threads, a large
+  `compact` of such a type takes about a quarter longer than it did, and one of a type with a `where`
+  about a quarter less. Stet's only way to fill a new list on several threads is what made the heap
+  keep 60 MB for a `where`, and code for any plain type can't tell which kind it has. We keep the
+  memory. The alternatives are a second, quicker call for numbers, or a trait on `compact`'s type,
+  which callers' generic functions would have to add. `compact_in_place` isn't affected.
 - **Should a refresh whose range ends inside a strand go on to that strand's tip?** The ticket says
   that the angles outside the range are left as they were. But the rest of that strand's angles add
   up the combed bends too, so leaving them would break rules 4 and 7, and kink the strand. We keep
@@ -24,6 +31,8 @@
 10. If the angles were the steady ones before a stroke, then after a refresh of the combed range
     they're bit for bit those of a new steady scan of the whole coat.
 11. Refreshing a few short strands takes about as long in a coat of ten million as in a small one.
+12. What README.md promises about proofs and memory is true in a program that adds the package, frame
+    after frame.
 
 ## Other rules
 - The first element always starts a strand, whether or not it's marked.

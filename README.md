@@ -147,16 +147,16 @@ whose speed drifts by a fifth or so. `STET_CORES` limits the threads.
 
 | | 1 thread | 4 threads |
 |-|-:|-:|
-| `Strands.of_lengths` | 15 ms | 6 ms |
-| `scan` of F32s | 92 ms | 47 ms |
-| `scan_in_place_with` of points, which are three F32s | 119 ms | 36 ms |
-| `scan_integers` of i32s | 97 ms | 49 ms |
-| `Marks.by`, keeping two thirds | 36 ms | 12 ms |
-| `strands.compact` | 7 ms | 3 ms |
-| `compact` of the F32s | 87 ms | 45 ms |
-| `compact` of the points | 240 ms | 129 ms |
-| `compact_in_place` of the F32s, with `--in-place` | 41 ms | 15 ms |
-| `compact_in_place` of the points | 122 ms | 43 ms |
+| `Strands.of_lengths` | 12 ms | 4 ms |
+| `scan` of F32s | 69 ms | 35 ms |
+| `scan_in_place_with` of points, which are three F32s | 90 ms | 29 ms |
+| `scan_integers` of i32s | 74 ms | 38 ms |
+| `Marks.by`, keeping two thirds | 26 ms | 9 ms |
+| `strands.compact` | 6 ms | 3 ms |
+| `compact` of the F32s | 59 ms | 42 ms |
+| `compact` of the points | 176 ms | 125 ms |
+| `compact_in_place` of the F32s, with `--in-place` | 32 ms | 13 ms |
+| `compact_in_place` of the points | 94 ms | 37 ms |
 
 Most of that is waiting for memory, and for the system to clear the pages of each new array, so
 prefer the calls that work in place. With only AVX2, the scan of points takes over twice as long,
@@ -164,9 +164,11 @@ the other scans a quarter longer, and the rest about the same. `compact_in_place
 threads if a trim drops very little.
 
 Scratch memory is a few numbers for each block, which is under 1 MB at this size, for the steady
-scans too. A `Strands` or a `Marks` takes 7 MB. `compact` grows its output once, which on Linux needs
-no second copy. If its elements' type has a `where`, it takes up to about 9 MB more than its output,
-on four threads.
+scans too. A `Strands` or a `Marks` takes 7 MB.
+
+If you call `compact` or a scan in each frame and drop the result, the peak is at most 9 MB beyond
+the inputs and the largest output, over any number of frames. That holds when the trim changes from
+frame to frame, and for elements whose type has a `where`.
 
 ### Ordinary and steady scans
 
@@ -277,11 +279,20 @@ programs:
 | hard_inputs.sh | Those three builds, on those thread counts, give fixed digests or a plain loop's results for F32s and F64s with NaNs, infinities and subnormals, for two operations that aren't commutative, for integers that overflow in several blocks, and for trims. The steady scans and `refresh` match the ordinary scan of each strand alone. |
 | large_coat.sh | On those thread counts, the steady angles of ten million strands have a fixed digest, and are the same in 1, 7 or 60 shares and after the first tip is cut. A strand of fifty million matches the ordinary scan of it alone. Refreshes of both coats match a new scan. |
 | sixty_threads.sh | Called from C, the inputs of those two scripts give the same results on sixty real threads, though the caller rounds upward and flushes subnormals. It's skipped without Linux and a C compiler. |
-| footprint.sh | At four sizes up to 12.4 million strands, each call takes under 5 s, and no more memory than its output and 4 MB, or 12 MB for a type with a `where`. It's skipped on a machine without GNU time. |
+| footprint.sh | At four sizes up to 12.4 million strands, each call takes under 5 s, and no more memory than its output and 4 MB. It's skipped on a machine without GNU time. |
 | steady_footprint.sh | The same for `share`, and for the steady scans and `refresh`, which have to take under 1 s, and also on one strand of 55 million. |
+| trim_frames.sh | Over up to 400 frames, `compact` of elements of 4 to 1,024 bytes, and the three scans of a trimmed coat, peak at most 9 MB beyond their inputs and their largest output. It needs GNU time too. |
 | strokes.sh | Ten thousand refreshes of 100 strands take under half a second in a coat of ten million. Within a thousand of its strands, they take at most three times as long as in a coat of a thousand. |
 
 Stet uses no more threads than there are CPUs, so sixty_threads.sh tells it that there are sixty. So
 far these have only run on x86-64 machines with four. They haven't run on arm64.
 
-slow/other_targets.sh runs the .tests files as Wasm and as JavaScript. The gate leaves it out.
+The gate leaves out the scripts in slow/, which take minutes. Run them from the project's top, and
+run the first two whenever a proof changes, since a caller's proof can fail where the package's passes.
+
+| Script | What it checks |
+|-|-|
+| callers_claims.sh | For each call that's proved not to panic, apart from the two that take a `combine`, a new program that has added the package proves `never panics` and `terminates` of a function that makes it. That's for every float and integer type, and for eight compacted types. |
+| released_trims.sh | Two such programs that trim a layout are released, and print the right answers. |
+| trim_frames.sh | The check of memory in test/trim_frames.sh, at six sizes, and for 100 frames of 55 million records. |
+| other_targets.sh | The .tests files pass as Wasm and as JavaScript. |

@@ -6,6 +6,7 @@ import cpu/filters
 import cpu/simd512
 import ./blocks
 import ./marks { Marks }
+import ./outputs
 import ./packed { bit_at, ones_before, ones_below }
 
 part proofs/compaction
@@ -29,7 +30,7 @@ internal fn compact<T: Plain>(values: [T], chosen: Marks) -> List<T> {
   bounds = chosen.block_bounds()
   total = bounds[bounds.size - 1]
   if total == 0 { return [] }
-  var kept = new_output(total, values[0])
+  var kept = outputs.filled(total, values[0])
   copy_blocks(values, chosen, bounds, 0, bounds.size - 1, edit kept)
   kept
 }
@@ -76,25 +77,6 @@ internal fn compact_in_place<T: Plain>(edit values: [T], chosen: Marks) -> Size 
 
   proof all_are_moved(values, old values, chosen)
   bounds[bounds.size - 1]
-}
-
-// A shorter list than this is quicker to fill on one thread.
-const large_output = 1 << 18
-
-// Returns a list that's to be overwritten.
-//
-// The first touch of new memory is most of a compaction's cost, so it's worth sharing among
-// threads. But if T has a `where`, `parallel.filled_by` briefly holds its result twice, once in
-// parts that the allocator rounds up by as much as a quarter. Two fifths of the list leaves room
-// for both within the output's own memory.
-fn new_output<T: Plain>(size: Size, filler: T) -> List<T> {
-  claim result.size == size
-
-  if size < large_output { return List.filled(size, filler) }
-  var output = parallel.filled_by(size / 5 * 2, _ => filler)
-  output.reserve_exact(size - output.size)
-  output.grow_to(size, filler)
-  output
 }
 
 // Copies the chosen elements of the blocks in `from..to` to their places, side by side. `values`

@@ -22,7 +22,7 @@ test "compaction in place matches the loop, however fast the gap grows" {
 type Odd = u32 where it % 2 == 1
 
 test "a large output is whole, even of a type that has a where" {
-  size = large_output + each(0, 1, 2)
+  size = (1 << 18) + each(0, 1, 2)
   values = List<Odd>.filled_by(size, i => Odd(2 * i + 1))
   expect compact(values, Marks.by(size, i => i > 0)) == values[1..]
 }

@@ -8,6 +8,7 @@ import parallel
 import cpu/simd512
 import ./blocks
 import ./order
+import ./outputs
 import ./scans
 import ./strands { Strands }
 import ./tree
@@ -111,7 +112,7 @@ internal fn scan<T: Integer>(values: [T], strands: Strands) -> List<T> fails Ove
 
   // Each block is searched while it's still in the cache. What's found isn't yet an overflow, since
   // the block's first sums may lack their carry.
-  var all_sums = List<T>.filled(values.size, 0)
+  var all_sums = outputs.zeros<T>(values.size)
   var has_wraps = List.filled(blocks.count(values.size), false)
   parallel.each_index(has_wraps.size, block => {
     edit sums = all_sums.chunk_up_to(block, blocks.size)

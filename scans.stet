@@ -3,6 +3,7 @@
 import parallel
 import ./blocks
 import ./order { run_sum }
+import ./outputs
 import ./packed { last_one }
 import ./strands { Strands }
 import ./tree
@@ -56,8 +57,7 @@ internal fn scan<T: Float>(values: [T], strands: Strands) -> List<T> {
   require values.size == strands.size()
   claim is_scanned(result, values, strands, plus)
 
-  // A list of zeros isn't touched until it's written, so each thread brings in its own pages.
-  var all_sums = List<T>.filled(values.size, 0)
+  var all_sums = outputs.zeros<T>(values.size)
   parallel.each_index(blocks.count(values.size), block => {
     edit sums = all_sums.chunk_up_to(block, blocks.size)
     added = values.chunk_up_to(block, blocks.size)

@@ -7,6 +7,7 @@
 import parallel
 import ./blocks
 import ./order { run_sum, sum_alone }
+import ./outputs
 import ./scans { carry_in, plus }
 import ./strands { Strands }
 import ./tree
@@ -71,8 +72,7 @@ internal fn scan<T: Float>(values: [T], strands: Strands) -> List<T> {
 
   original: ProofOnly<List<T>> = proof_only(values)
 
-  // A list of zeros isn't touched until it's written, so each thread brings in its own pages.
-  var all_sums = List<T>.filled(values.size, 0)
+  var all_sums = outputs.zeros<T>(values.size)
   bounds = part_bounds(strands, 0, strands.size())
   parallel.parts(edit all_sums, bounds, (part, edit sums) => {
     sums.copy_from(values[bounds[part]..bounds[part + 1]])

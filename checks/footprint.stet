@@ -32,7 +32,7 @@ type Job =
   | compact_in_place
   | compact_layout
 
-// `compaction.new_output` has to take special care of types like these.
+// Some ways to make a list take more memory for types like these (see `outputs.filled`).
 type Length = i32 where it > 0
 data Piece { length: Length, pitch: F32, yaw: F32 }
 

@@ -41,19 +41,13 @@ check_each_call() {
     output_kb=$((output_bytes / 1024))
     echo "  $job: $milliseconds ms, $used_kb KB for an output of $output_kb KB"
 
-    # The 4 MB is for scratch and for rounding to huge pages. It's less than a second Marks takes.
-    # A list of a type with a `where` is built in parts, and the heap keeps some 8 MB of those.
-    case $job in
-      *-with-where) scratch_kb=12288 ;;
-      *) scratch_kb=4096 ;;
-    esac
-
     case $job in
       steady-* | refresh*) most_milliseconds=1000 ;;
       *) most_milliseconds=5000 ;;
     esac
 
-    [ $used_kb -le $((output_kb + scratch_kb)) ] || { echo "too much memory"; exit 1; }
+    # The 4 MB is for scratch and for rounding to huge pages. It's less than a second Marks takes.
+    [ $used_kb -le $((output_kb + 4096)) ] || { echo "too much memory"; exit 1; }
     [ $milliseconds -le $most_milliseconds ] || { echo "too slow"; exit 1; }
 
     # A peak that was reached while the inputs were made would hide the call's.
