@@ -7,7 +7,8 @@ trap 'rm -rf "$callers"' EXIT
 
 # Makes a `tool` or a `package` with this name, which has added furscan, and goes into its folder.
 new_caller() {
-  stet new "$callers/$2" "$1" empty > /dev/null
-  cd "$callers/$2"
+  cd "$callers"
+  stet new "$2" "$1" empty > /dev/null
+  cd "$2"
   stet add "$package" studio/furscan > /dev/null
 }
