@@ -31,7 +31,7 @@ fn main() {
 | `Strands.of_lengths(lengths)`, `Strands.of_starts(marks)` | Makes a layout. It has `starts`, `size()` for its elements and `count()` for its strands. |
 | `scan(bends, strands)` | Returns the running sums of F32s or F64s. Each includes its own element. |
 | `scan_in_place(edit bends, strands)` | Gives the same bits without a new array, which suits a buffer that's refilled every frame. |
-| `scan_integers(values, strands)` | Returns a left-to-right loop's sums, for integers of 8 to 64 bits. Where that loop would overflow, it fails with `Overflow { index }`. |
+| `scan_integers(values, strands)` | Returns a left-to-right loop's sums, for integers of 8 to 64 bits. Where that loop would overflow, it fails with `Overflow { index }`, which your `export fn` can pass on to Python or another language. |
 | `scan_in_place_with(edit values, strands, combine)` | Scans with your own associative operation, as for vectors or rotations. |
 | `steady_scan`, `steady_scan_in_place`, `steady_scan_in_place_with` | Take the same arguments as `scan`, `scan_in_place` and `scan_in_place_with`, and give each strand the bits that those would if it were alone in the array. |
 | `refresh(bends, strands, edit angles, from, to)` | Brings steady angles of F32s or F64s up to date, after the bends in `from..to` have changed. |
@@ -282,6 +282,7 @@ programs:
 | footprint.sh | At four sizes up to 12.4 million strands, each call takes under 5 s, and no more memory than its output and 4 MB. It's skipped on a machine without GNU time. |
 | steady_footprint.sh | The same for `share`, and for the steady scans and `refresh`, which have to take under 1 s, and also on one strand of 55 million. |
 | trim_frames.sh | Over up to 400 frames, `compact` of elements of 4 to 1,024 bytes, and the three scans of a trimmed coat, peak at most 9 MB beyond their inputs and their largest output. It needs GNU time too. |
+| exports.sh | A new package that has added this one can export an integer scan, and a handle that holds the other types, to every language. A Python script gets the overflow's index and message. It's skipped without Python 3.11. |
 | strokes.sh | Ten thousand refreshes of 100 strands take under half a second in a coat of ten million. Within a thousand of its strands, they take at most three times as long as in a coat of a thousand. |
 
 Stet uses no more threads than there are CPUs, so sixty_threads.sh tells it that there are sixty. So

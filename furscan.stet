@@ -19,8 +19,15 @@ pub type Strands = strands.Strands
 // `strands` is a layout of just those.
 pub type Share = strands.Share
 
+// A failure can't be an alias as those types are, since a caller's export can only pass it on to
+// most languages if it's declared in a pub module.
+
 // The failure of an integer scan. Its `index` is the first element whose running sum doesn't fit.
-pub type Overflow = integers.Overflow
+pub data Overflow { index: Int }
+
+Overflow is Shown {
+  fn text(self) -> LogLine { "the running sum overflows at element {@index}" }
+}
 
 // Turns each strand's bends into running angles: the sum of its bends up to and including each one.
 // The bits of the result depend only on the arguments, and never on the number of threads.

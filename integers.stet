@@ -7,6 +7,7 @@
 import parallel
 import cpu/simd512
 import ./blocks
+import ./furscan { Overflow }
 import ./order
 import ./outputs
 import ./scans
@@ -78,13 +79,6 @@ u8 is Integer {
   fn wrapping_sub(self, other: u8) -> u8 { self -% other }
   spec fn exact(self) -> Int { self }
   spec fn fits(n: Int) -> Bool { u8.min_value() <= n <= u8.max_value() }
-}
-
-// The running sum at this index is the first that doesn't fit its type.
-pub data Overflow { index: Int }
-
-Overflow is Shown {
-  fn text(self) -> LogLine { "the running sum overflows at element {@index}" }
 }
 
 // The sum of element i's strand up to there, with no wrapping.
