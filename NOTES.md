@@ -8,11 +8,6 @@
   keep 60 MB for a `where`, and code for any plain type can't tell which kind it has. We keep the
   memory. The alternatives are a second, quicker call for numbers, or a trait on `compact`'s type,
   which callers' generic functions would have to add. `compact_in_place` isn't affected.
-- **Should a refresh whose range ends inside a strand go on to that strand's tip?** The ticket says
-  that the angles outside the range are left as they were. But the rest of that strand's angles add
-  up the combed bends too, so leaving them would break rules 4 and 7, and kink the strand. We keep
-  the rules, and write those angles as well. The alternatives are to leave them stale, or to panic.
-  A range that's empty, or ends where a strand does, isn't affected.
 
 ## Rules that must always hold
 1. The same bends give the same angles, bit for bit, on one thread or sixty.
@@ -33,6 +28,9 @@
 11. Refreshing a few short strands takes about as long in a coat of ten million as in a small one.
 12. What README.md promises about proofs and memory is true in a program that adds the package, frame
     after frame.
+13. A refresh writes just the angles from the start of its range up to the place that `refresh_end`
+    gives. That's the tip of the range's last strand, or an empty range's own end. Getting it costs
+    no more than the refresh.
 
 ## Other rules
 - The first element always starts a strand, whether or not it's marked.
