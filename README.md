@@ -35,6 +35,7 @@ fn main() {
 | `scan_in_place_with(edit values, strands, combine)` | Scans with your own associative operation, as for vectors or rotations. |
 | `steady_scan`, `steady_scan_in_place`, `steady_scan_in_place_with` | Take the same arguments as `scan`, `scan_in_place` and `scan_in_place_with`, and give each strand the bits that those would if it were alone in the array. |
 | `refresh(bends, strands, edit angles, from, to)` | Brings steady angles of F32s or F64s up to date, after the bends in `from..to` have changed. |
+| `strands.refresh_end(from, to)` | Returns the place just after the last angle that a refresh of that range writes. |
 | `compact(values, chosen)` | Returns the chosen elements in order. They may be any plain type. |
 | `compact_in_place(edit values, chosen)` | Moves them to the front of `values` instead, and returns their count. It's about three times as fast, if you don't need the untrimmed array again. |
 | `strands.compact(chosen)` | Returns the layout of those elements. A strand that loses its root starts at its first survivor. |
@@ -42,7 +43,7 @@ fn main() {
 
 An array has to have as many elements as its `Strands` or `Marks`, or the call panics. So does
 `Strands.of_lengths` if the lengths add up to more than 2^56, `share` unless 0 ≤ k < p, and
-`refresh` unless 0 ≤ from ≤ to ≤ the array's size.
+`refresh` or `refresh_end` unless 0 ≤ from ≤ to ≤ the array's size.
 
 ## Which scan to choose
 
@@ -77,20 +78,27 @@ fn main() {
   Console.print("{angles}")  // [0.5, 1, 1.5, 1, -2, 0.5, 1, 1.5, 2]
 
   // Comb one bend of the third, which turns the rest of that strand too.
+  var rendered = copy angles
   bends[6] = 2.5
   furscan.refresh(bends, strands, edit angles, 6, 7)
   Console.print("{angles}")  // [0.5, 1, 1.5, 1, -2, 0.5, 3, 3.5, 4]
+
+  // Copy just the changed angles to the renderer.
+  end = strands.refresh_end(6, 7)  // 9
+  rendered[6..end].copy_from(angles[6..end])
+  Console.print("{rendered == angles}")  // true
 }
 ```
 
 - **If the range ends inside a strand, the angles are written on to that strand's tip,** since they
-  add up the combed bends too. Allow for that if you copy the changed angles elsewhere.
+  add up the combed bends too. So the ones to copy are `from..strands.refresh_end(from, to)`. For an
+  empty range, that end is `to`.
 - If it begins inside a strand, that strand's earlier bends still count.
 - Every other angle is left as it was, and an empty range changes nothing. What's written depends
   only on the bends, and never on the old angles.
 
 It works on any layout. With a share's, give it the share's bends and angles, and count the range
-from the share's first element.
+and its end from the share's first element.
 
 ## Sharing out a coat
 
@@ -200,7 +208,8 @@ the cache, it takes about 12 ms, and so it does in a coat of just a thousand.
 
 A refresh's time follows the whole length of the strands that it touches, so one bend of a very long
 strand costs a scan of that strand. Refreshing the whole coat takes about as long as `steady_scan`.
-Either is spread over the threads, and needs under 1 MB of scratch memory.
+Either is spread over the threads, and needs under 1 MB of scratch memory. `refresh_end` only
+searches the layout for the next start, as the refresh itself does.
 
 ## What's proved and what's tested
 

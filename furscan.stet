@@ -117,7 +117,8 @@ pub fn steady_scan_in_place_with<T: Plain>(
 
 // Brings a coat's steady angles up to date, after the bends in `from..to` have changed. It writes
 // the bits that `steady_scan` of the whole coat would, in that range and on to the tip of its last
-// strand, since those angles add up the changed bends too. The others are left as they were.
+// strand, since those angles add up the changed bends too. `strands.refresh_end(from, to)` says
+// where it stops. The others are left as they were.
 pub fn refresh<T: Float>(bends: [T], strands: Strands, edit angles: [T], from: Int, to: Int) {
   require bends.size == angles.size == strands.size(), 0 <= from <= to <= strands.size()
   claim steady.is_refreshed(angles, old angles, bends, strands, from, to)

@@ -97,7 +97,7 @@ internal fn refresh<T: Float>(
   if from == to { return }
 
   root = strands.starts.last_between(0, from + 1) else never
-  end = strands.starts.first_between(to, strands.size())
+  end = strands.refresh_end(from, to)
   bounds = part_bounds(strands, root, end)
 
   spec stale = all_sums

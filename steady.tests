@@ -265,6 +265,9 @@ fn expect_plain_refresh(lengths: [u32], from: Int, to: Int) {
   (sums, reached) = (plain.steady_sums(bends, starts), plain.reached_by(starts, from, to))
   expect bits_of(refreshed(bends, lengths, from, to))
     == bits_of(List.filled_by(sums.size, i => if reached[i] { sums[i] } else { 7.0 }))
+
+  end = Strands.of_lengths(lengths).refresh_end(from, to)
+  expect from <= end <= starts.size and reached == List.filled_by(starts.size, i => from <= i < end)
 }
 
 test "every range of a small coat is refreshed as the plain version says" {
@@ -277,16 +280,22 @@ test "a range may begin at any edge of a long strand's blocks" {
   expect_plain_refresh([5, 3 * 4096 + 1, 4], from, from + each(1, 3))
 }
 
-// Combs a few ranges, one after another, and compares the angles with a new scan after each.
+// Combs a few ranges, one after another, and compares the angles with a new scan after each. A
+// renderer that's sent just the changed angles has the same ones.
 fn expect_strokes_show(strands: Strands, seed: u64) {
   var rng = random.new(~seed), bends = random_bends(strands.size(), seed)
   var angles = furscan.steady_scan(bends, strands)
+  var rendered = copy angles
   for longest in [1, 300, bends.size] {
     from = rng.between(0, bends.size)
     to = min(from + rng.between(0, longest), bends.size)
     for edit bend in bends[from..to] { bend = F32(rng.float() - 0.5) }
     furscan.refresh(bends, strands, edit angles, from, to)
     expect bits_of(angles) == bits_of(furscan.steady_scan(bends, strands))
+
+    end = strands.refresh_end(from, to)
+    rendered[from..end].copy_from(angles[from..end])
+    expect bits_of(rendered) == bits_of(angles)
   }
 }
 

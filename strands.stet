@@ -81,6 +81,17 @@ pub fn Strands.compact(self, chosen: Marks) -> Strands {
   trimmed
 }
 
+// Returns the place just after the last angle that a refresh of `from..to` writes, which is the end
+// of the range's last strand. An empty range has none, and gives its own end.
+pub fn Strands.refresh_end(self, from: Int, to: Int) -> Size {
+  require 0 <= from <= to <= @size()
+  claim if from == to { result == to } else { @is_first_start_from(to, result) }
+  claim never panics
+  claim terminates
+
+  if from == to { to } else { @starts.first_between(to, @size()) }
+}
+
 // One machine's part of a layout: the elements in `from..to`, and a layout of just those.
 pub data Share { from: Size, to: Size, strands: Strands }
 

@@ -80,11 +80,16 @@ fn scan_long_hair(bends: [F32]) {
 
 fn comb(from: Int, to: Int, uncombed: [F32], strands: Strands) {
   var bends = copy uncombed, angles = furscan.steady_scan(uncombed, strands)
+  var rendered = copy angles
   for edit bend in bends[from..to] { bend += 0.25 }
   furscan.refresh(bends, strands, edit angles, from, to)
   if not have_same_bits(angles, furscan.steady_scan(bends, strands)) {
     fail Mismatch { job: "the refresh of {from} to {to}" }
   }
+
+  end = strands.refresh_end(from, to)
+  rendered[from..end].copy_from(angles[from..end])
+  if not have_same_bits(rendered, angles) { fail Mismatch { job: "the copy of {from} to {end}" } }
 
   Console.print("refreshing {from} to {to} of {strands.count()} strands matches a new scan")
 }

@@ -38,6 +38,7 @@ prove_call "lengths: [u32]" "lengths.sum(length => Int(length)) <= 1 << 56" \
   "_ = furscan.Strands.of_lengths(lengths)"
 prove_call "$layout, $marks" "chosen.size == strands.size()" "_ = strands.compact(chosen)"
 prove_call "$layout, k: Int, p: Int" "0 <= k < p" "_ = strands.share(k, p)"
+prove_call "$layout, from: Int, to: Int" "$range" "_ = strands.refresh_end(from, to)"
 
 for type in F32 F64; do
   for scan in scan steady_scan; do
