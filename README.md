@@ -229,6 +229,7 @@ searches the layout for the next start, as the refresh itself does.
 - **`steady_scan` of a share gives the same bits as it gives those elements in the whole coat.**
 - **`refresh` writes the steady angles from `from` to the tip of the range's last strand, and no
   others.** An empty range changes nothing.
+- **Those are just the angles from `from` up to `refresh_end(from, to)`.**
 - **A refresh leaves no angle stale.** If the angles came from `steady_scan`, and only bends in the
   range have changed since, then they come out with the bits of a new `steady_scan`.
 - **An integer scan gives the exact running sums, or fails at the first that doesn't fit.** That's
@@ -240,11 +241,11 @@ searches the layout for the next start, as the refresh itself does.
   they're told to.
 - **`count()` gives the number of marks, or of strands that have an element.** A strand of length 0,
   or one that's trimmed away, isn't counted.
-- **The scans, `refresh`, the compactions, `Marks.of` and the calls that make a layout always end, and
-  don't panic,** unless memory runs out or an argument is wrong. The wrong ones are sizes that don't
-  match, lengths that add up to more than 2^56, a share that doesn't exist, and a range that runs
-  backwards or leaves the array. For the two scans that take a `combine`, this is only proved with
-  one sample operation, in proved.stet.
+- **The scans, `refresh`, `refresh_end`, the compactions, `Marks.of` and the calls that make a layout
+  always end, and don't panic,** unless memory runs out or an argument is wrong. The wrong ones are
+  sizes that don't match, lengths that add up to more than 2^56, a share that doesn't exist, and a
+  range that runs backwards or leaves the array. For the two scans that take a `combine`, this is
+  only proved with one sample operation, in proved.stet.
 
 `stet add` still reports one `panic`, which is the limit of 2^56, and 42 guards that could panic.
 Those are checks that stay in the build, since the compiler only removes one that has a short proof.

@@ -250,6 +250,51 @@ pub fn comb_f64s(uncombed: [F64], bends: [F64], strands: Strands, from: Int, to:
   show_stroke(uncombed, bends, strands, from, to)
 }
 
+// A refresh writes the steady angles from `from` up to the end that the caller is told, and no
+// others.
+fn refresh_to_end<T: Float>(
+  bends: [T],
+  strands: Strands,
+  edit angles: [T],
+  from: Int,
+  to: Int,
+) -> Size {
+  require bends.size == angles.size == strands.size(), 0 <= from <= to <= bends.size
+  claim to <= result <= angles.size and steady.are_kept_outside(angles, old angles, from, result)
+  claim every i in from..result {
+    identical(angles[i], order.sum_alone(bends, strands.start_of(i), i + 1, scans.plus))
+  }
+
+  furscan.refresh(bends, strands, edit angles, from, to)
+  strands.refresh_end(from, to)
+}
+
+pub fn refresh_f32s(
+  bends: [F32],
+  strands: Strands,
+  edit angles: [F32],
+  from: Int,
+  to: Int,
+) -> Size {
+  require bends.size == angles.size == strands.size(), 0 <= from <= to <= bends.size
+  claim never panics
+
+  refresh_to_end(bends, strands, edit angles, from, to)
+}
+
+pub fn refresh_f64s(
+  bends: [F64],
+  strands: Strands,
+  edit angles: [F64],
+  from: Int,
+  to: Int,
+) -> Size {
+  require bends.size == angles.size == strands.size(), 0 <= from <= to <= bends.size
+  claim never panics
+
+  refresh_to_end(bends, strands, edit angles, from, to)
+}
+
 // An operation that's associative, but not commutative: it keeps the first and the last of a run.
 pub data Ends { first: u32, last: u32 }
 
