@@ -251,7 +251,7 @@ searches the layout for the next start, as the refresh itself does.
 Those are checks that stay in the build, since the compiler only removes one that has a short proof.
 The proof that the calls don't panic covers them. But a program's `must not panic` line doesn't use
 that proof, and rejects the scans, `refresh`, the compactions, `Strands.of_lengths` and `share`.
-Write `claim never panics` on your own function instead.
+Write `claim never panics` on your own function instead. Its first proof can take a few minutes.
 
 The claims are on the functions themselves, and their lemmas are in proofs/. With an empty cache,
 `stet prove` takes about a quarter of an hour on four cores.
@@ -298,8 +298,8 @@ programs:
 Stet uses no more threads than there are CPUs, so sixty_threads.sh tells it that there are sixty. So
 far these have only run on x86-64 machines with four. They haven't run on arm64.
 
-The gate leaves out the scripts in slow/, which take minutes. Run them from the project's top, and
-run the first two whenever a proof changes, since a caller's proof can fail where the package's passes.
+The gate leaves out the scripts in slow/, which take minutes. Run them from the project's top. Run
+the first two after any change to the package, since a caller's proof can fail where its own passes.
 
 | Script | What it checks |
 |-|-|

@@ -85,6 +85,7 @@ pub fn Strands.compact(self, chosen: Marks) -> Strands {
 // of the range's last strand. An empty range has none, and gives its own end.
 pub fn Strands.refresh_end(self, from: Int, to: Int) -> Size {
   require 0 <= from <= to <= @size()
+  claim to <= result <= @size()
   claim if from == to { result == to } else { @is_first_start_from(to, result) }
   claim never panics
   claim terminates
