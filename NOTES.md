@@ -3,11 +3,11 @@
 ## Open questions
 - **Is a slower `compact` of types without a `where` a fair price for the promise about memory?**
   The ticket asks for both that promise and every call's old speed. On four threads, a large
-  `compact` of such a type takes about a quarter longer than it did, and one of a type with a `where`
-  about a quarter less. Stet's only way to fill a new list on several threads is what made the heap
-  keep 60 MB for a `where`, and code for any plain type can't tell which kind it has. We keep the
-  memory. The alternatives are a second, quicker call for numbers, or a trait on `compact`'s type,
-  which callers' generic functions would have to add. `compact_in_place` isn't affected.
+  `compact` of such a type takes 25 to 30% longer than it did, and one of a type with a `where`
+  about a quarter less. Stet's only way to fill a new list on several threads makes the heap keep
+  60 MB for a `where`, and code for any plain type can't tell which kind it has. We keep the promise
+  about memory. The alternatives are a second, quicker call for numbers, or a trait on `compact`'s
+  type, which callers' generic functions would have to add. `compact_in_place` isn't affected.
 
 ## Rules that must always hold
 1. The same bends give the same angles, bit for bit, on one thread or sixty.
@@ -26,8 +26,8 @@
 10. If the angles were the steady ones before a stroke, then after a refresh of the combed range
     they're bit for bit those of a new steady scan of the whole coat.
 11. Refreshing a few short strands takes about as long in a coat of ten million as in a small one.
-12. What README.md promises about proofs and memory is true in a program that adds the package, frame
-    after frame.
+12. What README.md promises about proofs and memory is true in a program that adds the package,
+    frame after frame.
 13. A refresh writes just the angles from the start of its range up to the place that `refresh_end`
     gives. That's the tip of the range's last strand, or an empty range's own end. Getting it costs
     no more than the refresh.

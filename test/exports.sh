@@ -1,6 +1,6 @@
 #!/bin/sh
 # A caller can export the package's work to every language that Stet builds for. It can pass on the
-# package's failure, and keep each of its other types in a handle. A Python script gets the overflow.
+# package's failure, and keep its other types in a handle. A Python script gets the overflow.
 set -e
 
 . checks/caller.sh

@@ -38,7 +38,7 @@ check() {
 jobs="lengths:4 pieces:12 wide-pieces:64 huge-pieces:1024 floats:4
   scan:4 steady-scan:4 scan-integers:4"
 
-# Takes the megabytes in the untrimmed array, the frames, and the least and the most percent to keep.
+# Takes the megabytes in the untrimmed array, the frames, and the least and most percent to keep.
 check_each_job() {
   for job in $jobs; do
     check 4 $2 --job ${job%:*} --elements $(($1 * 1000000 / ${job#*:})) --least $3 --most $4
@@ -49,7 +49,7 @@ check_each_job() {
 if [ "$1" = slow ]; then
   for threads in 1 4; do check $threads 100 --job pieces --elements 55000000; done
 
-  # What the heap keeps depends on the sizes that it's asked for, and on the order that they come in.
+  # What the heap keeps depends on the sizes that it's asked for, and on their order.
   for megabytes in 5 12 30 45 128 300; do
     check_each_job $megabytes 50 80 80
     check_each_job $megabytes 50 1 100
