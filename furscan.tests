@@ -1,9 +1,7 @@
-import random
 import ./blocks
-import ./layouts
+import ./floats { bits_of, bits_of_doubles, uneven_bends, uneven_doubles }
+import ./layouts { strands_at }
 import ./plain
-
-fn strands_at(starts: [Bool]) -> Strands { Strands.of_starts(Marks.of(starts)) }
 
 fn expect_own_strand_only(starts: [Bool]) {
   singles = plain.single_spans(starts.size)
@@ -40,12 +38,6 @@ test "bends may be vectors" {
   expect bends.map(bend => (bend.pitch, bend.yaw)) == [(0.5, -1.0), (1.0, -2.0), (0.5, -1.0)]
 }
 
-// Their sizes differ so much that almost any other grouping would round differently.
-fn uneven_bends(size: Int, seed: u64) -> List<F64> {
-  var rng = random.new(seed)
-  List.filled_by(size, _ => (rng.float() - 0.5) * F64(1 << rng.below(12)))
-}
-
 test "bends become running angles" {
   bends: List<F32> = [0.5, 0.25, 0.25, -1.0, 0.5]
   expect scan(bends, Strands.of_lengths([3, 2])) == [0.5, 0.75, 1.0, -1.0, -0.5]
@@ -54,28 +46,28 @@ test "bends become running angles" {
 
 test "floats round in the documented order, bit for bit" (seed: u64) {
   starts = layouts.awkward(seed)
-  doubles = uneven_bends(starts.size, seed)
-  expect scan(doubles, strands_at(starts)).map(angle => angle.bits())
-    == plain.tree_sums(doubles, starts).map(angle => angle.bits())
+  doubles = uneven_doubles(starts.size, seed)
+  expect bits_of_doubles(scan(doubles, strands_at(starts)))
+    == bits_of_doubles(plain.tree_sums(doubles, starts))
 
-  var singles = doubles.map(bend => F32(bend))
-  expected = plain.tree_sums(singles, starts).map(angle => angle.bits())
-  expect scan(singles, strands_at(starts)).map(angle => angle.bits()) == expected
+  var singles = uneven_bends(starts.size, seed)
+  expected = bits_of(plain.tree_sums(singles, starts))
+  expect bits_of(scan(singles, strands_at(starts))) == expected
   scan_in_place(edit singles, strands_at(starts))
-  expect singles.map(angle => angle.bits()) == expected
+  expect bits_of(singles) == expected
 }
 
 test "steady floats round as each strand would alone, bit for bit" (seed: u64) {
   starts = layouts.awkward(seed)
-  doubles = uneven_bends(starts.size, seed)
-  expect steady_scan(doubles, strands_at(starts)).map(angle => angle.bits())
-    == plain.steady_sums(doubles, starts).map(angle => angle.bits())
+  doubles = uneven_doubles(starts.size, seed)
+  expect bits_of_doubles(steady_scan(doubles, strands_at(starts)))
+    == bits_of_doubles(plain.steady_sums(doubles, starts))
 
-  var singles = doubles.map(bend => F32(bend))
-  expected = plain.steady_sums(singles, starts).map(angle => angle.bits())
-  expect steady_scan(singles, strands_at(starts)).map(angle => angle.bits()) == expected
+  var singles = uneven_bends(starts.size, seed)
+  expected = bits_of(plain.steady_sums(singles, starts))
+  expect bits_of(steady_scan(singles, strands_at(starts))) == expected
   steady_scan_in_place(edit singles, strands_at(starts))
-  expect singles.map(angle => angle.bits()) == expected
+  expect bits_of(singles) == expected
 }
 
 test "a wild strand changes no bit of its neighbours" {
@@ -83,10 +75,10 @@ test "a wild strand changes no bit of its neighbours" {
   (from, to) = each((3, 5), (5, blocks.size), (blocks.size - 1, 2 * blocks.size + 1))
   size = 3 * blocks.size + 7
   strands = Strands.of_starts(Marks.by(size, i => i == from or i == to))
-  var bends = uneven_bends(size, 1)
-  calm = scan(bends, strands).map(angle => angle.bits())
+  var bends = uneven_doubles(size, 1)
+  calm = bits_of_doubles(scan(bends, strands))
   bends[from..to].fill(wild)
-  angles = scan(bends, strands).map(angle => angle.bits())
+  angles = bits_of_doubles(scan(bends, strands))
   expect angles[..from] == calm[..from] and angles[to..] == calm[to..]
 }
 

@@ -1,6 +1,5 @@
 import random
 import ./layouts
-import ./marks { Marks }
 import ./plain
 
 // Runs the loop in 128 bits, where nothing overflows, and expects its sums or its first misfit.
@@ -10,7 +9,7 @@ fn expect_same_as_loop<T: Integer>(
   narrow: fn(i128) -> T?,
   widen: fn(T) -> i128,
 ) {
-  strands = Strands.of_starts(Marks.of(starts))
+  strands = layouts.strands_at(starts)
   exact = plain.running_sums(values.map(value => widen(value)), starts, (a, b) => a + b)
   if exact.find_where(sum => narrow(sum) is none) is some(first) {
     expect scan(values, strands) fails Overflow { index: first }

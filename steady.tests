@@ -1,17 +1,10 @@
 import random
 import sim
 import tasks
+import ./floats { big, big_double, bits_of, uneven_bends }
 import ./furscan { Marks }
+import ./layouts
 import ./plain
-
-// Up to eight strands, whose lengths tend to be within two of a whole number of rows or blocks.
-fn awkward_lengths(seed: u64) -> List<u32> {
-  var rng = random.new(seed)
-  List.filled_by(rng.below(9), _ => {
-    step = [1, 4, 16, 64, 1000, blocks.size / 2, blocks.size][rng.below(7)]
-    u32(max(step * rng.between(1, 3) + rng.between(-2, 2), 1))
-  })
-}
 
 // It's neither associative nor commutative, so any other grouping or order gives another number.
 fn mix(earlier: u64, later: u64) -> u64 {
@@ -32,7 +25,7 @@ fn expect_grouped_as_if_alone(lengths: [u32]) {
 }
 
 test "each strand is grouped as the ordinary scan groups it alone" (seed: u64) {
-  expect_grouped_as_if_alone(awkward_lengths(seed))
+  expect_grouped_as_if_alone(layouts.awkward_lengths(seed))
 }
 
 test "a short strand is grouped as it is alone, whatever its length" {
@@ -46,7 +39,7 @@ test "a long strand is grouped as it is alone, wherever it starts and ends" {
 }
 
 test "no part is longer than a block, and there are at most two for each block" (seed: u64) {
-  strands = Strands.of_lengths(awkward_lengths(seed))
+  strands = Strands.of_lengths(layouts.awkward_lengths(seed))
   bounds = part_bounds(strands, 0, strands.size())
   for k in 1..bounds.size { expect 0 < bounds[k] - bounds[k - 1] <= blocks.size }
   expect bounds.size - 1 <= 2 * blocks.count(strands.size())
@@ -67,10 +60,6 @@ test "an operation needs no identity, and needn't be commutative" {
   expect maps == [(2, 1), (6, 7), (30, 41), (2, 0), (2, 7)]
 }
 
-// From these on, only even numbers fit, so a 1 that's added by itself is rounded away.
-const big: F32 = 16_777_216.0
-const big_double: F64 = 9_007_199_254_740_992.0
-
 // Returns the bits of the steady angles, having checked that both scans give them.
 fn steady_bits(bends: [F32], strands: Strands) -> List<u32> {
   var angles = copy bends
@@ -78,8 +67,6 @@ fn steady_bits(bends: [F32], strands: Strands) -> List<u32> {
   expect bits_of(furscan.steady_scan(bends, strands)) == bits_of(angles)
   bits_of(angles)
 }
-
-fn bits_of(angles: [F32]) -> List<u32> { angles.map(angle => angle.bits()) }
 
 test "a steady strand's tree starts at its root, and an ordinary one's at its block" {
   strands = Strands.of_lengths([1, 4])
@@ -145,15 +132,10 @@ test "an array of the wrong size panics" {
   }) fails tasks.StopReport { .. }
 }
 
-fn random_bends(size: Size, seed: u64) -> List<F32> {
-  var rng = random.new(seed)
-  List.filled_by(size, _ => F32(rng.float() - 0.5))
-}
-
 test "cutting off tips and whole strands changes no angle that remains" (seed: u64) {
-  lengths = awkward_lengths(seed)
+  lengths = layouts.awkward_lengths(seed)
   strands = Strands.of_lengths(lengths)
-  bends = random_bends(strands.size(), seed)
+  bends = uneven_bends(strands.size(), seed)
   var rng = random.new(~seed), flags = List<Bool>()
   for length in lengths {
     kept = [0, rng.below(length), length - 1, length][rng.below(4)]
@@ -166,8 +148,8 @@ test "cutting off tips and whole strands changes no angle that remains" (seed: u
 }
 
 test "the steady scans of the shares, joined, are the whole coat's" (seed: u64, more: u8) {
-  strands = Strands.of_lengths(awkward_lengths(seed))
-  bends = random_bends(strands.size(), seed)
+  strands = Strands.of_lengths(layouts.awkward_lengths(seed))
+  bends = uneven_bends(strands.size(), seed)
   var joined = List<u32>()
   for number in 0..=Int(more) {
     share = strands.share(number, Int(more) + 1)
@@ -261,7 +243,7 @@ test "a range that ends inside a strand is refreshed on to that strand's tip" {
 
 fn expect_plain_refresh(lengths: [u32], from: Int, to: Int) {
   starts = plain.starts_of_lengths(lengths)
-  bends = random_bends(starts.size, 2027)
+  bends = uneven_bends(starts.size, 2027)
   (sums, reached) = (plain.steady_sums(bends, starts), plain.reached_by(starts, from, to))
   expect bits_of(refreshed(bends, lengths, from, to))
     == bits_of(List.filled_by(sums.size, i => if reached[i] { sums[i] } else { 7.0 }))
@@ -283,7 +265,7 @@ test "a range may begin at any edge of a long strand's blocks" {
 // Combs a few ranges, one after another, and compares the angles with a new scan after each. A
 // renderer that's sent just the changed angles has the same ones.
 fn expect_strokes_show(strands: Strands, seed: u64) {
-  var rng = random.new(~seed), bends = random_bends(strands.size(), seed)
+  var rng = random.new(~seed), bends = uneven_bends(strands.size(), seed)
   var angles = furscan.steady_scan(bends, strands)
   var rendered = copy angles
   for longest in [1, 300, bends.size] {
@@ -300,11 +282,11 @@ fn expect_strokes_show(strands: Strands, seed: u64) {
 }
 
 test "after each stroke and its refresh, the angles are those of a new scan" (seed: u64) {
-  expect_strokes_show(Strands.of_lengths(awkward_lengths(seed)), seed)
+  expect_strokes_show(Strands.of_lengths(layouts.awkward_lengths(seed)), seed)
 }
 
 test "a trimmed layout and a share's can be refreshed too" (seed: u64) {
-  strands = Strands.of_lengths(awkward_lengths(seed))
+  strands = Strands.of_lengths(layouts.awkward_lengths(seed))
   expect_strokes_show(strands.compact(Marks.by(strands.size(), i => i % 7 != 0)), seed)
   expect_strokes_show(strands.share(1, 2).strands, seed)
 }

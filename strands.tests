@@ -2,7 +2,7 @@ import random
 import sim
 import tasks
 import ./blocks
-import ./layouts
+import ./layouts { strands_at }
 import ./plain
 
 fn start_indexes(strands: Strands) -> List<Int> {
@@ -24,9 +24,12 @@ test "the first element starts a strand even if it isn't marked" {
   expect Strands.of_starts(Marks.of([false, false, true])) == Strands.of_lengths([2, 1])
 }
 
-test "lengths and marked starts describe the same strands" (lengths: List<u8>) {
-  flags = lengths.flat_map(length => List.filled_by(length, i => i == 0))
-  expect Strands.of_lengths(lengths.map(length => u32(length))).starts == Marks.of(flags)
+fn expect_plain_layout(lengths: [u32]) {
+  expect Strands.of_lengths(lengths).starts == Marks.of(plain.starts_of_lengths(lengths))
+}
+
+test "lengths and marked starts describe the same strands" (short_lengths: List<u8>) {
+  expect_plain_layout(short_lengths.map(length => u32(length)))
 }
 
 // Each block of lengths has its own kind, so that some have no elements, some fit in a word, and
@@ -43,13 +46,13 @@ test "lengths are laid out across blocks, whatever their mix" (seed: u64) {
     }
   }
 
-  expect Strands.of_lengths(lengths).starts == Marks.of(plain.starts_of_lengths(lengths))
+  expect_plain_layout(lengths)
 }
 
 test "empty strands at the end mark nothing, wherever the last word ends" {
   var lengths = List.filled(each(2, 8, 9, blocks.size + 8), u32(0))
   lengths[0] = each(1, 63, 64, 65, 128)
-  expect Strands.of_lengths(lengths).starts == Marks.of(plain.starts_of_lengths(lengths))
+  expect_plain_layout(lengths)
 }
 
 test "a strand that loses its root stays apart, and one that loses everything is gone" {
@@ -58,7 +61,7 @@ test "a strand that loses its root stays apart, and one that loses everything is
 }
 
 fn expect_survivors_keep_their_strands(starts: [Bool], chosen: [Bool]) {
-  trimmed = Strands.of_starts(Marks.of(starts)).compact(Marks.of(chosen))
+  trimmed = strands_at(starts).compact(Marks.of(chosen))
   expect trimmed.starts == Marks.of(plain.surviving_starts(starts, chosen))
 }
 
@@ -125,8 +128,8 @@ test "a share that doesn't exist panics" {
 fn expect_plain_share(starts: [Bool], number: Int, count: Int) {
   from = plain.share_start(starts, number, count)
   to = plain.share_start(starts, number + 1, count)
-  expect Strands.of_starts(Marks.of(starts)).share(number, count)
-    == Share { from, to, strands: Strands.of_starts(Marks.of(starts[from..to])) }
+  expect strands_at(starts).share(number, count)
+    == Share { from, to, strands: strands_at(starts[from..to]) }
 }
 
 test "shares match a plain search, whatever the layout" (seed: u64) {

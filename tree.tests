@@ -1,3 +1,4 @@
+import ./floats { big }
 import ./marks { Marks }
 import ./plain
 
@@ -35,9 +36,9 @@ test "each sum has just its own strand so far, in deeper trees" (size: u8, marke
 
 // A loop would lose each 1 by itself, and end on 2^24.
 test "floats are added in pairs" {
-  var values: List<F32> = [16_777_216.0, 1.0, 1.0, 1.0]
+  var values: List<F32> = [big, 1.0, 1.0, 1.0]
   scan(edit values, [true, false, false, false], (a, b) => a + b)
-  expect values == [16_777_216.0, 16_777_216.0, 16_777_216.0, 16_777_218.0]
+  expect values == [big, big, big, big + 2.0]
 }
 
 test "a strand that covers whole rows rounds as in a plain tree, whichever row it starts in" {
