@@ -1,11 +1,40 @@
+// Tests of `compact` and `compact_in_place`.
+
 import random
+import ./furscan
+import ./layouts
 import ./plain
+
+test "compaction keeps the chosen elements in order" {
+  expect furscan.compact([10, 20, 30, 40], Marks.of([true, false, false, true])) == [10, 40]
+}
+
+test "compaction may keep everything or nothing" {
+  size = each(0, 1, 64, blocks.size, 2 * blocks.size + 1)
+  values = List.filled_by(size, i => i)
+  expect furscan.compact(values, Marks.by(size, _ => true)) == values
+  expect furscan.compact(values, Marks.by(size, _ => false)) == []
+}
+
+test "compaction matches the loop, whatever is chosen" (seed: u64) {
+  chosen = layouts.awkward(seed)
+  values = List.filled_by(chosen.size, i => i)
+  expect furscan.compact(values, Marks.of(chosen)) == plain.chosen_values(values, chosen)
+}
+
+test "compaction in place matches the loop, whatever is chosen" (seed: u64) {
+  chosen = layouts.awkward(seed)
+  var values = List.filled_by(chosen.size, i => i)
+  expected = plain.chosen_values(values, chosen)
+  count = furscan.compact_in_place(edit values, Marks.of(chosen))
+  expect values[..count] == expected
+}
 
 test "compaction matches the loop at any density" (seed: u64, density: u8) {
   var rng = random.new(seed)
   chosen = List.filled_by(rng.below(2 * blocks.size), _ => rng.below(255) < density)
   values = List.filled_by(chosen.size, i => (i, u8.wrap(i)))
-  expect compact(values, Marks.of(chosen)) == plain.chosen_values(values, chosen)
+  expect furscan.compact(values, Marks.of(chosen)) == plain.chosen_values(values, chosen)
 }
 
 test "compaction in place matches the loop, however fast the gap grows" {
@@ -15,14 +44,14 @@ test "compaction in place matches the loop, however fast the gap grows" {
   chosen = List.filled_by(size, _ => rng.chance(density))
   var values = List.filled_by(size, i => i)
   expected = plain.chosen_values(values, chosen)
-  count = compact_in_place(edit values, Marks.of(chosen))
+  count = furscan.compact_in_place(edit values, Marks.of(chosen))
   expect values[..count] == expected
 }
 
 type Odd = u32 where it % 2 == 1
 
-test "a large output is whole, even of a type that has a where" {
-  size = (1 << 18) + each(0, 1, 2)
+test "an output of one block or many is whole, even of a type that has a where" {
+  size = each(1, 100) * blocks.size + each(0, 1, 2)
   values = List<Odd>.filled_by(size, i => Odd(2 * i + 1))
-  expect compact(values, Marks.by(size, i => i > 0)) == values[1..]
+  expect furscan.compact(values, Marks.by(size, i => i > 0)) == values[1..]
 }

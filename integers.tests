@@ -1,3 +1,5 @@
+// Tests of `scan_integers`.
+
 import random
 import ./layouts
 import ./plain
@@ -21,6 +23,12 @@ fn expect_same_as_loop<T: Integer>(
 test "integers become running sums" {
   expect scan([1, 2, 3, -4, 5], Strands.of_lengths([3, 2])) == [1, 3, 6, -4, 1]
   expect scan(List<Int>(), Strands.of_lengths([])) == []
+}
+
+test "an integer scan gives running sums, or the element that overflows" {
+  strands = Strands.of_lengths([2, 2])
+  expect furscan.scan_integers([u8(200), 55, 200, 55], strands) == [200, 255, 200, 255]
+  expect furscan.scan_integers([u8(200), 55, 200, 56], strands) fails Overflow { index: 3 }
 }
 
 test "a run inside the tree may overflow where the loop doesn't" {

@@ -1,3 +1,5 @@
+// Tests of `Marks`.
+
 test "marks read back as they were given" (flags: List<Bool>) {
   marks = Marks.of(flags)
   expect List.filled_by(marks.size, i => marks.has(i)) == flags

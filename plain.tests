@@ -107,13 +107,17 @@ fn pairwise_sum<T: Float>(values: [T], from: Int, size: Int, start: Int) -> T {
 // A stand-in for a sum, which says which elements went into it: those in `from..to`.
 pub data Span { from: Int, to: Int }
 
-pub fn single_spans(size: Int) -> List<Span> {
-  List.filled_by(size, i => Span { from: i, to: i + 1 })
-}
-
 // Panics if an element is skipped, added twice or added out of order.
 pub fn join_spans(left: Span, right: Span) -> Span {
   require left.to == right.from
 
   Span { from: left.from, to: right.to }
+}
+
+// Expects a scan that adds with `join_spans` to give each element just its own strand so far.
+pub fn expect_own_strand_only(starts: [Bool], scan: fn(edit [Span])) {
+  var spans = List.filled_by(starts.size, i => Span { from: i, to: i + 1 })
+  expected = running_sums(spans, starts, join_spans)
+  scan(edit spans)
+  expect spans == expected
 }

@@ -1,10 +1,45 @@
+// Tests of `steady_scan`, `steady_scan_in_place` and `steady_scan_in_place_with`.
+
 import random
 import sim
 import tasks
-import ./floats { big, big_double, bits_of, uneven_bends }
+import ./floats { big, big_double, bits_of, bits_of_doubles, uneven_bends, uneven_doubles }
 import ./furscan { Marks }
-import ./layouts
+import ./layouts { strands_at }
 import ./plain
+
+fn expect_own_strand_only(starts: [Bool]) {
+  plain.expect_own_strand_only(starts, (edit spans) => {
+    furscan.steady_scan_in_place_with(edit spans, strands_at(starts), plain.join_spans)
+  })
+}
+
+test "each sum has just its own strand so far, whatever the layout" (seed: u64) {
+  expect_own_strand_only(layouts.awkward(seed))
+}
+
+test "each sum has just its own strand so far, with a start beside a block boundary" {
+  start = each(1, 2, 3) * blocks.size + each(-1, 0, 1)
+  size = 3 * blocks.size + each(-1, 0, 1, 2)
+  expect_own_strand_only(List.filled_by(size, i => i == start))
+}
+
+test "arrays of no elements, one and two are scanned" {
+  expect_own_strand_only(List.filled(each(0, 1, 2), each(false, true)))
+}
+
+test "steady floats round as each strand would alone, bit for bit" (seed: u64) {
+  starts = layouts.awkward(seed)
+  doubles = uneven_doubles(starts.size, seed)
+  expect bits_of_doubles(furscan.steady_scan(doubles, strands_at(starts)))
+    == bits_of_doubles(plain.steady_sums(doubles, starts))
+
+  var singles = uneven_bends(starts.size, seed)
+  expected = bits_of(plain.steady_sums(singles, starts))
+  expect bits_of(furscan.steady_scan(singles, strands_at(starts))) == expected
+  furscan.steady_scan_in_place(edit singles, strands_at(starts))
+  expect bits_of(singles) == expected
+}
 
 // It's neither associative nor commutative, so any other grouping or order gives another number.
 fn mix(earlier: u64, later: u64) -> u64 {
@@ -157,136 +192,4 @@ test "the steady scans of the shares, joined, are the whole coat's" (seed: u64, 
   }
 
   expect joined == steady_bits(bends, strands)
-}
-
-// Returns angles that were all 7 before a refresh, which shows the ones that it wrote.
-fn refreshed<T: Float>(bends: [T], lengths: [u32], from: Int, to: Int) -> List<T> {
-  var angles = List<T>.filled(bends.size, 7)
-  furscan.refresh(bends, Strands.of_lengths(lengths), edit angles, from, to)
-  angles
-}
-
-test "a refresh shows a combed strand" {
-  strands = Strands.of_lengths([3, 2, 4])
-  var bends = List.filled(9, F32(0.5))
-  var angles = furscan.steady_scan(bends, strands)
-  expect angles == [0.5, 1.0, 1.5, 0.5, 1.0, 0.5, 1.0, 1.5, 2.0]
-
-  (bends[3], bends[4]) = (1.0, -3.0)
-  furscan.refresh(bends, strands, edit angles, 3, 5)
-  expect angles == [0.5, 1.0, 1.5, 1.0, -2.0, 0.5, 1.0, 1.5, 2.0]
-}
-
-test "a refresh rounds as the steady scan does, and leaves the other strands alone" {
-  bends: List<F32> = [5.0, big, 1.0, 1.0, 1.0, 2.0, 2.0]
-  expect refreshed(bends, [1, 4, 2], 1, 5) == [7.0, big, big, big, big + 2.0, 7.0, 7.0]
-  expect refreshed(bends, [1, 4, 2], 0, 7) == [5.0, big, big, big, big + 2.0, 2.0, 4.0]
-}
-
-test "a block boundary doesn't cut a refreshed strand" {
-  c = big_double
-  expect refreshed(List.filled(4095, 0.0) + [c, 1.0, 1.0, 1.0], [4095, 4], 4095, 4099)
-    == List.filled(4095, 7.0) + [c, c, c, c + 2.0]
-}
-
-test "a refreshed long strand counts its blocks from its root" {
-  angles = refreshed(List.filled(15_003, F32(0.1)), [5000, 10_000, 3], 5000, 15_000)
-  expect bits_of([angles[9095], angles[9096], angles[14_999]])
-    == [0x43cc_cccd, 0x43cc_d99a, 0x447a_0000]
-
-  expect angles[4999] == 7.0 and angles[15_000] == 7.0
-}
-
-test "a refresh keeps negative zeros, and takes no NaN or infinity from the neighbours" {
-  (nan, zero, infinity) = (F32(0.0 / 0.0), F32.from_bits(0x8000_0000), F32.infinity())
-  expect bits_of(refreshed([nan, 1.0, zero, zero, infinity, 1.0], [2, 2, 2], 2, 4))
-    == bits_of([7.0, 7.0, zero, zero, 7.0, 7.0])
-}
-
-test "refreshing an empty range changes nothing, even inside a strand" {
-  at = each(0..=9)
-  expect refreshed(List.filled(9, F32(0.5)), [3, 2, 4], at, at) == List.filled(9, F32(7))
-  expect refreshed(List<F32>(), [], 0, 0) == []
-}
-
-test "a refresh panics if its range is backwards or outside, or if the sizes differ" {
-  sim.allow_panics(1)
-  (bend_count, angle_count, from, to) = each(
-    (9, 9, 5, 3),
-    (9, 9, -1, 3),
-    (9, 9, 5, 10),
-    (9, 9, -1, -1),
-    (9, 9, 10, 10),
-    (9, 8, 3, 5),
-    (9, 8, 3, 3),
-    (9, 10, 3, 5),
-    (8, 9, 3, 5),
-    (8, 8, 3, 5),
-  )
-
-  expect tasks.isolated(() => {
-    bends = List.filled(bend_count, F32(0.5))
-    var angles = List.filled(angle_count, F32(7))
-    furscan.refresh(bends, Strands.of_lengths([3, 2, 4]), edit angles, from, to)
-  }) fails tasks.StopReport { .. }
-}
-
-test "a range that begins inside a strand has its earlier bends, and leaves their angles alone" {
-  bends: List<F32> = [5.0, big, 1.0, 1.0, 1.0, 2.0, 2.0]
-  expect refreshed(bends, [1, 4, 2], 3, 5) == [7.0, 7.0, 7.0, big, big + 2.0, 7.0, 7.0]
-}
-
-test "a range that ends inside a strand is refreshed on to that strand's tip" {
-  expect refreshed(List.filled(9, F32(0.5)), [3, 2, 4], 1, 4)
-    == [7.0, 1.0, 1.5, 0.5, 1.0, 7.0, 7.0, 7.0, 7.0]
-}
-
-fn expect_plain_refresh(lengths: [u32], from: Int, to: Int) {
-  starts = plain.starts_of_lengths(lengths)
-  bends = uneven_bends(starts.size, 2027)
-  (sums, reached) = (plain.steady_sums(bends, starts), plain.reached_by(starts, from, to))
-  expect bits_of(refreshed(bends, lengths, from, to))
-    == bits_of(List.filled_by(sums.size, i => if reached[i] { sums[i] } else { 7.0 }))
-
-  end = Strands.of_lengths(lengths).refresh_end(from, to)
-  expect from <= end <= starts.size and reached == List.filled_by(starts.size, i => from <= i < end)
-}
-
-test "every range of a small coat is refreshed as the plain version says" {
-  to = each(0..=30)
-  for from in 0..=to { expect_plain_refresh([1, 5, 0, 19, 1, 4], from, to) }
-}
-
-test "a range may begin at any edge of a long strand's blocks" {
-  from = 5 + each(0..4) * blocks.size + each(-1, 0, 1)
-  expect_plain_refresh([5, 3 * 4096 + 1, 4], from, from + each(1, 3))
-}
-
-// Combs a few ranges, one after another, and compares the angles with a new scan after each. A
-// renderer that's sent just the changed angles has the same ones.
-fn expect_strokes_show(strands: Strands, seed: u64) {
-  var rng = random.new(~seed), bends = uneven_bends(strands.size(), seed)
-  var angles = furscan.steady_scan(bends, strands)
-  var rendered = copy angles
-  for longest in [1, 300, bends.size] {
-    from = rng.between(0, bends.size)
-    to = min(from + rng.between(0, longest), bends.size)
-    for edit bend in bends[from..to] { bend = F32(rng.float() - 0.5) }
-    furscan.refresh(bends, strands, edit angles, from, to)
-    expect bits_of(angles) == bits_of(furscan.steady_scan(bends, strands))
-
-    end = strands.refresh_end(from, to)
-    rendered[from..end].copy_from(angles[from..end])
-    expect bits_of(rendered) == bits_of(angles)
-  }
-}
-
-test "after each stroke and its refresh, the angles are those of a new scan" (seed: u64) {
-  expect_strokes_show(Strands.of_lengths(layouts.awkward_lengths(seed)), seed)
-}
-
-test "a trimmed layout and a share's can be refreshed too" (seed: u64) {
-  strands = Strands.of_lengths(layouts.awkward_lengths(seed))
-  expect_strokes_show(strands.compact(Marks.by(strands.size(), i => i % 7 != 0)), seed)
-  expect_strokes_show(strands.share(1, 2).strands, seed)
 }

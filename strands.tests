@@ -1,3 +1,5 @@
+// Tests of `Strands.of_lengths`, `Strands.of_starts`, `Strands.compact` and `Strands.share`.
+
 import random
 import sim
 import tasks
@@ -158,29 +160,4 @@ test "a trimmed layout and a share can be shared, and a share trimmed" {
   expect half == share_of(70, 139, [2, 60, 4, 3])
   expect half.strands.share(1, 2) == share_of(62, 69, [4, 3])
   expect half.strands.compact(Marks.by(69, i => i % 2 == 0)) == Strands.of_lengths([1, 30, 2, 2])
-}
-
-test "a refresh stops at the tip of its range's last strand, or at an empty range's own end" {
-  (from, to, end) =
-    each((6, 7, 9), (3, 5, 5), (1, 4, 5), (0, 1, 3), (0, 9, 9), (4, 4, 4), (9, 9, 9))
-  expect Strands.of_lengths([3, 2, 4]).refresh_end(from, to) == end
-  expect Strands.of_lengths([]).refresh_end(0, 0) == 0
-}
-
-test "a refresh may stop several blocks past its range" {
-  expect Strands.of_lengths([5000, 10_000, 3]).refresh_end(4999, 5001) == 15_000
-}
-
-test "in a share, a refresh's end counts from the share's first element" {
-  share = Strands.of_lengths([3, 2, 4, 1]).share(1, 3).strands
-  expect share.size() == 6
-  expect share.refresh_end(0, 1) == 2 and share.refresh_end(2, 3) == 6
-}
-
-test "asking for a refresh's end panics if its range is backwards or outside" {
-  sim.allow_panics(1)
-  (from, to) = each((5, 3), (5, 10), (-1, 3), (-1, -1), (10, 10))
-  expect tasks.isolated(
-    () => Strands.of_lengths([3, 2, 4]).refresh_end(from, to)
-  ) fails tasks.StopReport { .. }
 }

@@ -8,10 +8,7 @@ fn scan<T: Plain>(edit values: [T], starts: [Bool], add: pure fn(T, T) -> T) {
 }
 
 fn expect_own_strand_only(starts: [Bool]) {
-  singles = plain.single_spans(starts.size)
-  var spans = copy singles
-  scan(edit spans, starts, plain.join_spans)
-  expect spans == plain.running_sums(singles, starts, plain.join_spans)
+  plain.expect_own_strand_only(starts, (edit spans) => scan(edit spans, starts, plain.join_spans))
 }
 
 test "each sum has just its own strand so far, for every layout of up to 12 elements" {
