@@ -1,8 +1,9 @@
 // Tests of `compact` and `compact_in_place`.
 
 import random
-import ./furscan
+import ./furscan { Strands }
 import ./layouts
+import ./panics { expect_panic }
 import ./plain
 
 test "compaction keeps the chosen elements in order" {
@@ -54,4 +55,26 @@ test "an output of one block or many is whole, even of a type that has a where" 
   size = each(1, 100) * blocks.size + each(0, 1, 2)
   values = List<Odd>.filled_by(size, i => Odd(2 * i + 1))
   expect furscan.compact(values, Marks.by(size, i => i > 0)) == values[1..]
+}
+
+test "a share's slice is compacted in place, and the rest of the array is left alone" {
+  var values = List.filled_by(10, i => i)
+  share = Strands.of_lengths([3, 2, 4, 1]).share(1, 3)
+  chosen = Marks.of([false, true, true, false, false, true])
+  expect furscan.compact_in_place(edit values[share.from..share.to], chosen) == 3
+  expect values[..6] == [0, 1, 2, 4, 5, 8] and values[9] == 9
+  expect share.strands.compact(chosen) == Strands.of_lengths([1, 2])
+}
+
+test "an array of the wrong size panics" {
+  (size, is_in_place) = (each(2, 4), each(false, true))
+  expect_panic(() => {
+    var values = List.filled(size, 1)
+    chosen = Marks.of([true, false, true])
+    if is_in_place {
+      _ = furscan.compact_in_place(edit values, chosen)
+    } else {
+      _ = furscan.compact(values, chosen)
+    }
+  })
 }

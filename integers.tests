@@ -2,6 +2,7 @@
 
 import random
 import ./layouts
+import ./panics { expect_panic }
 import ./plain
 
 // Runs the loop in 128 bits, where nothing overflows, and expects its sums or its first misfit.
@@ -87,4 +88,11 @@ test "every integer type matches the loop" (elements: List<(Int, Bool)>) {
   expect_same_as_loop(values.map(n => u32.wrap(n)), starts, n => u32.of(n), n => n)
   expect_same_as_loop(values.map(n => u16.wrap(n)), starts, n => u16.of(n), n => n)
   expect_same_as_loop(values.map(n => u8.wrap(n)), starts, n => u8.of(n), n => n)
+}
+
+test "an array of the wrong size panics" {
+  values = List.filled(each(2, 4), 1)
+  expect_panic(() => {
+    _ = furscan.scan_integers(values, Strands.of_lengths([3])) catch _ { [] }
+  })
 }

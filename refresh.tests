@@ -1,12 +1,11 @@
 // Tests of `refresh` and `Strands.refresh_end`.
 
 import random
-import sim
-import tasks
 import ./blocks
-import ./floats { big, big_double, bits_of, uneven_bends }
+import ./floats { big, big_double, bits_of, bits_of_doubles, uneven_bends }
 import ./furscan { Marks, Strands }
 import ./layouts
+import ./panics { expect_panic }
 import ./plain
 
 // Returns angles that were all 7 before a refresh, which shows the ones that it wrote.
@@ -53,6 +52,30 @@ test "a refresh keeps negative zeros, and takes no NaN or infinity from the neig
     == bits_of([7.0, 7.0, zero, zero, 7.0, 7.0])
 }
 
+test "a NaN that's combed out leaves no trace in the angles" {
+  (strands, nan) = (Strands.of_lengths([3, 2]), 0.0 / 0.0)
+  var bends: List<F64> = [1.0, nan, 1.0, 2.0, 2.0]
+  var angles = furscan.steady_scan(bends, strands)
+  expect bits_of_doubles(angles) == bits_of_doubles([1.0, nan, nan, 2.0, 4.0])
+
+  bends[1] = 0.5
+  furscan.refresh(bends, strands, edit angles, 1, 2)
+  expect angles == [1.0, 1.5, 2.5, 2.0, 4.0]
+  expect strands.refresh_end(1, 2) == 3
+}
+
+test "two strokes on one strand may be refreshed with the later one first" {
+  strands = Strands.of_lengths([4, 2])
+  var bends = List.filled(6, F32(1))
+  var angles = furscan.steady_scan(bends, strands)
+  (bends[0], bends[2]) = (2.0, 5.0)
+  furscan.refresh(bends, strands, edit angles, 2, 3)
+  expect angles == [1.0, 2.0, 8.0, 9.0, 1.0, 2.0]
+
+  furscan.refresh(bends, strands, edit angles, 0, 1)
+  expect angles == [2.0, 3.0, 8.0, 9.0, 1.0, 2.0]
+}
+
 test "refreshing an empty range changes nothing, even inside a strand" {
   at = each(0..=9)
   expect refreshed(List.filled(9, F32(0.5)), [3, 2, 4], at, at) == List.filled(9, F32(7))
@@ -60,7 +83,6 @@ test "refreshing an empty range changes nothing, even inside a strand" {
 }
 
 test "a refresh panics if its range is backwards or outside, or if the sizes differ" {
-  sim.allow_panics(1)
   (bend_count, angle_count, from, to) = each(
     (9, 9, 5, 3),
     (9, 9, -1, 3),
@@ -74,11 +96,11 @@ test "a refresh panics if its range is backwards or outside, or if the sizes dif
     (8, 8, 3, 5),
   )
 
-  expect tasks.isolated(() => {
+  expect_panic(() => {
     bends = List.filled(bend_count, F32(0.5))
     var angles = List.filled(angle_count, F32(7))
     furscan.refresh(bends, Strands.of_lengths([3, 2, 4]), edit angles, from, to)
-  }) fails tasks.StopReport { .. }
+  })
 }
 
 test "a range that begins inside a strand has its earlier bends, and leaves their angles alone" {
@@ -159,9 +181,6 @@ test "in a share, a refresh's end counts from the share's first element" {
 }
 
 test "asking for a refresh's end panics if its range is backwards or outside" {
-  sim.allow_panics(1)
   (from, to) = each((5, 3), (5, 10), (-1, 3), (-1, -1), (10, 10))
-  expect tasks.isolated(
-    () => Strands.of_lengths([3, 2, 4]).refresh_end(from, to)
-  ) fails tasks.StopReport { .. }
+  expect_panic(() => { _ = Strands.of_lengths([3, 2, 4]).refresh_end(from, to) })
 }

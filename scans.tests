@@ -3,6 +3,7 @@
 import ./floats { bits_of, bits_of_doubles, uneven_bends, uneven_doubles }
 import ./furscan { Marks }
 import ./layouts { strands_at }
+import ./panics { expect_panic }
 import ./plain
 
 fn expect_own_strand_only(starts: [Bool]) {
@@ -69,4 +70,23 @@ test "negative zeros keep their sign, as they would in a loop" {
   zero = F32.from_bits(0x8000_0000)
   angles = furscan.scan(List.filled(9000, zero), Strands.of_lengths([1, 8995, 4]))
   expect angles.all(angle => angle.bits() == 0x8000_0000)
+}
+
+test "a float sum that's too large is an infinity, even where a loop's would fit" {
+  most = F32.max_value()
+  expect furscan.scan([-most, 0.0, most, most, 1.0], Strands.of_lengths([4, 1]))
+    == [-most, -most, 0.0, F32.infinity(), 1.0]
+}
+
+test "an array of the wrong size panics" {
+  (size, form) = (each(2, 4), each(0..3))
+  expect_panic(() => {
+    var bends = List.filled(size, 1.0)
+    strands = Strands.of_lengths([3])
+    match form {
+      0 => _ = furscan.scan(bends, strands)
+      1 => furscan.scan_in_place(edit bends, strands)
+      else => furscan.scan_in_place_with(edit bends, strands, (a, b) => a + b)
+    }
+  })
 }

@@ -1,11 +1,10 @@
 // Tests of `steady_scan`, `steady_scan_in_place` and `steady_scan_in_place_with`.
 
 import random
-import sim
-import tasks
 import ./floats { big, big_double, bits_of, bits_of_doubles, uneven_bends, uneven_doubles }
 import ./furscan { Marks }
 import ./layouts { strands_at }
+import ./panics { expect_panic }
 import ./plain
 
 fn expect_own_strand_only(starts: [Bool]) {
@@ -142,6 +141,19 @@ test "a strand that loses its tip keeps its angles, and one that loses its root 
     == bits_of([9.0, 18.0, 1.0, 2.0, 3.0, 4.0])
 }
 
+test "a strand that loses a middle segment is a new strand of the survivors" {
+  chosen = Marks.by(5, i => i != 1)
+  bends: List<F32> = [big, 8.0, 1.0, 1.0, 1.0]
+  expect steady_bits(furscan.compact(bends, chosen), Strands.of_lengths([5]).compact(chosen))
+    == bits_of([big, big, big, big + 2.0])
+}
+
+test "a float sum that's too large is an infinity, even where a loop's would fit" {
+  most = F32.max_value()
+  expect steady_bits([-most, 0.0, most, most, 1.0], Strands.of_lengths([4, 1]))
+    == bits_of([-most, -most, 0.0, F32.infinity(), 1.0])
+}
+
 test "NaNs and infinities stay in their strands, and negative zeros keep their sign" {
   (nan, zero, infinity) = (F32(0.0 / 0.0), F32.from_bits(0x8000_0000), F32.infinity())
   expect steady_bits([nan, 1.0, zero, zero, infinity, 1.0, 2.0], Strands.of_lengths([2, 2, 2, 1]))
@@ -154,9 +166,8 @@ test "NaNs and infinities stay in their strands, and negative zeros keep their s
 test "an empty array has no angles" { expect steady_bits([], Strands.of_lengths([])) == [] }
 
 test "an array of the wrong size panics" {
-  sim.allow_panics(1)
   (size, form) = (each(0, 2, 4), each(0..3))
-  expect tasks.isolated(() => {
+  expect_panic(() => {
     var bends = List.filled(size, 1.0)
     strands = Strands.of_lengths([3])
     match form {
@@ -164,7 +175,7 @@ test "an array of the wrong size panics" {
       1 => furscan.steady_scan_in_place(edit bends, strands)
       else => furscan.steady_scan_in_place_with(edit bends, strands, (a, b) => a + b)
     }
-  }) fails tasks.StopReport { .. }
+  })
 }
 
 test "cutting off tips and whole strands changes no angle that remains" (seed: u64) {

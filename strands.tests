@@ -1,10 +1,10 @@
 // Tests of `Strands.of_lengths`, `Strands.of_starts`, `Strands.compact` and `Strands.share`.
 
 import random
-import sim
-import tasks
+import runtime
 import ./blocks
 import ./layouts { strands_at }
+import ./panics { expect_panic }
 import ./plain
 
 fn start_indexes(strands: Strands) -> List<Int> {
@@ -57,6 +57,15 @@ test "empty strands at the end mark nothing, wherever the last word ends" {
   expect_plain_layout(lengths)
 }
 
+test "lengths that add up to more than 2^56 panic" {
+  expect_panic(() => {
+    _ = Strands.of_lengths(List.filled(16_777_217, u32(4_294_967_295)))
+  })
+
+  expect runtime.last_stop() is some(stop)
+    and stop.message == "the strands have more than 2^56 elements"
+}
+
 test "a strand that loses its root stays apart, and one that loses everything is gone" {
   chosen = Marks.of([true, true, false, true, true, false, true])
   expect Strands.of_lengths([2, 3, 1, 1]).compact(chosen) == Strands.of_lengths([2, 2, 1])
@@ -99,6 +108,11 @@ test "trimming everything leaves no strands" {
   expect strands.compact(Marks.by(strands.size(), _ => false)) == Strands.of_lengths([])
 }
 
+test "trimming by marks of the wrong size panics" {
+  chosen = Marks.by(each(2, 4), _ => true)
+  expect_panic(() => { _ = Strands.of_lengths([3]).compact(chosen) })
+}
+
 fn share_of(from: Size, to: Size, lengths: [u32]) -> Share {
   Share { from, to, strands: Strands.of_lengths(lengths) }
 }
@@ -121,10 +135,9 @@ test "a share may be empty" {
 }
 
 test "a share that doesn't exist panics" {
-  sim.allow_panics(1)
   (number, count) = each((3, 3), (-1, 3), (0, 0), (-1, 0), (-2, -1), (Int.max_value(), 1))
   strands = Strands.of_lengths([each(0, 10)])
-  expect tasks.isolated(() => strands.share(number, count)) fails tasks.StopReport { .. }
+  expect_panic(() => { _ = strands.share(number, count) })
 }
 
 fn expect_plain_share(starts: [Bool], number: Int, count: Int) {
