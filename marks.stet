@@ -2,7 +2,6 @@
 
 import masks
 import parallel
-import cpu/simd
 import cpu/simd512
 import ./blocks
 import ./packed { bit_at, ones_before, ones_below }
@@ -82,10 +81,29 @@ pub fn Marks.of(flags: [Bool]) -> Marks {
   Marks.by(flags.size, i => flags[i])
 }
 
+// Drops any marks past the last element.
+internal fn Marks.of_words(size: Size, take words: List<u64>) -> Marks {
+  require words.size == size / 64 + 1
+  claim result.size == size
+  claim every i in 0..size { result.is_marked(i) == bit_at(words, i) }
+
+  words[size / 64] &= (u64(1) << (size % 64)) - 1
+  words.truncate((size + 63) / 64)
+  Marks { size, words }
+}
+
 pub fn Marks.has(self, index: Int) -> Bool {
   require 0 <= index < @size
 
   (@words[index / 64] >> (index % 64)) & 1 == 1
+}
+
+internal fn Marks.mark(edit self, index: Int) {
+  require 0 <= index < @size
+  claim @size == old @size
+  claim every i in 0..@size { @has(i) == (i == index or (old self).has(i)) }
+
+  @words[index / 64] |= u64(1) << (index % 64)
 }
 
 // Whether there's an element at this index, and it's marked.
@@ -264,282 +282,4 @@ inline fn Marks.word_from(self, first: Size) -> u64 {
 
   (low, high) = (@words.get(first / 64) else 0, @words.get(first / 64 + 1) else 0)
   (low >> (first % 64)) | ((high <<% 1) <<% (63 - first % 64))
-}
-
-// Marks that can be written in parts, side by side. The parts needn't end between words.
-internal trait Parts {
-  count(self) -> Size uses nothing
-
-  // How many elements a part has.
-  spec size_of(self, part: Int) -> Int
-
-  // Whether a part marks its element i. It may also mark the element just after its last.
-  spec marks(self, part: Int, i: Int) -> Bool
-
-  // Writes a part's marks from bit `from` of `words` on. The word in which the part ends belongs to
-  // a later part, so it returns its marks for that one.
-  //
-  // The words have to be clear, but that isn't a `proved require`. A pass of a parallel loop has to
-  // meet those whatever the other passes have done, which an importer's proof may fail to show.
-  write(self, part: Size, from: Size, edit words: [u64]) -> u64 uses nothing
-    require part < @count()
-    proved require from < 64 and words.size == (from + @size_of(part)) / 64
-    claim if are_clear(old words) {
-      every i in 0..(words.size + 1) * 64 {
-        is_written(words, result, i) == (0 <= i - from <= @size_of(part) and @marks(part, i - from))
-      }
-    }
-}
-
-internal spec fn are_clear(words: [u64]) -> Bool {
-  every n in 0..words.size { words[n] == 0 }
-}
-
-// Whether a part marks this element of the whole.
-internal spec fn is_marked_by<P: Parts>(parts: P, bounds: [Int], part: Int, index: Int) -> Bool {
-  0 <= part < bounds.size - 1
-    and bounds[part] <= index <= bounds[part + 1]
-    and parts.marks(part, index - bounds[part])
-}
-
-// Builds marks on all cores. Part k starts at element bounds[k], and a mark past the last element
-// is dropped.
-internal fn Marks.in_parts<P: Parts>(bounds: [Size], parts: P) -> Marks {
-  require bounds.size > 0, bounds.size == parts.count() + 1
-  require every k in 0..bounds.size { bounds[k] <= bounds[bounds.size - 1] }
-  proved require bounds[0] == 0
-  proved require every k in 0..parts.count() {
-    bounds[k] <= bounds[k + 1] == bounds[k] + parts.size_of(k)
-  }
-
-  claim result.size == bounds[bounds.size - 1]
-  claim every i in 0..result.size {
-    result.is_marked(i) == any part in 0..parts.count() { is_marked_by(parts, bounds, part, i) }
-  }
-
-  size = bounds[bounds.size - 1]
-  var words = List.filled(size / 64 + 1, u64(0))
-  proof bounds_are_sorted(bounds, bounds.size - 1)
-
-  // allow(slow-guard): it checks one bound for each part.
-  last_words = parallel.map_parts(edit words, bounds.map(bound => bound / 64), (part, edit own) => {
-    invariant words.size == size / 64 + 1
-    invariant every n in bounds[part] / 64..words.size { words[n] == 0 }
-    invariant every i in 0..words.size * 64 {
-      bit_at(words, i) == is_stored(parts, bounds, part, 0, i)
-    }
-
-    parts.write(part, bounds[part] % 64, edit own)
-  })
-
-  prove every k in 0..last_words.size {
-    every bit in 0..64 {
-      has_bit(last_words[k], bit) == is_marked_by(parts, bounds, k, bounds[k + 1] / 64 * 64 + bit)
-    }
-  }
-
-  for part, word in last_words {
-    invariant words.size == size / 64 + 1
-    invariant every i in 0..words.size * 64 {
-      bit_at(words, i) == is_stored(parts, bounds, last_words.size, part, i)
-    }
-
-    add_word(edit words, bounds[part + 1] / 64, word)
-  }
-
-  Marks.of_words(size, words)
-}
-
-inline fn add_word(edit words: [u64], number: Size, word: u64) {
-  require number < words.size
-  claim every i in 0..words.size * 64 {
-    bit_at(words, i) == (bit_at(old words, i) or has_bit(word, i - number * 64))
-  }
-
-  words[number] |= word
-}
-
-// Drops any marks past the last element.
-fn Marks.of_words(size: Size, take words: List<u64>) -> Marks {
-  require words.size == size / 64 + 1
-  claim result.size == size
-  claim every i in 0..size { result.is_marked(i) == bit_at(words, i) }
-
-  words[size / 64] &= (u64(1) << (size % 64)) - 1
-  words.truncate((size + 63) / 64)
-  Marks { size, words }
-}
-
-// Bit i of a part's words, and then of the word in which the part ends.
-internal spec fn is_written(words: [u64], last_word: u64, i: Int) -> Bool {
-  bit_at(words, i) or has_bit(last_word, i - words.size * 64)
-}
-
-// Writes marks in order. `word` has those so far in the word that holds element `next`.
-internal data Writer { next: Size, word: u64 = 0 }
-
-// Whether the writer has marked element i of `words`, or of the word after them.
-internal spec fn Writer.has(self, words: [u64], i: Int) -> Bool {
-  if i / 64 == @next / 64 { has_bit(@word, i % 64) } else { bit_at(words, i) }
-}
-
-// The words that the writer hasn't come to are still 0, so a long run can skip them.
-internal spec fn Writer.is_ready(self, words: [u64]) -> Bool {
-  @next / 64 <= words.size and every n in @next / 64 + 1..words.size { words[n] == 0 }
-}
-
-// Moves on by `count` elements, whose marks are `marks`. If they're more than 64, only the first
-// may be marked. The word after `words` is never stored, and is left in the writer.
-internal inline fn Writer.append(edit self, marks: u64, count: Int, edit words: [u64]) {
-  proved require 0 <= count and (@next + count) / 64 <= words.size
-  proved require marks <= 1 or (count <= 64 and every k in count + 1..64 { not has_bit(marks, k) })
-  claim @next == old @next + count
-  claim if (old self).is_ready(old words) {
-    @is_ready(words) and every i in 0..(words.size + 1) * 64 {
-      @has(words, i) == ((old self).has(old words, i) or has_bit(marks, i - old @next))
-    }
-  }
-
-  (number, bit) = (@next / 64, @next % 64)
-  @word |= marks <<% bit
-  if number < words.size { words[number] = @word }
-  @next += count
-
-  // This is a choice of values, since a branch here would often be guessed wrong.
-  spilled = (marks >> 1) >> (63 - bit)
-  @word = if @next / 64 == number { @word } else { spilled }
-}
-
-internal fn Marks.mark(edit self, index: Int) {
-  require 0 <= index < @size
-  claim @size == old @size
-  claim every i in 0..@size { @has(i) == (i == index or (old self).has(i)) }
-
-  @words[index / 64] |= u64(1) << (index % 64)
-}
-
-// Returns marks for just the chosen elements. A mark on an element that's dropped moves on to the
-// next chosen one, if there is one.
-internal fn Marks.moved_to_chosen(self, chosen: Marks) -> Marks {
-  require chosen.size == @size
-  claim result.size == chosen.count_before(@size)
-  claim every j in 0..result.size {
-    result.is_marked(j) == any i in 0..@size { @is_marked(i) and chosen.count_before(i) == j }
-  }
-
-  bounds = chosen.block_bounds()
-  move = Move { marks: self, chosen }
-  prove every k in 0..move.count() { bounds[k + 1] == bounds[k] + move.size_of(k) } by {
-    chosen.indexes_in_block(k)
-  }
-
-  moved = Marks.in_parts(bounds, move)
-  prove every j in 0..moved.size {
-    moved.is_marked(j) == any i in 0..@size { @is_marked(i) and chosen.count_before(i) == j }
-  } by {
-    blocks_move_together(move, bounds, j)
-  }
-
-  moved
-}
-
-type Move { marks: read Marks, chosen: read Marks } where marks.size == chosen.size
-
-Move is Parts {
-  fn count(self) -> Size { blocks.count(@marks.size) }
-
-  spec fn size_of(self, block: Int) -> Int {
-    if 0 <= block < @count() { ones_before(@chosen.block_words(block), blocks.size) } else { 0 }
-  }
-
-  spec fn marks(self, block: Int, i: Int) -> Bool {
-    0 <= block < @count()
-      and lands_on(@marks.block_words(block), @chosen.block_words(block), blocks.size, i)
-  }
-
-  fn write(self, block: Size, from: Size, edit words: [u64]) -> u64 {
-    (marks, chosen) = (@marks.block_words(block), @chosen.block_words(block))
-    proof { packed.ones_stay(chosen, chosen.size * 64, blocks.size) }
-
-    move_block(marks, chosen, from, edit words)
-  }
-}
-
-// Whether one of the marks before `end` moves to element j of those that are chosen.
-spec fn lands_on(marks: [u64], chosen: [u64], end: Int, j: Int) -> Bool {
-  any i in 0..end { bit_at(marks, i) and ones_before(chosen, i) == j }
-}
-
-// Writes a block's moved marks from bit `from` on, and returns those for the word after `words`.
-simd fn move_block(marks: [u64], chosen: [u64], from: Size, edit words: [u64]) -> u64 {
-  spec were_clear = are_clear(old words)
-
-  require marks.size == chosen.size
-  proved require from < 64 and words.size == (from + ones_before(chosen, chosen.size * 64)) / 64
-  claim if were_clear {
-    every i in 0..(words.size + 1) * 64 {
-      is_written(words, result, i) == lands_on(marks, chosen, marks.size * 64, i - from)
-    }
-  }
-
-  var writer = Writer { next: from }, is_moving = false
-  for number, kept in chosen {
-    invariant writer.next == from + ones_before(chosen, number * 64)
-    invariant if were_clear {
-      writer.is_ready(words) and every i in 0..(words.size + 1) * 64 {
-        writer.has(words, i) == (i < writer.next and lands_on(marks, chosen, number * 64, i - from))
-      }
-    }
-
-    // A mark that lands on the next chosen element waits in `is_moving` until there is one.
-    invariant is_moving == lands_on(marks, chosen, number * 64, writer.next - from)
-
-    (moved, is_still_moving) = move_marks(marks[number], kept, is_moving)
-    packed_marks = simd.extract_bits(moved, kept)
-    proof {
-      word_is_moved(marks, chosen, number, is_moving, moved, is_still_moving, packed_marks)
-      packed.ones_grow(chosen, number * 64 + 64, chosen.size * 64)
-    }
-
-    is_moving = is_still_moving
-    writer.append(packed_marks, kept.count_ones(), edit words)
-  }
-
-  // A mark that leaves the block lands on the next element, whichever block that comes from.
-  proof landings_are_in_range(marks, chosen, marks.size * 64)
-  writer.append(u64(is_moving), 0, edit words)
-  writer.word
-}
-
-// Moves one word's marks up to the bits that are kept. The Bools say whether a mark comes in from
-// the word before, and whether one goes on to the next.
-//
-// The dropped bits make runs of 1s. Adding a mark to a run sends a carry to the kept bit above it.
-inline fn move_marks(marks: u64, kept: u64, comes_in: Bool) -> (u64, Bool) {
-  claim are_moved(result.0, marks, kept, comes_in) by bits
-  claim result.1 == reaches(marks, kept, comes_in, 64) by bits
-
-  dropped = ~kept
-  sum = i128(dropped) + i128(marks & dropped) + i128(comes_in)
-  ((u64.wrap(sum) | marks) & kept, sum >> 64 != 0)
-}
-
-spec fn are_moved(moved: u64, marks: u64, kept: u64, comes_in: Bool) -> Bool {
-  every bit in 0..64 {
-    has_bit(moved, bit)
-      == (has_bit(kept, bit) and (has_bit(marks, bit) or reaches(marks, kept, comes_in, bit)))
-  }
-}
-
-// Whether there's a mark below `bit`, or from an earlier word, with no kept bit to stop it.
-spec fn reaches(marks: u64, kept: u64, comes_in: Bool, bit: Int) -> Bool {
-  (comes_in and none_kept(kept, 0, bit)) or any from in 0..64 {
-    from < bit and has_bit(marks, from) and none_kept(kept, from, bit)
-  }
-}
-
-spec fn none_kept(kept: u64, from: Int, to: Int) -> Bool {
-  every bit in 0..64 {
-    if from <= bit < to { not has_bit(kept, bit) }
-  }
 }

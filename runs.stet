@@ -3,7 +3,8 @@
 import parallel
 import cpu/simd512
 import ./blocks
-import ./marks { Marks, Parts, Writer, are_clear, is_marked_by, is_written }
+import ./marking { Parts, Writer, are_clear, is_marked_by, is_written }
+import ./marks { Marks }
 
 part proofs/runs
 
@@ -17,7 +18,7 @@ internal fn starts_of(lengths: [u32]) -> Marks {
   runs = Runs { lengths }
   bounds = runs.bounds() else too_many_elements(lengths)
   proof bounds_are_offsets(runs, bounds, runs.count())
-  starts = Marks.in_parts(bounds, runs)
+  starts = marking.in_parts(bounds, runs)
   prove every i in 0..starts.size {
     starts.is_marked(i) == has_start_at(lengths, 0, lengths.size, i)
   } by {

@@ -2,6 +2,7 @@
 
 import ./marks { Marks }
 import ./runs
+import ./trimming
 
 part proofs/strands
 
@@ -76,7 +77,7 @@ pub fn Strands.compact(self, chosen: Marks) -> Strands {
   claim never panics
   claim terminates
 
-  trimmed = Strands.of_starts(@starts.moved_to_chosen(chosen))
+  trimmed = Strands.of_starts(trimming.moved_to_chosen(@starts, chosen))
   proof survivors_keep_their_strands(self, chosen, trimmed, survivors.size)
   trimmed
 }
