@@ -165,9 +165,8 @@ fn overflow_in_block<T: Integer>(
   }
 
   first = block * blocks.size
-  size = min(blocks.size, values.size - first)
-  carried = strands.starts.first_in_block(block) else size
-  end = first + if had_wraps { size } else { carried }
+  block_end = min(first + blocks.size, values.size)
+  end = if had_wraps { block_end } else { strands.starts.first_between(first, block_end) }
   offset = try first_wrap(values[first..end], all_sums[first..end])
   first + offset
 }

@@ -201,18 +201,6 @@ simd fn Marks.count_in_block(self, block: Size) -> Size {
   words.sum(word => word.count_ones())
 }
 
-// Returns how far into a block its first mark is, or none if it has no mark.
-internal fn Marks.first_in_block(self, block: Size) -> Int? {
-  require block < blocks.count(@size)
-  claim if result is some(i) { @is_marked(block * blocks.size + i) }
-  claim if result is some(i) { 0 <= i < blocks.size and block * blocks.size + i < @size }
-  claim every i in 0..(result else blocks.size) { not @is_marked(block * blocks.size + i) }
-
-  words = @block_words(block)
-  number = try words.find_where(word => word != 0)
-  number * 64 + masks.first_set_bit(words[number])
-}
-
 // Returns the first marked element in `from..to`, or `to` if there's none.
 internal inline fn Marks.first_between(self, from: Size, to: Size) -> Size {
   require from <= to <= @size
@@ -220,14 +208,13 @@ internal inline fn Marks.first_between(self, from: Size, to: Size) -> Size {
   claim result == to or @is_marked(result)
   claim every i in from..result { not @is_marked(i) }
 
-  var at = from
-  while at < to {
-    later = @words[at / 64] >> (at % 64)
-    if later != 0 { return min(at + masks.first_set_bit(later), to) }
-    at = min((at / 64 + 1) * 64, to)
-  }
+  if from == to { return to }
+  nearby = @words[from / 64] >> (from % 64)
+  if nearby != 0 { return min(from + masks.first_set_bit(nearby), to) }
 
-  to
+  next = from / 64 + 1
+  skipped = @words[next..(to + 63) / 64].find_where(word => word != 0) else return to
+  min((next + skipped) * 64 + masks.first_set_bit(@words[next + skipped]), to)
 }
 
 // Returns the last marked element in `from..to`, if there is one.

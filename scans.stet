@@ -99,7 +99,8 @@ internal fn carry_across_blocks<T: Plain>(
 
     // Only the strand that began in an earlier block takes the carry. There's none in block 0,
     // whose first element is a start.
-    carried = strands.starts.first_in_block(block) else sums.size
+    first = block * blocks.size
+    carried = strands.starts.first_between(first, first + sums.size) - first
     if carried > 0 { carry_in(totals[block - 1], edit sums[..carried], add) }
     proof block_takes_carry(
       sums,
@@ -149,7 +150,8 @@ fn combine_totals<T: Plain>(
       last_in(block, strands),
       add,
     )
-    if strands.starts.first_in_block(block) is none {
+    (from, to) = (block * blocks.size, min((block + 1) * blocks.size, strands.size()))
+    if strands.starts.first_between(from, to) == to {
       totals[block] = add(totals[block - 1], totals[block])
     }
   }
