@@ -133,15 +133,15 @@ simd fn copy_chosen<T: Plain>(values: [T], chosen: [u64], edit kept: [T]) {
 
     // Whole rows need room to spare, and aren't worth reading for a few elements.
     if word.count_ones() >= 8 and next + 64 <= kept.size and first + 64 <= values.size {
-      for part in 0..4 {
-        invariant next == ones_before(chosen, first + part * 16)
-          and next + 64 - part * 16 <= kept.size
-        invariant are_copied(kept, values, chosen, first + part * 16)
+      for row in 0..4 {
+        invariant next == ones_before(chosen, first + row * 16)
+          and next + 64 - row * 16 <= kept.size
+        invariant are_copied(kept, values, chosen, first + row * 16)
 
-        row_chosen = u16.wrap(word >> (part * 16))
+        row_chosen = u16.wrap(word >> (row * 16))
         spec before = kept
-        copy_row(values, first + part * 16, row_chosen, edit kept, next)
-        proof row_is_copied(before, kept, values, chosen, number, part, row_chosen)
+        copy_row(values, first + row * 16, row_chosen, edit kept, next)
+        proof row_is_copied(before, kept, values, chosen, number, row, row_chosen)
         next += row_chosen.count_ones()
       }
     } else {

@@ -195,7 +195,7 @@ simd fn Marks.count_in_block(self, block: Size) -> Size {
   proof {
     packed.ones_by_word(words, words.size)
     packed.ones_stay(words, words.size * 64, blocks.size)
-    packed.ones_in_part(@words, words, block * blocks.size, blocks.size)
+    packed.ones_in_slice(@words, words, block * blocks.size, blocks.size)
   }
 
   words.sum(word => word.count_ones())

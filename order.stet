@@ -3,8 +3,9 @@
 
 part proofs/order
 
-// The sum of `values[from..to]`. A run is cut in two, and the earlier part's sum is added to the
-// later one's. So each of its elements goes in once, in order, and nothing else does.
+// The sum of `values[from..to]`. That's a run, which is any stretch of one strand. A run is cut in
+// two, and the earlier one's sum is added to the later one's. So each of its elements goes in once,
+// in order, and nothing else does.
 pub spec fn run_sum<T: Plain>(values: [T], from: Int, to: Int, add: fn(T, T) -> T) -> T {
   opaque
 

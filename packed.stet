@@ -61,13 +61,13 @@ pub proof fn ones_stay(words: [u64], from: Int, to: Int) {
   if from < to { ones_stay(words, from, to - 1) }
 }
 
-// `part` is `words` from bit `first` on, for at least `end` bits.
-pub proof fn ones_in_part(words: [u64], part: [u64], first: Int, end: Int) {
-  require 0 <= first, 0 <= end, every i in 0..end { bit_at(part, i) == bit_at(words, first + i) }
+// `slice` is `words` from bit `first` on, for at least `end` bits.
+pub proof fn ones_in_slice(words: [u64], slice: [u64], first: Int, end: Int) {
+  require 0 <= first, 0 <= end, every i in 0..end { bit_at(slice, i) == bit_at(words, first + i) }
   decreases end
-  claim ones_before(words, first + end) == ones_before(words, first) + ones_before(part, end)
+  claim ones_before(words, first + end) == ones_before(words, first) + ones_before(slice, end)
 
-  if end > 0 { ones_in_part(words, part, first, end - 1) }
+  if end > 0 { ones_in_slice(words, slice, first, end - 1) }
 }
 
 pub proof fn ones_by_word(words: [u64], count: Int) {

@@ -5,8 +5,8 @@
 // also shows that it lets in every array of the right size.
 
 import ./furscan { Marks, Overflow, Share, Strands }
+import ./laying_out
 import ./order
-import ./runs
 import ./scans
 import ./steady
 
@@ -356,7 +356,7 @@ pub fn trim_strands(starts: [Bool], chosen: [Bool]) -> Int {
 }
 
 pub fn lay_out(lengths: [u32]) -> Strands {
-  claim never panics except [runs.too_many_elements]
+  claim never panics except [laying_out.too_many_elements]
 
   Strands.of_lengths(lengths)
 }

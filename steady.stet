@@ -1,8 +1,8 @@
 // The steady scan of an array or a patch of it, in which each strand rounds as it would by itself.
 //
 // Alone in an array, a strand would be cut into blocks from its root. So here the array is cut into
-// parts that fit a block, and a strand is only cut where one of its own blocks starts. Threads
-// share out the parts, and the blocks of a long strand are then joined as in the ordinary scan.
+// batches that fit a block, and a strand is only cut where one of its own blocks starts. Threads
+// share out the batches, and the blocks of a long strand are then joined as in the ordinary scan.
 
 import parallel
 import ./blocks
@@ -57,12 +57,12 @@ internal fn scan_in_place<T: Plain>(edit values: [T], strands: Strands, add: pur
   claim is_scanned(values, old values, strands, add)
 
   original: ProofOnly<List<T>> = proof_only(values)
-  bounds = part_bounds(strands, 0, strands.size())
-  parallel.parts(edit values, bounds, (part, edit sums) => {
-    scan_part(edit sums, bounds[part], strands, add, original)
+  bounds = batch_bounds(strands, 0, strands.size())
+  parallel.parts(edit values, bounds, (batch, edit sums) => {
+    scan_batch(edit sums, bounds[batch], strands, add, original)
   })
 
-  carry_across_parts(edit values, bounds, strands, add, original)
+  carry_across_batches(edit values, bounds, strands, add, original)
 }
 
 // Returns the sum of each value's strand up to there.
@@ -73,13 +73,13 @@ internal fn scan<T: Float>(values: [T], strands: Strands) -> List<T> {
   original: ProofOnly<List<T>> = proof_only(values)
 
   var all_sums = outputs.zeros<T>(values.size)
-  bounds = part_bounds(strands, 0, strands.size())
-  parallel.parts(edit all_sums, bounds, (part, edit sums) => {
-    sums.copy_from(values[bounds[part]..bounds[part + 1]])
-    scan_part(edit sums, bounds[part], strands, plus, original)
+  bounds = batch_bounds(strands, 0, strands.size())
+  parallel.parts(edit all_sums, bounds, (batch, edit sums) => {
+    sums.copy_from(values[bounds[batch]..bounds[batch + 1]])
+    scan_batch(edit sums, bounds[batch], strands, plus, original)
   })
 
-  carry_across_parts(edit all_sums, bounds, strands, plus, original)
+  carry_across_batches(edit all_sums, bounds, strands, plus, original)
   all_sums
 }
 
@@ -98,23 +98,23 @@ internal fn refresh<T: Float>(
 
   root = strands.starts.last_between(0, from + 1) else never
   end = strands.refresh_end(from, to)
-  bounds = part_bounds(strands, root, end)
+  bounds = batch_bounds(strands, root, end)
 
   spec stale = all_sums
-  var totals = parallel.map_parts(edit all_sums, bounds, (part, edit sums) => {
-    invariant are_part_sums(all_sums, values, strands, from, bounds[part], plus)
-    invariant are_kept_outside(all_sums, stale, from, bounds[part])
+  var totals = parallel.map_parts(edit all_sums, bounds, (batch, edit sums) => {
+    invariant are_batch_sums(all_sums, values, strands, from, bounds[batch], plus)
+    invariant are_kept_outside(all_sums, stale, from, bounds[batch])
 
-    refresh_part(edit sums, bounds[part], from, values, strands)
+    refresh_batch(edit sums, bounds[batch], from, values, strands)
   })
 
   combine_totals(edit totals, bounds, strands, plus, proof_only(values))
   add_carries(edit all_sums, from, totals, bounds, strands, plus, proof_only(values))
 }
 
-// Scans the part that begins at element `first`, and returns its last sum. The sums before element
+// Scans the batch that begins at element `first`, and returns its last sum. The sums before element
 // `from` mustn't be written, though later ones need their values, so it works in a copy.
-fn refresh_part<T: Float>(
+fn refresh_batch<T: Float>(
   edit sums: [T],
   first: Size,
   from: Size,
@@ -123,28 +123,28 @@ fn refresh_part<T: Float>(
 ) -> T {
   require 0 < sums.size <= blocks.size, first + sums.size <= values.size == strands.size()
   proved require starts_own_block(strands, first)
-  claim is_part_sum(result, values, strands, first + sums.size - 1, plus)
+  claim is_batch_sum(result, values, strands, first + sums.size - 1, plus)
   claim are_kept_outside(sums, old sums, from - first, sums.size)
   claim every i in max(first, from)..first + sums.size {
-    is_part_sum(sums[i - first], values, strands, i, plus)
+    is_batch_sum(sums[i - first], values, strands, i, plus)
   }
 
   var scanned = copy values[first..first + sums.size]
-  scan_part(edit scanned, first, strands, plus, proof_only(values))
+  scan_batch(edit scanned, first, strands, plus, proof_only(values))
   skipped = max(from - first, 0)
   if skipped < sums.size { sums[skipped..].copy_from(scanned[skipped..]) }
   scanned[sums.size - 1]
 }
 
-// Returns where each part of `root..end` starts, and then where the last one ends. A part ends at
+// Returns where each batch of `root..end` starts, and then where the last one ends. A batch ends at
 // the last start that keeps it within a block's size, and so only cuts a strand a whole block from
 // where it began. Any two neighbours together are longer than a block, which keeps the list short.
-fn part_bounds(strands: Strands, root: Size, end: Size) -> List<Size> {
+fn batch_bounds(strands: Strands, root: Size, end: Size) -> List<Size> {
   // With this as a `proved require`, the laws in proved.stet can't tell that the call returns.
   spec is_root = root == end or strands.starts.is_marked(root)
 
   require root <= end <= strands.size()
-  claim if is_root { are_parts(result, strands, root, end) }
+  claim if is_root { are_batches(result, strands, root, end) }
   claim (result.size - 2) * blocks.size <= 2 * (end - root)
 
   var bounds: List<Size> = [root], from: Int = root
@@ -155,8 +155,9 @@ fn part_bounds(strands: Strands, root: Size, end: Size) -> List<Size> {
     invariant root <= from <= end
     invariant bounds.size > 0 and bounds[0] == root and bounds[bounds.size - 1] == from
 
-    // The parts so far are sound, and the next one begins where a strand or one of its blocks does.
-    invariant if is_root { are_parts(bounds, strands, root, from) }
+    // The batches so far are sound, and the next one begins where a strand or one of its blocks
+    // does.
+    invariant if is_root { are_batches(bounds, strands, root, from) }
     invariant if is_root and from < end { starts_own_block(strands, from) }
     invariant are_few(bounds, strands, end)
 
@@ -173,8 +174,8 @@ fn part_bounds(strands: Strands, root: Size, end: Size) -> List<Size> {
   bounds
 }
 
-// Scans each strand of a part by itself. `sums` begins at element `first`.
-fn scan_part<T: Plain>(
+// Scans each strand of a batch by itself. `sums` begins at element `first`.
+fn scan_batch<T: Plain>(
   edit sums: [T],
   first: Size,
   strands: Strands,
@@ -185,7 +186,7 @@ fn scan_part<T: Plain>(
   proved require values.size == strands.size() and starts_own_block(strands, first)
   proved require every i in 0..sums.size { identical(sums[i], values[first + i]) }
   claim every i in first..first + sums.size {
-    is_part_sum(sums[i - first], values, strands, i, add)
+    is_batch_sum(sums[i - first], values, strands, i, add)
   }
 
   var from = 0
@@ -194,7 +195,7 @@ fn scan_part<T: Plain>(
     invariant 0 <= from <= sums.size
     invariant from == sums.size or starts_own_block(strands, first + from)
     invariant every i in first..first + from {
-      is_part_sum(sums[i - first], values, strands, i, add)
+      is_batch_sum(sums[i - first], values, strands, i, add)
     }
 
     invariant every i in from..sums.size { identical(sums[i], values[first + i]) }
@@ -274,8 +275,8 @@ inline fn scan_four<T: Plain>(
   add(pair, add(third, sums[at + 3]))
 }
 
-// Finishes the sums of parts that were each scanned by themselves.
-fn carry_across_parts<T: Plain>(
+// Finishes the sums of batches that were each scanned by themselves.
+fn carry_across_batches<T: Plain>(
   edit all_sums: [T],
   bounds: [Size],
   strands: Strands,
@@ -283,16 +284,17 @@ fn carry_across_parts<T: Plain>(
   values: ProofOnly<List<T>>,
 ) {
   require all_sums.size == strands.size(), bounds.size > 0
-  proved require are_parts(bounds, strands, 0, strands.size())
-  proved require are_part_sums(all_sums, values, strands, 0, all_sums.size, add)
+  proved require are_batches(bounds, strands, 0, strands.size())
+  proved require are_batch_sums(all_sums, values, strands, 0, all_sums.size, add)
   claim is_scanned(all_sums, values, strands, add)
 
-  var totals = parallel.filled_by(bounds.size - 1, part => all_sums[bounds[part + 1] - 1])
+  var totals = parallel.filled_by(bounds.size - 1, batch => all_sums[bounds[batch + 1] - 1])
   combine_totals(edit totals, bounds, strands, add, values)
   add_carries(edit all_sums, 0, totals, bounds, strands, add, values)
 }
 
-// Finishes the parts' sums from element `from` on, given the finished sum at the end of each part.
+// Finishes the batches' sums from element `from` on, given the finished sum at the end of each
+// batch.
 fn add_carries<T: Plain>(
   edit all_sums: [T],
   from: Size,
@@ -305,8 +307,8 @@ fn add_carries<T: Plain>(
   spec end = bounds[totals.size]
 
   require all_sums.size == strands.size(), totals.size == bounds.size - 1
-  proved require are_parts(bounds, strands, bounds[0], end) and bounds[0] <= from
-  proved require are_part_sums(all_sums, values, strands, from, end, add)
+  proved require are_batches(bounds, strands, bounds[0], end) and bounds[0] <= from
+  proved require are_batch_sums(all_sums, values, strands, from, end, add)
   proved require every k in 0..totals.size {
     is_sum(totals[k], values, strands, bounds[k + 1] - 1, add)
   }
@@ -316,34 +318,37 @@ fn add_carries<T: Plain>(
 
   spec unfinished = all_sums
 
-  // allow(slow-guard): it checks one bound for each part.
-  parallel.parts(edit all_sums, bounds, (part, edit sums) => {
-    invariant every i in from..bounds[part] { is_sum(all_sums[i], values, strands, i, add) }
-    invariant are_kept_outside(all_sums, unfinished, from, bounds[part])
+  // allow(slow-guard): it checks one bound for each batch.
+  parallel.parts(edit all_sums, bounds, (batch, edit sums) => {
+    invariant every i in from..bounds[batch] { is_sum(all_sums[i], values, strands, i, add) }
+    invariant are_kept_outside(all_sums, unfinished, from, bounds[batch])
 
     spec uncarried = sums
 
-    // Only the strand that began in an earlier part takes the carry. There's none in part 0, whose
-    // first element is a start.
-    carried = strands.starts.first_between(bounds[part], bounds[part + 1]) - bounds[part]
-    skipped = max(from - bounds[part], 0)
-    if skipped < carried { carry_in(totals[part - 1], edit sums[skipped..carried], add) }
-    proof part_takes_carry(
+    // Only the strand that began in an earlier batch takes the carry. There's none in batch 0,
+    // whose first element is a start.
+    carried = strands.starts.first_between(bounds[batch], bounds[batch + 1]) - bounds[batch]
+    skipped = max(from - bounds[batch], 0)
+    if skipped < carried {
+      carry_in(totals[batch - 1], edit sums[skipped..carried], add)
+    }
+
+    proof batch_takes_carry(
       sums,
       uncarried,
-      totals[max(part - 1, 0)],
+      totals[max(batch - 1, 0)],
       skipped,
       carried,
       values,
       strands,
-      bounds[part],
+      bounds[batch],
       add,
     )
   })
 }
 
-// Each total comes in as the sum of the part's last strand within that part, and leaves with that
-// strand's earlier parts added, from left to right.
+// Each total comes in as the sum of the batch's last strand within that batch, and leaves with that
+// strand's earlier batches added, from left to right.
 fn combine_totals<T: Plain>(
   edit totals: [T],
   bounds: [Size],
@@ -352,24 +357,24 @@ fn combine_totals<T: Plain>(
   values: ProofOnly<List<T>>,
 ) {
   require totals.size == bounds.size - 1
-  proved require are_parts(bounds, strands, bounds[0], bounds[totals.size])
+  proved require are_batches(bounds, strands, bounds[0], bounds[totals.size])
   proved require values.size == strands.size()
   proved require every k in 0..totals.size {
-    is_part_sum(totals[k], values, strands, bounds[k + 1] - 1, add)
+    is_batch_sum(totals[k], values, strands, bounds[k + 1] - 1, add)
   }
 
   claim every k in 0..totals.size { is_sum(totals[k], values, strands, bounds[k + 1] - 1, add) }
 
-  for part in 0..totals.size {
-    invariant every k in 0..part { is_sum(totals[k], values, strands, bounds[k + 1] - 1, add) }
-    invariant every k in part..totals.size {
-      is_part_sum(totals[k], values, strands, bounds[k + 1] - 1, add)
+  for batch in 0..totals.size {
+    invariant every k in 0..batch { is_sum(totals[k], values, strands, bounds[k + 1] - 1, add) }
+    invariant every k in batch..totals.size {
+      is_batch_sum(totals[k], values, strands, bounds[k + 1] - 1, add)
     }
 
-    (from, to) = (bounds[part], bounds[part + 1])
-    proof takes_carry(totals[max(part - 1, 0)], totals[part], values, strands, from, to - 1, add)
+    (from, to) = (bounds[batch], bounds[batch + 1])
+    proof takes_carry(totals[max(batch - 1, 0)], totals[batch], values, strands, from, to - 1, add)
     if strands.starts.first_between(from, to) == to {
-      totals[part] = add(totals[part - 1], totals[part])
+      totals[batch] = add(totals[batch - 1], totals[batch])
     }
   }
 }

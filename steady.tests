@@ -72,17 +72,17 @@ test "a long strand is grouped as it is alone, wherever it starts and ends" {
   expect_grouped_as_if_alone([u32(before), u32(length), each(0, 5)])
 }
 
-test "no part is longer than a block, and there are at most two for each block" (seed: u64) {
+test "no batch is longer than a block, and there are at most two for each block" (seed: u64) {
   strands = Strands.of_lengths(layouts.awkward_lengths(seed))
-  bounds = part_bounds(strands, 0, strands.size())
+  bounds = batch_bounds(strands, 0, strands.size())
   for k in 1..bounds.size { expect 0 < bounds[k] - bounds[k - 1] <= blocks.size }
   expect bounds.size - 1 <= 2 * blocks.count(strands.size())
 }
 
-test "the parts of a range cover just that, and count their blocks from each root" {
+test "the batches of a range cover just that, and count their blocks from each root" {
   strands = Strands.of_lengths([5, 9000, 3, 4090, 7])
-  expect part_bounds(strands, 5, 13_098) == [5, 4101, 8197, 9008, 13_098]
-  expect part_bounds(strands, 9005, 9008) == [9005, 9008]
+  expect batch_bounds(strands, 5, 13_098) == [5, 4101, 8197, 9008, 13_098]
+  expect batch_bounds(strands, 9005, 9008) == [9005, 9008]
 }
 
 test "an operation needs no identity, and needn't be commutative" {

@@ -1,7 +1,7 @@
 // The layout of strands that lie end to end in one array.
 
+import ./laying_out
 import ./marks { Marks }
-import ./runs
 import ./trimming
 
 part proofs/strands
@@ -37,11 +37,11 @@ pub fn Strands.of_lengths(lengths: [u32]) -> Strands {
   }
 
   // That can only be called if the lengths add up to more than 2^56.
-  claim never panics except [runs.too_many_elements]
+  claim never panics except [laying_out.too_many_elements]
   claim terminates
 
-  strands = Strands.of_starts(runs.starts_of(lengths))
-  proof runs_are_strands(lengths, strands)
+  strands = Strands.of_starts(laying_out.starts_of(lengths))
+  proof lengths_are_laid_out(lengths, strands)
   strands
 }
 

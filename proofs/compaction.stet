@@ -86,28 +86,33 @@ proof fn row_is_copied<T: Exact>(
   values: [T],
   chosen: [u64],
   number: Int,
-  part: Int,
-  row: u16,
+  row: Int,
+  row_chosen: u16,
 ) {
-  spec first = number * 64 + part * 16
+  spec first = number * 64 + row * 16
   spec next = ones_before(chosen, first)
 
-  require 0 <= number < chosen.size, 0 <= part < 4, row == u16.wrap(chosen[number] >> (part * 16))
+  require 0 <= number < chosen.size,
+    0 <= row < 4,
+    row_chosen == u16.wrap(chosen[number] >> (row * 16))
   require before.size == kept.size, next + 16 <= kept.size, first + 16 <= values.size
   require are_copied(before, values, chosen, first)
   require every i in 0..next { identical(kept[i], before[i]) }
   require every k in 0..16 {
-    if has_bit(row, k) {
-      0 <= ones_below(row, k) < 16 and identical(kept[next + ones_below(row, k)], values[first + k])
+    if has_bit(row_chosen, k) {
+      0 <= ones_below(row_chosen, k) < 16
+        and identical(kept[next + ones_below(row_chosen, k)], values[first + k])
     }
   }
 
   claim are_copied(kept, values, chosen, first + 16)
-  claim ones_before(chosen, first + 16) == next + row.count_ones() <= next + 16
+  claim ones_before(chosen, first + 16) == next + row_chosen.count_ones() <= next + 16
 
-  prove every k in 0..16 { has_bit(row, k) == bit_at(chosen, first + k) }
-  prove every k in 0..17 { ones_before(chosen, first + k) == next + ones_below(row, k) } by {
-    if k > 0 { packed.ones_below_next(row, k - 1) }
+  prove every k in 0..16 { has_bit(row_chosen, k) == bit_at(chosen, first + k) }
+  prove every k in 0..17 {
+    ones_before(chosen, first + k) == next + ones_below(row_chosen, k)
+  } by {
+    if k > 0 { packed.ones_below_next(row_chosen, k - 1) }
   }
 
   packed.ones_grow(chosen, first, first + 16)

@@ -87,5 +87,5 @@ proof fn Marks.index_in_block(self, block: Size, j: Int) {
   i = @indexes()[j]
   if i < first { packed.ones_grow(@words, i, first) }
   if i >= first + blocks.size { packed.ones_grow(@words, first + blocks.size, i) }
-  packed.ones_in_part(@words, words, first, i - first)
+  packed.ones_in_slice(@words, words, first, i - first)
 }

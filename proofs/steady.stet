@@ -28,8 +28,8 @@ spec fn starts_own_block(strands: Strands, i: Int) -> Bool {
   (i - strands.start_of(i)) % blocks.size == 0
 }
 
-// `sum` is that of element i's strand so far, within its part.
-spec fn is_part_sum<T: Plain>(
+// `sum` is that of element i's strand so far, within its batch.
+spec fn is_batch_sum<T: Plain>(
   sum: T,
   values: [T],
   strands: Strands,
@@ -42,7 +42,7 @@ spec fn is_part_sum<T: Plain>(
     and identical(sum, sum_alone(values, own_block_start(strands, i), i + 1, add))
 }
 
-spec fn are_part_sums<T: Plain>(
+spec fn are_batch_sums<T: Plain>(
   sums: [T],
   values: [T],
   strands: Strands,
@@ -53,10 +53,10 @@ spec fn are_part_sums<T: Plain>(
   sums.size == values.size
     and 0 <= from
     and to <= sums.size
-    and every i in from..to { is_part_sum(sums[i], values, strands, i, add) }
+    and every i in from..to { is_batch_sum(sums[i], values, strands, i, add) }
 }
 
-spec fn are_parts(bounds: [Int], strands: Strands, root: Int, end: Int) -> Bool {
+spec fn are_batches(bounds: [Int], strands: Strands, root: Int, end: Int) -> Bool {
   bounds.size > 0
     and bounds[0] == root
     and bounds[bounds.size - 1] == end
@@ -68,7 +68,7 @@ spec fn are_parts(bounds: [Int], strands: Strands, root: Int, end: Int) -> Bool 
     }
 }
 
-// The last part couldn't have been longer, so the next one will end over a block after its start.
+// The last batch couldn't have been longer, so the next one will end over a block after its start.
 spec fn are_few(bounds: [Int], strands: Strands, end: Int) -> Bool {
   if bounds.size < 2 { return true }
   (from, to) = (bounds[bounds.size - 2], bounds[bounds.size - 1])
@@ -151,13 +151,13 @@ proof fn strand_is_summed<T: Plain>(
   require every i in 0..added.size { identical(added[i], values[first + i]) }
 
   claim every i in first..first + sums.size {
-    is_part_sum(sums[i - first], values, strands, i, add)
+    is_batch_sum(sums[i - first], values, strands, i, add)
   } by {
     order.is_sum_at_front(values, added, first, i + 1, add)
   }
 }
 
-// A part's sum is finished already, or else takes the finished sum just before that part.
+// A batch's sum is finished already, or else takes the finished sum just before that batch.
 proof fn takes_carry<T: Plain>(
   carry: T,
   sum: T,
@@ -168,7 +168,7 @@ proof fn takes_carry<T: Plain>(
   add: fn(T, T) -> T,
 ) {
   require 0 <= first <= i < first + blocks.size, starts_own_block(strands, first)
-  require is_part_sum(sum, values, strands, i, add)
+  require is_batch_sum(sum, values, strands, i, add)
 
   claim if strands.start_of(i) >= first { is_sum(sum, values, strands, i, add) }
   claim if strands.start_of(i) < first and is_sum(carry, values, strands, first - 1, add) {
@@ -180,7 +180,7 @@ proof fn takes_carry<T: Plain>(
   }
 }
 
-proof fn part_takes_carry<T: Plain>(
+proof fn batch_takes_carry<T: Plain>(
   sums: [T],
   uncarried: [T],
   carry: T,
@@ -197,7 +197,7 @@ proof fn part_takes_carry<T: Plain>(
   require carried == sums.size or strands.starts.is_marked(first + carried)
   require carried == 0 or (first > 0 and is_sum(carry, values, strands, first - 1, add))
   require every i in skipped..sums.size {
-    is_part_sum(uncarried[i], values, strands, first + i, add)
+    is_batch_sum(uncarried[i], values, strands, first + i, add)
   }
 
   require every i in skipped..carried { identical(sums[i], add(carry, uncarried[i])) }

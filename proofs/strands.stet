@@ -1,9 +1,9 @@
 part of strands
 
-proof fn runs_are_strands(lengths: [u32], strands: Strands) {
-  require strands.size() == runs.offset(lengths, lengths.size)
+proof fn lengths_are_laid_out(lengths: [u32], strands: Strands) {
+  require strands.size() == laying_out.offset(lengths, lengths.size)
   require every i in 0..strands.size() {
-    strands.starts.is_marked(i) == (i == 0 or runs.has_start_at(lengths, 0, lengths.size, i))
+    strands.starts.is_marked(i) == (i == 0 or laying_out.has_start_at(lengths, 0, lengths.size, i))
   }
 
   claim every k in 0..lengths.size {
@@ -11,7 +11,7 @@ proof fn runs_are_strands(lengths: [u32], strands: Strands) {
       strands.start_of(i) == lengths[..k].sum()
     }
   } by {
-    runs.offsets_grow(lengths, 0, k)
+    laying_out.offsets_grow(lengths, 0, k)
   }
 }
 

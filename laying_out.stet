@@ -1,4 +1,4 @@
-// Finding where runs of given lengths start, when they're laid end to end.
+// Finding where strands of given lengths start, when they're laid end to end.
 
 import parallel
 import cpu/simd512
@@ -6,23 +6,23 @@ import ./blocks
 import ./marking { Parts, Writer, are_clear, is_marked_by, is_written }
 import ./marks { Marks }
 
-part proofs/runs
+part proofs/laying_out
 
-// Marks the first element of each run.
+// Marks the first element of each strand.
 internal fn starts_of(lengths: [u32]) -> Marks {
   claim result.size == offset(lengths, lengths.size)
   claim every i in 0..result.size {
     result.is_marked(i) == has_start_at(lengths, 0, lengths.size, i)
   }
 
-  runs = Runs { lengths }
-  bounds = runs.bounds() else too_many_elements(lengths)
-  proof bounds_are_offsets(runs, bounds, runs.count())
-  starts = marking.in_parts(bounds, runs)
+  given = Lengths { all: lengths }
+  bounds = given.bounds() else too_many_elements(lengths)
+  proof bounds_are_offsets(given, bounds, given.count())
+  starts = marking.in_parts(bounds, given)
   prove every i in 0..starts.size {
     starts.is_marked(i) == has_start_at(lengths, 0, lengths.size, i)
   } by {
-    blocks_start_together(runs, bounds, i)
+    blocks_start_together(given, bounds, i)
   }
 
   starts
@@ -35,10 +35,11 @@ internal fn too_many_elements(_lengths: [u32]) -> never {
   panic("the strands have more than 2^56 elements")
 }
 
-type Runs { lengths: [u32] }
+// Each block of the lengths writes one part of the marks.
+type Lengths { all: [u32] }
 
-fn Runs.bounds(self) -> List<Size>? {
-  claim if result is none { @lengths.sum() > 1 << 56 }
+fn Lengths.bounds(self) -> List<Size>? {
+  claim if result is none { @all.sum() > 1 << 56 }
   claim if result is some(bounds) { bounds.size == @count() + 1 }
   claim if result is some(bounds) {
     every k in 0..bounds.size { bounds[k] <= bounds[bounds.size - 1] }
@@ -52,16 +53,16 @@ fn Runs.bounds(self) -> List<Size>? {
 
   claim never panics
 
-  totals = parallel.filled_by(blocks.count(@lengths.size), block => {
-    total_of(@lengths.chunk_up_to(block, blocks.size))
+  totals = parallel.filled_by(blocks.count(@all.size), block => {
+    total_of(@all.chunk_up_to(block, blocks.size))
   })
 
   proof totals_are_offsets(self, totals, totals.size)
   blocks.bounds(totals)
 }
 
-Runs is Parts {
-  fn count(self) -> Size { blocks.count(@lengths.size) }
+Lengths is Parts {
+  fn count(self) -> Size { blocks.count(@all.size) }
   spec fn size_of(self, block: Int) -> Int { offset(@in_block(block), @in_block(block).size) }
 
   spec fn marks(self, block: Int, i: Int) -> Bool {
@@ -69,20 +70,20 @@ Runs is Parts {
   }
 
   fn write(self, block: Size, from: Size, edit words: [u64]) -> u64 {
-    lengths = @lengths.chunk_up_to(block, blocks.size)
-    mark_run_starts(lengths, from, edit words)
+    lengths = @all.chunk_up_to(block, blocks.size)
+    mark_starts(lengths, from, edit words)
   }
 }
 
-spec fn Runs.in_block(self, block: Int) -> [u32] {
-  if 0 <= block < blocks.count(@lengths.size) {
-    @lengths[block * blocks.size..min((block + 1) * blocks.size, @lengths.size)]
+spec fn Lengths.in_block(self, block: Int) -> [u32] {
+  if 0 <= block < blocks.count(@all.size) {
+    @all[block * blocks.size..min((block + 1) * blocks.size, @all.size)]
   } else {
     []
   }
 }
 
-// Where run number `count` starts.
+// Where strand number `count` starts.
 pub spec fn offset(lengths: [u32], count: Int) -> Int {
   require 0 <= count <= lengths.size
   claim result >= 0
@@ -91,11 +92,11 @@ pub spec fn offset(lengths: [u32], count: Int) -> Int {
   if count == 0 { 0 } else { offset(lengths, count - 1) + lengths[count - 1] }
 }
 
-// Whether one of the runs in `from..to` starts at this element.
+// Whether one of the strands in `from..to` starts at this element.
 pub spec fn has_start_at(lengths: [u32], from: Int, to: Int, index: Int) -> Bool {
   require 0 <= from, to <= lengths.size
 
-  any run in from..to { offset(lengths, run) == index }
+  any strand in from..to { offset(lengths, strand) == index }
 }
 
 simd fn total_of(lengths: [u32]) -> Size {
@@ -108,9 +109,9 @@ simd fn total_of(lengths: [u32]) -> Size {
   total
 }
 
-// Marks runs that begin at bit `from`, and returns the marks for the word after `words`. An empty
-// run needs no test, since it marks the same element as the run after it.
-simd fn mark_run_starts(lengths: [u32], from: Size, edit words: [u64]) -> u64 {
+// Marks strands that begin at bit `from`, and returns the marks for the word after `words`. An
+// empty strand needs no test, since it marks the same element as the strand after it.
+simd fn mark_starts(lengths: [u32], from: Size, edit words: [u64]) -> u64 {
   spec were_clear = are_clear(old words)
 
   proved require from < 64 and words.size == (from + offset(lengths, lengths.size)) / 64
@@ -127,7 +128,7 @@ simd fn mark_run_starts(lengths: [u32], from: Size, edit words: [u64]) -> u64 {
     lengths.prefetch(group * 8 + 512)
     (marks, total) = mark_eight(lengths, group)
 
-    // Eight short runs are written at once.
+    // Eight short strands are written at once.
     if total < 64 {
       writer.append(marks, total, edit words)
     } else {
@@ -148,8 +149,8 @@ simd fn mark_run_starts(lengths: [u32], from: Size, edit words: [u64]) -> u64 {
   writer.word
 }
 
-// Returns the marks for a group of eight runs, and their total length. The marks are only right if
-// that's less than 64, since the shift wraps.
+// Returns the marks for a group of eight strands, and their total length. The marks are only right
+// if that's less than 64, since the shift wraps.
 inline fn mark_eight(lengths: [u32], group: Size) -> (u64, Int) {
   spec first = group * 8
 
