@@ -6,7 +6,7 @@
 
 import parallel
 import ./blocks
-import ./order { run_sum, sum_alone }
+import ./order { sum_alone }
 import ./outputs
 import ./scans { carry_in, plus }
 import ./strands { Strands }
@@ -203,76 +203,10 @@ fn scan_batch<T: Plain>(
     to = strands.starts.first_between(first + from + 1, first + sums.size) - first
     sums.prefetch(from + blocks.lookahead)
     spec added = sums[from..to]
-    scan_strand(edit sums[from..to], add)
+    tree.scan_strand(edit sums[from..to], add)
     proof strand_is_summed(sums[from..to], added, values, strands, first + from, add)
     from = to
   }
-}
-
-const no_starts: [u64; blocks.size / 64] = [0; blocks.size / 64]
-
-// Scans one strand, or one block of a long strand, with a tree that starts where it does.
-inline fn scan_strand<T: Plain>(edit sums: [T], add: pure fn(T, T) -> T) {
-  require 0 < sums.size <= blocks.size
-  claim are_finished(sums, old sums, sums.size, add)
-
-  if sums.size <= short_size {
-    scan_short(edit sums, add)
-  } else {
-    tree.scan_in_place(edit sums, no_starts[..(sums.size + 63) / 64], add)
-  }
-}
-
-// A strand that's no longer than one of the tree's rows is quicker to add without vectors.
-const short_size = 16
-
-// The tree's additions for a short strand, written out.
-inline fn scan_short<T: Plain>(edit sums: [T], add: pure fn(T, T) -> T) {
-  spec values = old sums
-
-  require 0 < sums.size <= short_size
-  claim are_finished(sums, values, sums.size, add)
-
-  proof fours_join(values, add)
-  first = scan_four(edit sums, 0, add, proof_only(values)) else return
-  sums[3] = first
-  second = scan_four(edit sums, 4, add, proof_only(values)) else return
-  sums[7] = add(first, second)
-  third = scan_four(edit sums, 8, add, proof_only(values)) else return
-  sums[11] = add(sums[7], third)
-  fourth = scan_four(edit sums, 12, add, proof_only(values)) else return
-  sums[15] = add(sums[7], add(third, fourth))
-}
-
-// Finishes the three sums from `at` on, and returns the total of the four values there. It returns
-// none if the strand ends before the fourth.
-inline fn scan_four<T: Plain>(
-  edit sums: [T],
-  at: Size,
-  add: pure fn(T, T) -> T,
-  values: ProofOnly<List<T>>,
-) -> T? {
-  require at <= sums.size
-  proved require at % 4 == 0 and sums.size <= short_size and are_finished(sums, values, at, add)
-  claim (result is none) == (sums.size < at + 4)
-  claim are_finished(sums, values, min(at + 3, sums.size), add)
-  claim if result is some(total) { identical(total, run_sum(values, at, at + 4, add)) }
-
-  proof four_is_cut(values, at, add)
-  if sums.size == at { return none }
-  first = sums[at]
-  if at > 0 { sums[at] = add(sums[at - 1], first) }
-
-  if sums.size == at + 1 { return none }
-  pair = add(first, sums[at + 1])
-  sums[at + 1] = if at > 0 { add(sums[at - 1], pair) } else { pair }
-
-  if sums.size == at + 2 { return none }
-  third = sums[at + 2]
-  sums[at + 2] = add(sums[at + 1], third)
-
-  if sums.size == at + 3 { return none }
-  add(pair, add(third, sums[at + 3]))
 }
 
 // Finishes the sums of batches that were each scanned by themselves.

@@ -31,6 +31,18 @@ internal spec fn are_summed<T: Plain>(
   }
 }
 
+// The first `count` sums of one strand are finished, and the others are still its values.
+internal spec fn are_finished<T: Plain>(
+  sums: [T],
+  values: [T],
+  count: Int,
+  add: fn(T, T) -> T,
+) -> Bool {
+  sums.size == values.size and every i in 0..sums.size {
+    identical(sums[i], if i < count { run_sum(values, 0, i + 1, add) } else { values[i] })
+  }
+}
+
 // Replaces each value by the sum of its strand up to there, as far back as `values` goes. What's
 // added to what depends only on `starts`, which has a bit for each element.
 internal simd fn scan_in_place<T: Plain>(edit values: [T], starts: [u64], add: pure fn(T, T) -> T) {
@@ -54,6 +66,20 @@ internal simd fn scan_into<T: Plain>(
 
   simd512.enable()
   sweep_rows(edit sums, values, starts, add)
+}
+
+const no_starts: [u64; blocks.size / 64] = [0; blocks.size / 64]
+
+// Scans one strand, or one block of a long strand, with a tree that starts where it does.
+internal inline fn scan_strand<T: Plain>(edit sums: [T], add: pure fn(T, T) -> T) {
+  require 0 < sums.size <= blocks.size
+  claim are_finished(sums, old sums, sums.size, add)
+
+  if sums.size <= row_size {
+    scan_short(edit sums, add)
+  } else {
+    scan_in_place(edit sums, no_starts[..(sums.size + 63) / 64], add)
+  }
 }
 
 // Scans `source` into `sums`, or if there's none, scans `sums` in place.
@@ -192,6 +218,56 @@ inline fn add_back<T: Plain>(
   }
 
   next
+}
+
+// The same additions as `sweep_row` makes for a strand that starts its row, written out. With just
+// one strand in a row, they're quicker without vectors.
+inline fn scan_short<T: Plain>(edit sums: [T], add: pure fn(T, T) -> T) {
+  spec values = old sums
+
+  require 0 < sums.size <= row_size
+  claim are_finished(sums, values, sums.size, add)
+
+  proof fours_join(values, add)
+  first = scan_four(edit sums, 0, add, proof_only(values)) else return
+  sums[3] = first
+  second = scan_four(edit sums, 4, add, proof_only(values)) else return
+  sums[7] = add(first, second)
+  third = scan_four(edit sums, 8, add, proof_only(values)) else return
+  sums[11] = add(sums[7], third)
+  fourth = scan_four(edit sums, 12, add, proof_only(values)) else return
+  sums[15] = add(sums[7], add(third, fourth))
+}
+
+// Finishes the three sums from `at` on, and returns the total of the four values there. It returns
+// none if the strand ends before the fourth.
+inline fn scan_four<T: Plain>(
+  edit sums: [T],
+  at: Size,
+  add: pure fn(T, T) -> T,
+  values: ProofOnly<List<T>>,
+) -> T? {
+  require at <= sums.size
+  proved require at % 4 == 0 and sums.size <= row_size and are_finished(sums, values, at, add)
+  claim (result is none) == (sums.size < at + 4)
+  claim are_finished(sums, values, min(at + 3, sums.size), add)
+  claim if result is some(total) { identical(total, run_sum(values, at, at + 4, add)) }
+
+  proof four_is_cut(values, at, add)
+  if sums.size == at { return none }
+  first = sums[at]
+  if at > 0 { sums[at] = add(sums[at - 1], first) }
+
+  if sums.size == at + 1 { return none }
+  pair = add(first, sums[at + 1])
+  sums[at + 1] = if at > 0 { add(sums[at - 1], pair) } else { pair }
+
+  if sums.size == at + 2 { return none }
+  third = sums[at + 2]
+  sums[at + 2] = add(sums[at + 1], third)
+
+  if sums.size == at + 3 { return none }
+  add(pair, add(third, sums[at + 3]))
 }
 
 // A block's 256 rows make nine levels, if the rows' own roots are counted.

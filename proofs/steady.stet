@@ -79,63 +79,6 @@ spec fn are_few(bounds: [Int], strands: Strands, end: Int) -> Bool {
         and every i in to + 1..from + blocks.size + 1 { not strands.starts.is_marked(i) }))
 }
 
-// The first `count` sums of one strand are finished, and the others are still its values.
-spec fn are_finished<T: Plain>(sums: [T], values: [T], count: Int, add: fn(T, T) -> T) -> Bool {
-  sums.size == values.size and every i in 0..sums.size {
-    identical(sums[i], if i < count { run_sum(values, 0, i + 1, add) } else { values[i] })
-  }
-}
-
-// If the strand reaches `to`, then the tree cuts `from..to` at `middle`.
-spec fn is_cut<T: Plain>(values: [T], from: Int, middle: Int, to: Int, add: fn(T, T) -> T) -> Bool {
-  require 0 <= from < middle < to
-
-  to > values.size
-    or identical(
-      run_sum(values, from, to, add),
-      add(run_sum(values, from, middle, add), run_sum(values, middle, to, add)),
-    )
-}
-
-proof fn cuts<T: Plain>(values: [T], from: Int, middle: Int, to: Int, add: fn(T, T) -> T) {
-  require 0 <= from < middle < to <= short_size, middle == to - order.step(to, to - from)
-  claim is_cut(values, from, middle, to, add)
-
-  if to <= values.size { order.is_cut_in_block(values, from, to, add) }
-}
-
-proof fn four_is_cut<T: Plain>(values: [T], at: Int, add: fn(T, T) -> T) {
-  require 0 <= at, at % 4 == 0, at <= values.size <= short_size
-
-  claim every i in 0..values.size { identical(run_sum(values, i, i + 1, add), values[i]) } by {
-    order.is_one_element(values, i, add)
-  }
-
-  claim if at > 0 {
-    is_cut(values, 0, at, at + 1, add) and is_cut(values, 0, at, at + 2, add)
-  }
-
-  claim is_cut(values, 0, at + 2, at + 3, add) and is_cut(values, at, at + 2, at + 4, add)
-  claim is_cut(values, at, at + 1, at + 2, add) and is_cut(values, at + 2, at + 3, at + 4, add)
-
-  if at < short_size {
-    if at > 0 {
-      cuts(values, 0, at, at + 1, add)
-      cuts(values, 0, at, at + 2, add)
-    }
-
-    cuts(values, 0, at + 2, at + 3, add)
-    cuts(values, at, at + 2, at + 4, add)
-    cuts(values, at, at + 1, at + 2, add)
-    cuts(values, at + 2, at + 3, at + 4, add)
-  }
-}
-
-proof fn fours_join<T: Plain>(values: [T], add: fn(T, T) -> T) {
-  claim is_cut(values, 0, 4, 8, add) and is_cut(values, 0, 8, 12, add)
-  claim is_cut(values, 8, 12, 16, add) and is_cut(values, 0, 8, 16, add)
-}
-
 // What the tree says of a strand by itself, in terms of the whole array.
 proof fn strand_is_summed<T: Plain>(
   sums: [T],
@@ -146,7 +89,7 @@ proof fn strand_is_summed<T: Plain>(
   add: fn(T, T) -> T,
 ) {
   require 0 <= first, first + sums.size <= values.size, sums.size <= blocks.size
-  require starts_own_block(strands, first), are_finished(sums, added, sums.size, add)
+  require starts_own_block(strands, first), tree.are_finished(sums, added, sums.size, add)
   require every i in first + 1..first + sums.size { not strands.starts.is_marked(i) }
   require every i in 0..added.size { identical(added[i], values[first + i]) }
 

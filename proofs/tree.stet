@@ -379,6 +379,56 @@ proof fn row_is_summed<T: Plain>(
   }
 }
 
+// If the strand reaches `to`, then the tree cuts `from..to` at `middle`.
+spec fn is_cut<T: Plain>(values: [T], from: Int, middle: Int, to: Int, add: fn(T, T) -> T) -> Bool {
+  require 0 <= from < middle < to
+
+  to > values.size
+    or identical(
+      run_sum(values, from, to, add),
+      add(run_sum(values, from, middle, add), run_sum(values, middle, to, add)),
+    )
+}
+
+proof fn cuts<T: Plain>(values: [T], from: Int, middle: Int, to: Int, add: fn(T, T) -> T) {
+  require 0 <= from < middle < to <= row_size, middle == to - order.step(to, to - from)
+  claim is_cut(values, from, middle, to, add)
+
+  if to <= values.size { order.is_cut_in_block(values, from, to, add) }
+}
+
+proof fn four_is_cut<T: Plain>(values: [T], at: Int, add: fn(T, T) -> T) {
+  require 0 <= at, at % 4 == 0, at <= values.size <= row_size
+
+  claim every i in 0..values.size { identical(run_sum(values, i, i + 1, add), values[i]) } by {
+    order.is_one_element(values, i, add)
+  }
+
+  claim if at > 0 {
+    is_cut(values, 0, at, at + 1, add) and is_cut(values, 0, at, at + 2, add)
+  }
+
+  claim is_cut(values, 0, at + 2, at + 3, add) and is_cut(values, at, at + 2, at + 4, add)
+  claim is_cut(values, at, at + 1, at + 2, add) and is_cut(values, at + 2, at + 3, at + 4, add)
+
+  if at < row_size {
+    if at > 0 {
+      cuts(values, 0, at, at + 1, add)
+      cuts(values, 0, at, at + 2, add)
+    }
+
+    cuts(values, 0, at + 2, at + 3, add)
+    cuts(values, at, at + 2, at + 4, add)
+    cuts(values, at, at + 1, at + 2, add)
+    cuts(values, at + 2, at + 3, at + 4, add)
+  }
+}
+
+proof fn fours_join<T: Plain>(values: [T], add: fn(T, T) -> T) {
+  claim is_cut(values, 0, 4, 8, add) and is_cut(values, 0, 8, 12, add)
+  claim is_cut(values, 8, 12, 16, add) and is_cut(values, 0, 8, 16, add)
+}
+
 // The node at this level that ends with this row, for a strand that begins at element `start`.
 spec fn node_sum<T: Plain>(values: [T], start: Int, row: Int, level: Int, add: fn(T, T) -> T) -> T {
   require 0 <= start < row * row_size <= values.size, 0 <= level
