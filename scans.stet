@@ -2,6 +2,7 @@
 
 import parallel
 import ./blocks
+import ./carries
 import ./order { run_sum }
 import ./outputs
 import ./packed { last_one }
@@ -86,7 +87,10 @@ internal fn carry_across_blocks<T: Plain>(
     all_sums[min((block + 1) * blocks.size, all_sums.size) - 1]
   })
 
-  combine_totals(edit totals, strands, add, values)
+  spec uncombined = totals
+  carries.combine_totals(edit totals, k => min(k * blocks.size, strands.size()), strands, add)
+  proof totals_are_finished(totals, uncombined, values, strands, totals.size, add)
+
   parallel.each_index(totals.size, block => {
     invariant every i in 0..min(block * blocks.size, all_sums.size) {
       is_sum(all_sums[i], values, strands, i, add)
@@ -96,69 +100,7 @@ internal fn carry_across_blocks<T: Plain>(
 
     edit sums = all_sums.chunk_up_to(block, blocks.size)
     spec uncarried = sums
-
-    // Only the strand that began in an earlier block takes the carry. There's none in block 0,
-    // whose first element is a start.
-    first = block * blocks.size
-    carried = strands.starts.first_between(first, first + sums.size) - first
-    if carried > 0 { carry_in(totals[block - 1], edit sums[..carried], add) }
-    proof block_takes_carry(
-      sums,
-      uncarried,
-      totals[max(block - 1, 0)],
-      carried,
-      values,
-      strands,
-      block,
-      add,
-    )
+    carries.add_to_piece(edit sums, block, block * blocks.size, 0, totals, strands, add)
+    proof block_takes_carry(sums, uncarried, totals[max(block - 1, 0)], values, strands, block, add)
   })
-}
-
-// Each total comes in as the sum of the block's last strand within that block, and leaves with that
-// strand's earlier blocks added, from left to right.
-fn combine_totals<T: Plain>(
-  edit totals: [T],
-  strands: Strands,
-  add: pure fn(T, T) -> T,
-  values: ProofOnly<List<T>>,
-) {
-  require totals.size == blocks.count(strands.size())
-  proved require values.size == strands.size() > 0
-  proved require every block in 0..totals.size {
-    is_block_sum(totals[block], values, strands, last_in(block, strands), add)
-  }
-
-  claim every block in 0..totals.size {
-    is_sum(totals[block], values, strands, last_in(block, strands), add)
-  }
-
-  // Block 0 begins with a start, so its total is finished already.
-  proof takes_carry(totals[0], totals[0], values, strands, last_in(0, strands), add)
-  for block in 1..totals.size {
-    // The totals before this one are finished, and the others are as they came.
-    invariant every k in 0..block { is_sum(totals[k], values, strands, last_in(k, strands), add) }
-    invariant every k in block..totals.size {
-      is_block_sum(totals[k], values, strands, last_in(k, strands), add)
-    }
-
-    proof takes_carry(
-      totals[block - 1],
-      totals[block],
-      values,
-      strands,
-      last_in(block, strands),
-      add,
-    )
-    (from, to) = (block * blocks.size, min((block + 1) * blocks.size, strands.size()))
-    if strands.starts.first_between(from, to) == to {
-      totals[block] = add(totals[block - 1], totals[block])
-    }
-  }
-}
-
-internal simd fn carry_in<T: Plain>(carry: T, edit sums: [T], add: pure fn(T, T) -> T) {
-  claim every i in 0..sums.size { identical(sums[i], add(carry, (old sums)[i])) }
-
-  for edit sum in sums { sum = add(carry, sum) }
 }

@@ -2,13 +2,20 @@
 //
 // Alone in an array, a strand would be cut into blocks from its root. So here the array is cut into
 // batches that fit a block, and a strand is only cut where one of its own blocks starts. Threads
-// share out the batches, and the blocks of a long strand are then joined as in the ordinary scan.
+// share out the batches.
+//
+// The additions are those of scans.stet, since both use tree.stet and then carries.stet. The loops
+// around them stay apart for two reasons. A block's place follows from its number, while batches
+// are uneven and need a list of bounds. And a block has one tree for all its strands, which fills
+// the vectors, while a batch has a tree for each. So the sums round differently, and are proved
+// against `run_sum` there and `sum_alone` here.
 
 import parallel
 import ./blocks
+import ./carries
 import ./order { sum_alone }
 import ./outputs
-import ./scans { carry_in, plus }
+import ./scans { plus }
 import ./strands { Strands }
 import ./tree
 
@@ -101,14 +108,13 @@ internal fn refresh<T: Float>(
   bounds = batch_bounds(strands, root, end)
 
   spec stale = all_sums
-  var totals = parallel.map_parts(edit all_sums, bounds, (batch, edit sums) => {
+  totals = parallel.map_parts(edit all_sums, bounds, (batch, edit sums) => {
     invariant are_batch_sums(all_sums, values, strands, from, bounds[batch], plus)
     invariant are_kept_outside(all_sums, stale, from, bounds[batch])
 
     refresh_batch(edit sums, bounds[batch], from, values, strands)
   })
 
-  combine_totals(edit totals, bounds, strands, plus, proof_only(values))
   add_carries(edit all_sums, from, totals, bounds, strands, plus, proof_only(values))
 }
 
@@ -222,33 +228,35 @@ fn carry_across_batches<T: Plain>(
   proved require are_batch_sums(all_sums, values, strands, 0, all_sums.size, add)
   claim is_scanned(all_sums, values, strands, add)
 
-  var totals = parallel.filled_by(bounds.size - 1, batch => all_sums[bounds[batch + 1] - 1])
-  combine_totals(edit totals, bounds, strands, add, values)
+  totals = parallel.filled_by(bounds.size - 1, batch => all_sums[bounds[batch + 1] - 1])
   add_carries(edit all_sums, 0, totals, bounds, strands, add, values)
 }
 
-// Finishes the batches' sums from element `from` on, given the finished sum at the end of each
-// batch.
+// Finishes the batches' sums from element `from` on, given each batch's last sum so far.
 fn add_carries<T: Plain>(
   edit all_sums: [T],
   from: Size,
-  totals: [T],
+  take totals: List<T>,
   bounds: [Size],
   strands: Strands,
   add: pure fn(T, T) -> T,
   values: ProofOnly<List<T>>,
 ) {
-  spec end = bounds[totals.size]
+  spec end = bounds[bounds.size - 1]
 
-  require all_sums.size == strands.size(), totals.size == bounds.size - 1
+  require all_sums.size == strands.size(), bounds.size > 0, totals.size == bounds.size - 1
   proved require are_batches(bounds, strands, bounds[0], end) and bounds[0] <= from
   proved require are_batch_sums(all_sums, values, strands, from, end, add)
   proved require every k in 0..totals.size {
-    is_sum(totals[k], values, strands, bounds[k + 1] - 1, add)
+    is_batch_sum(totals[k], values, strands, bounds[k + 1] - 1, add)
   }
 
   claim every i in from..end { is_sum(all_sums[i], values, strands, i, add) }
   claim are_kept_outside(all_sums, old all_sums, from, end)
+
+  spec uncombined = totals
+  carries.combine_totals(edit totals, k => bounds[k], strands, add)
+  proof totals_are_finished(totals, uncombined, bounds, values, strands, totals.size, add)
 
   spec unfinished = all_sums
 
@@ -258,57 +266,17 @@ fn add_carries<T: Plain>(
     invariant are_kept_outside(all_sums, unfinished, from, bounds[batch])
 
     spec uncarried = sums
-
-    // Only the strand that began in an earlier batch takes the carry. There's none in batch 0,
-    // whose first element is a start.
-    carried = strands.starts.first_between(bounds[batch], bounds[batch + 1]) - bounds[batch]
-    skipped = max(from - bounds[batch], 0)
-    if skipped < carried {
-      carry_in(totals[batch - 1], edit sums[skipped..carried], add)
-    }
-
+    (first, skipped) = (bounds[batch], max(from - bounds[batch], 0))
+    carries.add_to_piece(edit sums, batch, first, skipped, totals, strands, add)
     proof batch_takes_carry(
       sums,
       uncarried,
       totals[max(batch - 1, 0)],
       skipped,
-      carried,
       values,
       strands,
-      bounds[batch],
+      first,
       add,
     )
   })
-}
-
-// Each total comes in as the sum of the batch's last strand within that batch, and leaves with that
-// strand's earlier batches added, from left to right.
-fn combine_totals<T: Plain>(
-  edit totals: [T],
-  bounds: [Size],
-  strands: Strands,
-  add: pure fn(T, T) -> T,
-  values: ProofOnly<List<T>>,
-) {
-  require totals.size == bounds.size - 1
-  proved require are_batches(bounds, strands, bounds[0], bounds[totals.size])
-  proved require values.size == strands.size()
-  proved require every k in 0..totals.size {
-    is_batch_sum(totals[k], values, strands, bounds[k + 1] - 1, add)
-  }
-
-  claim every k in 0..totals.size { is_sum(totals[k], values, strands, bounds[k + 1] - 1, add) }
-
-  for batch in 0..totals.size {
-    invariant every k in 0..batch { is_sum(totals[k], values, strands, bounds[k + 1] - 1, add) }
-    invariant every k in batch..totals.size {
-      is_batch_sum(totals[k], values, strands, bounds[k + 1] - 1, add)
-    }
-
-    (from, to) = (bounds[batch], bounds[batch + 1])
-    proof takes_carry(totals[max(batch - 1, 0)], totals[batch], values, strands, from, to - 1, add)
-    if strands.starts.first_between(from, to) == to {
-      totals[batch] = add(totals[batch - 1], totals[batch])
-    }
-  }
 }

@@ -107,11 +107,44 @@ proof fn takes_carry<T: Plain>(
   }
 }
 
+// The first `count` totals, once they're combined, are the finished sums at their blocks' ends.
+proof fn totals_are_finished<T: Plain>(
+  totals: [T],
+  uncombined: [T],
+  values: [T],
+  strands: Strands,
+  count: Int,
+  add: fn(T, T) -> T,
+) {
+  require 0 <= count <= totals.size, totals.size == uncombined.size == blocks.count(strands.size())
+  require every k in 0..count {
+    is_block_sum(uncombined[k], values, strands, last_in(k, strands), add)
+      and carries.is_combined(
+        totals,
+        uncombined,
+        k,
+        k * blocks.size,
+        last_in(k, strands) + 1,
+        strands,
+        add,
+      )
+  }
+
+  decreases count
+  claim every k in 0..count { is_sum(totals[k], values, strands, last_in(k, strands), add) }
+
+  if count > 0 {
+    last = count - 1
+    totals_are_finished(totals, uncombined, values, strands, last, add)
+    carry = totals[max(last - 1, 0)]
+    takes_carry(carry, uncombined[last], values, strands, last_in(last, strands), add)
+  }
+}
+
 proof fn block_takes_carry<T: Plain>(
   sums: [T],
   uncarried: [T],
   carry: T,
-  carried: Int,
   values: [T],
   strands: Strands,
   block: Size,
@@ -119,17 +152,17 @@ proof fn block_takes_carry<T: Plain>(
 ) {
   spec first = block * blocks.size
 
-  require sums.size == uncarried.size <= blocks.size, 0 <= carried <= sums.size
-  require every i in 0..carried { not strands.starts.is_marked(first + i) }
-  require carried == sums.size or strands.starts.is_marked(first + carried)
-  require carried == 0 or (block > 0 and is_sum(carry, values, strands, first - 1, add))
+  require sums.size == uncarried.size <= blocks.size
+  require block == 0 or is_sum(carry, values, strands, first - 1, add)
   require every i in 0..sums.size { is_block_sum(uncarried[i], values, strands, first + i, add) }
-  require every i in 0..carried { identical(sums[i], add(carry, uncarried[i])) }
-  require every i in carried..sums.size { identical(sums[i], uncarried[i]) }
+  require every i in 0..sums.size {
+    identical(sums[i], carries.with_carry(uncarried[i], carry, strands, first, first + i, add))
+  }
 
   claim every i in first..first + sums.size {
     is_sum(sums[i - first], values, strands, i, add)
   } by {
     prove i / blocks.size == block
+    takes_carry(carry, uncarried[i - first], values, strands, i, add)
   }
 }

@@ -123,28 +123,54 @@ proof fn takes_carry<T: Plain>(
   }
 }
 
+// The first `count` totals, once they're combined, are the finished sums at their batches' ends.
+proof fn totals_are_finished<T: Plain>(
+  totals: [T],
+  uncombined: [T],
+  bounds: [Int],
+  values: [T],
+  strands: Strands,
+  count: Int,
+  add: fn(T, T) -> T,
+) {
+  require 0 <= count <= totals.size, totals.size == uncombined.size == bounds.size - 1
+  require are_batches(bounds, strands, bounds[0], bounds[totals.size])
+  require every k in 0..count {
+    is_batch_sum(uncombined[k], values, strands, bounds[k + 1] - 1, add)
+      and carries.is_combined(totals, uncombined, k, bounds[k], bounds[k + 1], strands, add)
+  }
+
+  decreases count
+  claim every k in 0..count { is_sum(totals[k], values, strands, bounds[k + 1] - 1, add) }
+
+  if count > 0 {
+    last = count - 1
+    totals_are_finished(totals, uncombined, bounds, values, strands, last, add)
+    carry = totals[max(last - 1, 0)]
+    takes_carry(carry, uncombined[last], values, strands, bounds[last], bounds[count] - 1, add)
+  }
+}
+
 proof fn batch_takes_carry<T: Plain>(
   sums: [T],
   uncarried: [T],
   carry: T,
   skipped: Int,
-  carried: Int,
   values: [T],
   strands: Strands,
   first: Int,
   add: fn(T, T) -> T,
 ) {
-  require sums.size == uncarried.size <= blocks.size, 0 <= carried <= sums.size
+  require sums.size == uncarried.size <= blocks.size
   require 0 <= first, 0 <= skipped, starts_own_block(strands, first)
-  require every i in first..first + carried { not strands.starts.is_marked(i) }
-  require carried == sums.size or strands.starts.is_marked(first + carried)
-  require carried == 0 or (first > 0 and is_sum(carry, values, strands, first - 1, add))
+  require strands.starts.is_marked(first) or is_sum(carry, values, strands, first - 1, add)
   require every i in skipped..sums.size {
     is_batch_sum(uncarried[i], values, strands, first + i, add)
   }
 
-  require every i in skipped..carried { identical(sums[i], add(carry, uncarried[i])) }
-  require every i in carried..sums.size { identical(sums[i], uncarried[i]) }
+  require every i in skipped..sums.size {
+    identical(sums[i], carries.with_carry(uncarried[i], carry, strands, first, first + i, add))
+  }
 
   claim every i in first + skipped..first + sums.size {
     is_sum(sums[i - first], values, strands, i, add)
