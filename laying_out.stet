@@ -125,7 +125,7 @@ simd fn mark_starts(lengths: [u32], from: Size, edit words: [u64]) -> u64 {
   for group in 0..lengths.size / 8 {
     invariant has_written(writer, words, were_clear, lengths, from, group * 8)
 
-    lengths.prefetch(group * 8 + 512)
+    lengths.prefetch(group * 8 + blocks.lookahead)
     (marks, total) = mark_eight(lengths, group)
 
     // Eight short strands are written at once.

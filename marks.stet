@@ -15,13 +15,20 @@ pub type Marks { pub readonly size: Size, words: List<u64> } where words.size ==
 
 Marks is Equal
 
+// A test usually reads an array that can't be prefetched from here, and the processor fetches more
+// of it at once if it's read in several places by turns. So `Marks.by` gives a thread a few blocks'
+// words at a time, and `fill_words` takes one word from each of those blocks in turn.
+const blocks_at_once = 4
+const words_in_block = blocks.size / 64
+const words_at_once = blocks_at_once * words_in_block
+
 // Marks each index in 0..size that passes the test. The test runs on all cores.
 pub fn Marks.by(size: Size, is_marked: pure fn(Int) -> Bool) -> Marks {
   claim result.size == size
   claim every i in 0..size { result.has(i) == is_marked(i) }
 
   var words = List.filled((size + 63) / 64, u64(0))
-  words.parallel_chunks(256, (start, edit chunk) => {
+  words.parallel_chunks(words_at_once, (start, edit chunk) => {
     invariant words.size == (size + 63) / 64
     invariant every n in 0..words.size {
       if n < start { is_word_at(words[n], n * 64, size, is_marked) }
@@ -35,19 +42,20 @@ pub fn Marks.by(size: Size, is_marked: pure fn(Int) -> Bool) -> Marks {
   Marks { size, words }
 }
 
-// Fills the words from number `start` on. The test usually reads an array that can't be prefetched
-// from here, and the processor fetches more of it at once if it's read in four places by turns.
+// Fills the words from number `start` on.
 simd fn fill_words(edit words: [u64], start: Int, size: Size, is_marked: pure fn(Int) -> Bool) {
-  require 0 <= start <= (size + 63) / 64 - words.size, words.size <= 256
+  require 0 <= start <= (size + 63) / 64 - words.size, words.size <= words_at_once
   claim every n in 0..words.size { is_word_at(words[n], (start + n) * 64, size, is_marked) }
 
   simd512.enable()
-  for turn in 0..256 {
+  for turn in 0..words_at_once {
     invariant every n in 0..words.size {
-      if n % 64 * 4 + n / 64 < turn { is_word_at(words[n], (start + n) * 64, size, is_marked) }
+      if n % words_in_block * blocks_at_once + n / words_in_block < turn {
+        is_word_at(words[n], (start + n) * 64, size, is_marked)
+      }
     }
 
-    number = turn % 4 * 64 + turn / 4
+    number = turn % blocks_at_once * words_in_block + turn / blocks_at_once
     if number < words.size {
       words[number] = word_at((start + number) * 64, size, is_marked)
     }
@@ -156,7 +164,7 @@ internal fn Marks.block_words(self, block: Size) -> [u64] {
   claim result.size == (min(blocks.size, @size - block * blocks.size) + 63) / 64
   claim every i in 0..blocks.size { bit_at(result, i) == @is_marked(block * blocks.size + i) }
 
-  @words.chunk_up_to(block, blocks.size / 64)
+  @words.chunk_up_to(block, words_in_block)
 }
 
 internal spec fn Marks.has_block_bounds(self, bounds: [Int]) -> Bool {
