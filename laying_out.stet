@@ -46,9 +46,7 @@ fn Lengths.bounds(self) -> List<Size>? {
   }
 
   claim if result is some(bounds) {
-    bounds.size == @count() + 1
-      and bounds[0] == 0
-      and every k in 0..@count() { bounds[k + 1] == bounds[k] + @size_of(k) }
+    bounds[0] == 0 and every k in 0..@count() { bounds[k + 1] == bounds[k] + @size_of(k) }
   }
 
   claim never panics

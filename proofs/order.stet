@@ -57,28 +57,9 @@ proof fn steps_agree(end: Int, size: Int) {
   claim last_part(end, size, 2048) == step(end, size)
 }
 
-internal proof fn is_cut_at_block<T: Plain>(
-  values: [T],
-  from: Int,
-  first: Int,
-  to: Int,
-  add: fn(T, T) -> T,
-) {
-  require 0 <= from < first < to <= values.size, first % 4096 == 0, to <= first + 4096
-  claim identical(
-    run_sum(values, from, to, add),
-    add(run_sum(values, from, first, add), run_sum(values, first, to, add)),
-  )
-}
-
 internal proof fn is_one_element<T: Plain>(values: [T], at: Int, add: fn(T, T) -> T) {
   require 0 <= at < values.size
   claim identical(run_sum(values, at, at + 1, add), values[at])
-}
-
-internal proof fn steps_grow(end: Int, size: Int, larger: Int) {
-  require size <= larger
-  claim step(end, size) <= step(end, larger)
 }
 
 internal proof fn is_cut_at_own_block<T: Plain>(

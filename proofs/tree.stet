@@ -264,7 +264,7 @@ proof fn lanes_are_a_run<T: Plain>(
     run_sum(values, first + from, first + to, add),
   )
 
-  if to - from == 1 {} else {
+  if to - from > 1 {
     order.is_cut_in_block(values, first + from, first + to, add)
     lanes_are_a_run(leaves, before, values, number, from, to - order.step(to, to - from), add)
     lanes_are_a_run(leaves, before, values, number, to - order.step(to, to - from), to, add)
