@@ -192,7 +192,7 @@ inline fn has_wrapped<T: Integer>(added: T, after: T) -> Bool {
   (added < 0) != (after < after.wrapping_sub(added))
 }
 
-// `has_wrapped` is true just when the sum is wrong. proved.stet has this proved for each type.
+// `has_wrapped` is true just when the sum is wrong. proofs/instances.stet gives this each type.
 pub proof fn wrapping_is_noticed<T: Integer>(a: T, b: T) {
   claim has_wrapped(b, a.wrapping_add(b)) == (a.wrapping_add(b).exact() != a.exact() + b.exact())
   claim has_wrapped(b, a.wrapping_add(b)) == not T.fits(a.exact() + b.exact())
