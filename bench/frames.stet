@@ -7,6 +7,7 @@ import furscan { Marks, Strands }
 import io
 import parallel
 import random
+import /harness/digests
 
 // Animates a coat, and prints a digest of its last frame.
 data Options {
@@ -76,7 +77,7 @@ fn animate(coat: Coat, frame: Int, options: Options, edit points: [Point], edit 
   is_last = frame == options.frames - 1
   if is_last {
     Console.print("{strands.count()} strands, {strands.size()} segments")
-    Console.print("reaches {digest(reaches.size, i => u32.wrap(reaches[i]))}")
+    Console.print("reaches {digests.of(reaches.size, i => u32.wrap(reaches[i]))}")
   }
 
   if options.in_place {
@@ -92,20 +93,13 @@ fn animate(coat: Coat, frame: Int, options: Options, edit points: [Point], edit 
 
 fn print_trimmed(strands: Strands, angles: [F32], points: [Point]) {
   Console.print("{strands.count()} strands, {strands.size()} segments after the trim")
-  Console.print("angles {digest(angles.size, i => angles[i].bits())}")
-  Console.print("points {digest(points.size, i => points[i].bits())}")
-  Console.print("layout {digest(strands.size(), i => u32(strands.starts.has(i)))}")
+  Console.print("angles {digests.of_floats(angles)}")
+  Console.print("points {digests.of(points.size, i => points[i].bits())}")
+  Console.print("layout {digests.of(strands.size(), i => u32(strands.starts.has(i)))}")
 }
 
 fn Point.bits(self) -> u32 {
   @x.bits() ^ @y.bits().rotate_left(11) ^ @z.bits().rotate_left(22)
-}
-
-// FNV-1a, taking each number as one step.
-fn digest(size: Size, number_at: fn(Int) -> u32) -> Text {
-  var hash: u64 = 0xcbf2_9ce4_8422_2325
-  for i in 0..size { hash = (hash ^ u64(number_at(i))) *% 0x100_0000_01b3 }
-  hash.hex(16)
 }
 
 type Times { totals: Map<Text, Duration> = Map() }

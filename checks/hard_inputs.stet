@@ -4,26 +4,12 @@
 
 import furscan { Marks, Overflow, Strands }
 import random
-
-pub data Mismatch { job: Text }
-
-Mismatch is Shown {
-  fn text(self) -> Text { "{@job} gave a wrong answer" }
-}
+import /harness/digests
+import /harness/mismatches { Mismatch }
 
 fn main() { check_all() }
 
-// sixty_threads.c calls this.
-export fn passes() -> Bool {
-  check_all() catch e {
-    Log.line("{e}")
-    return false
-  }
-
-  true
-}
-
-fn check_all() {
+pub fn check_all() {
   var rng = random.new(2027)
   strands = Strands.of_lengths(mixed_lengths(edit rng))
   Console.print("{strands.count()} strands, {strands.size()} segments")
@@ -75,7 +61,7 @@ fn scan_floats<T: Float>(
     List.filled_by(strands.size(), _ => { convert((rng.float() - 0.5) * F64(1 << rng.below(12))) })
 
   calm = furscan.scan(bends, strands).map(angle => bits(angle))
-  Console.print("{name} {digest(calm)}")
+  Console.print("{name} {digests.of_u64s(calm)}")
 
   (nan, infinity, zero) = (convert(0.0 / 0.0), convert(F64.infinity()), convert(0.0))
   var is_wild = List<Bool>(), kind = 0
@@ -94,7 +80,7 @@ fn scan_floats<T: Float>(
   }
 
   wild = furscan.scan(bends, strands).map(angle => bits(angle))
-  Console.print("{name} with NaNs and infinities {digest(wild)}")
+  Console.print("{name} with NaNs and infinities {digests.of_u64s(wild)}")
   for i in 0..wild.size {
     if not is_wild[i] and wild[i] != calm[i] { fail Mismatch { job: "a calm strand of {name}s" } }
   }
@@ -137,7 +123,7 @@ fn scan_steadily<T: Float>(name: Str, bends: [T], strands: Strands, bits: fn(T) 
   }
 
   if angles.map(angle => bits(angle)) != alone { fail Mismatch { job: "a refresh of {name}s" } }
-  Console.print("steady {name} {digest(alone)}")
+  Console.print("steady {name} {digests.of_u64s(alone)}")
 }
 
 // A turn and then a step, in the plane. Joining two isn't commutative, and it has products that a
@@ -170,7 +156,7 @@ fn scan_turns(strands: Strands, edit rng: random.Rng) {
 
   furscan.scan_in_place_with(edit turns, strands, Turn.then)
   numbers = turns.flat_map(turn => [turn.cos, turn.sin, turn.x, turn.y])
-  Console.print("turns {digest(numbers.map(number => u64(number.bits())))}")
+  Console.print("turns {digests.of_u64s(numbers.map(number => u64(number.bits())))}")
 }
 
 // The map from n to n * factor + offset. Joining two is exact, and isn't commutative.
@@ -259,15 +245,4 @@ fn trim(strands: Strands, density: F64, edit rng: random.Rng) {
 
   if strands.compact(chosen).starts != Marks.of(starts) { fail Mismatch { job: "Strands.compact" } }
   Console.print("a trim to {count} segments matches a plain loop")
-}
-
-// FNV-1a, taking each number as one step. The shift lets a sign bit reach the others.
-fn digest(numbers: [u64]) -> Text {
-  var hash: u64 = 0xcbf2_9ce4_8422_2325
-  for number in numbers {
-    hash = (hash ^ number) *% 0x100_0000_01b3
-    hash ^= hash >> 32
-  }
-
-  hash.hex(16)
 }

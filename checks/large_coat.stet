@@ -3,33 +3,19 @@
 
 import furscan { Marks, Strands }
 import random
-
-data Mismatch { job: Text }
-
-Mismatch is Shown {
-  fn text(self) -> Text { "{@job} gave a wrong answer" }
-}
+import /harness/digests
+import /harness/mismatches { Mismatch }
 
 fn main() { check_all() }
 
-// sixty_threads.c calls this.
-export fn passes() -> Bool {
-  check_all() catch e {
-    Log.line("{e}")
-    return false
-  }
-
-  true
-}
-
-fn check_all() {
+pub fn check_all() {
   var rng = random.new(2027)
   var lengths = List.filled_by(10_000_000, _ => u32(rng.between(3, 8)))
   lengths[5_000_000] = 100_000
   strands = Strands.of_lengths(lengths)
   bends = List.filled_by(strands.size(), _ => F32(rng.float() - 0.5))
   angles = furscan.steady_scan(bends, strands)
-  Console.print("{strands.count()} strands, {strands.size()} segments: {digest(angles)}")
+  Console.print("{strands.count()} strands, {strands.size()} segments: {digests.of_floats(angles)}")
 
   for count in [1, 7, 60] { share_out(bends, strands, angles, count) }
   cut_off(Int(lengths[0]) - 1, bends, strands, angles)
@@ -96,11 +82,4 @@ fn comb(from: Int, to: Int, uncombed: [F32], strands: Strands) {
 
 fn have_same_bits(angles: [F32], others: [F32]) -> Bool {
   angles.size == others.size and every i in 0..angles.size { angles[i].bits() == others[i].bits() }
-}
-
-// FNV-1a, taking each float's bits as one step.
-fn digest(angles: [F32]) -> Text {
-  var hash: u64 = 0xcbf2_9ce4_8422_2325
-  for angle in angles { hash = (hash ^ u64(angle.bits())) *% 0x100_0000_01b3 }
-  hash.hex(16)
 }

@@ -1,4 +1,5 @@
-// Runs the checks of hard_inputs.stet or large_coat.stet on sixty real threads, for test/sixty_threads.sh.
+// Runs some checks on sixty real threads, for test/sixty_threads.sh. Its argument says which, and is
+// hard_inputs or large_coat.
 
 #define _GNU_SOURCE
 #include "checks.h"
@@ -7,6 +8,7 @@
 #include <sched.h>
 #include <stdio.h>
 #include <stdlib.h>
+#include <string.h>
 #ifdef __SSE__
 #include <xmmintrin.h>
 #endif
@@ -49,14 +51,16 @@ int __wrap_pthread_create(pthread_t *thread, const pthread_attr_t *attributes,
   return __real_pthread_create(thread, attributes, run_counted, start);
 }
 
-int main(void) {
+int main(int argc, char **argv) {
+  if (argc != 2) return 2;
+
   // A renderer may set its own thread's float modes, which mustn't change any block's sums.
   fesetround(FE_UPWARD);
 #ifdef __SSE__
   _mm_setcsr(_mm_getcsr() | 0x8040);  // flush subnormals to zero, going in and coming out
 #endif
 
-  if (!checks_passes()) {
+  if (!checks_passes(strcmp(argv[1], "large_coat") == 0)) {
     fputs("a check gave a wrong answer\n", stderr);
     return 1;
   }

@@ -6,7 +6,7 @@ set -e
 
 work=tmp/threads
 mkdir -p $work
-stet build bench/main.stet -o $work/bench
+stet build checks/ordinary_scans.stet -o $work/scans
 stet build bench/frames.stet -o $work/frames
 
 expect_on_any_threads() {
@@ -20,7 +20,7 @@ expect_on_any_threads() {
 }
 
 # The size that the spec speaks of.
-expect_on_any_threads bench --strands 10000000 --longest 8 <<END
+expect_on_any_threads scans --strands 10000000 --longest 8 <<END
 10000000 strands, 44997911 segments
 scan c23c54f281511b5e
 scan in place c23c54f281511b5e
@@ -29,7 +29,7 @@ scan integers matches a plain loop
 END
 
 # Strands that span many blocks, so that most sums take a carry from another thread's block.
-expect_on_any_threads bench --strands 1000 --longest 90000 <<END
+expect_on_any_threads scans --strands 1000 --longest 90000 <<END
 1000 strands, 45307170 segments
 scan d74ad51981a7021d
 scan in place d74ad51981a7021d
