@@ -8,6 +8,8 @@ import io
 import parallel
 import random
 import /harness/digests
+import /harness/points { Point }
+import /harness/timing { Times }
 
 // Animates a coat, and prints a digest of its last frame.
 data Options {
@@ -21,9 +23,6 @@ data Options {
 type Count = Int where it > 0
 
 Options is cli.Cli
-
-data Point { x: F32, y: F32, z: F32 }
-Point is vector
 
 type Coat { lengths: List<u32>, bends: List<F32>, segment_lengths: List<i32> }
 
@@ -51,9 +50,9 @@ fn main() -> u8 {
   options = cli.read<Options>("frames") catch e { return cli.report(e) }
   coat = Coat.new(options)
   var points = List.filled(coat.bends.size, Point { x: 0.0, y: 0.0, z: 0.0 })
-  var times = Times {}
+  var times = Times.new()
   for frame in 0..options.frames { animate(coat, frame, options, edit points, edit times) }
-  times.print(options.frames)
+  for job in times.jobs() { io.print_error("{timing.row(job, times.mean(job))} a frame") }
   0
 }
 
@@ -94,26 +93,10 @@ fn animate(coat: Coat, frame: Int, options: Options, edit points: [Point], edit 
 fn print_trimmed(strands: Strands, angles: [F32], points: [Point]) {
   Console.print("{strands.count()} strands, {strands.size()} segments after the trim")
   Console.print("angles {digests.of_floats(angles)}")
-  Console.print("points {digests.of(points.size, i => points[i].bits())}")
+  Console.print("points {digests.of(points.size, i => bits_of(points[i]))}")
   Console.print("layout {digests.of(strands.size(), i => u32(strands.starts.has(i)))}")
 }
 
-fn Point.bits(self) -> u32 {
-  @x.bits() ^ @y.bits().rotate_left(11) ^ @z.bits().rotate_left(22)
-}
-
-type Times { totals: Map<Text, Duration> = Map() }
-
-fn Times.of<R: Owned, E>(edit self, job: Str, run: fn() -> R fails E) -> R fails E {
-  start = Clock.monotonic()
-  answer = run()
-  @totals.get_or_insert(job, 0s) += Clock.monotonic() - start
-  answer
-}
-
-fn Times.print(self, frames: Size) {
-  for job, total in @totals {
-    milliseconds = total.float_seconds() * 1000.0 / F64(frames)
-    io.print_error("{job.pad_end(20)}{milliseconds.to_fixed(3).pad_start(9)} ms a frame")
-  }
+fn bits_of(point: Point) -> u32 {
+  point.x.bits() ^ point.y.bits().rotate_left(11) ^ point.z.bits().rotate_left(22)
 }

@@ -4,6 +4,8 @@ import cli
 import furscan { Strands }
 import parallel
 import random
+import /harness/points { Point }
+import /harness/timing { Times }
 
 // Prints how long each scan takes in its quickest frame.
 data Options {
@@ -16,9 +18,6 @@ data Options {
 type Count = Int where it > 0
 
 Options is cli.Cli
-
-data Point { x: F32, y: F32, z: F32 }
-Point is vector
 
 fn add_points(a: Point, b: Point) -> Point { a + b }
 
@@ -35,30 +34,25 @@ fn main() -> u8 {
   var points = parallel.map(bends, bend => Point { x: bend, y: -bend, z: 0.1 })
 
   frames = options.frames
-  time("scan", frames, () => { _ = furscan.scan(bends, strands) })
-  time("steady_scan", frames, () => { _ = furscan.steady_scan(bends, strands) })
-  time("scan_in_place", frames, () => furscan.scan_in_place(edit angles, strands))
-  time("steady_scan_in_place", frames, () => furscan.steady_scan_in_place(edit angles, strands))
-  time("scan_in_place_with", frames, () => {
+  var times = Times.new()
+  times.repeat("scan", frames, () => { _ = furscan.scan(bends, strands) })
+  times.repeat("steady_scan", frames, () => { _ = furscan.steady_scan(bends, strands) })
+  times.repeat("scan_in_place", frames, () => furscan.scan_in_place(edit angles, strands))
+  times.repeat(
+    "steady_scan_in_place",
+    frames,
+    () => furscan.steady_scan_in_place(edit angles, strands),
+  )
+  times.repeat("scan_in_place_with", frames, () => {
     furscan.scan_in_place_with(edit points, strands, add_points)
   })
 
-  time("steady_scan_in_place_with", frames, () => {
+  times.repeat("steady_scan_in_place_with", frames, () => {
     furscan.steady_scan_in_place_with(edit points, strands, add_points)
   })
 
-  time("refresh", frames, () => furscan.refresh(bends, strands, edit angles, 0, bends.size))
-  time("share", frames, () => { _ = strands.share(0, 1) })
+  times.repeat("refresh", frames, () => furscan.refresh(bends, strands, edit angles, 0, bends.size))
+  times.repeat("share", frames, () => { _ = strands.share(0, 1) })
+  for job in times.jobs() { Console.print(timing.row(job, times.quickest(job))) }
   0
-}
-
-fn time(job: Str, frames: Count, run: fn()) {
-  var quickest = F64.infinity()
-  for _ in 0..frames {
-    start = Clock.monotonic()
-    run()
-    quickest = min(quickest, (Clock.monotonic() - start).float_seconds())
-  }
-
-  Console.print("{job.pad_end(26)}{(quickest * 1000.0).to_fixed(1).pad_start(8)} ms")
 }

@@ -4,6 +4,7 @@ import cli
 import furscan { Strands }
 import parallel
 import random
+import /harness/timing { Times }
 
 // Prints how long it takes to comb and refresh 100 neighbouring strands ten thousand times, in the
 // quickest of five rounds.
@@ -27,24 +28,21 @@ fn main() -> u8 {
   var bends = parallel.filled_by(strands.size(), i => F32(i % 1009 - 504) / 1009.0)
   var angles = furscan.steady_scan(bends, strands)
 
-  var quickest = 1h
-  for _ in 0..5 {
-    start = Clock.monotonic()
+  var times = Times.new()
+  times.repeat("strokes", 5, () => {
     for _ in 0..10_000 {
       first = (options.strands - options.reach) / 2 + rng.between(0, options.reach - patch_strands)
       (from, to) = (roots[first], roots[first + patch_strands])
       for edit bend in bends[from..to] { bend += 0.01 }
       furscan.refresh(bends, strands, edit angles, from, to)
     }
-
-    quickest = min(quickest, Clock.monotonic() - start)
-  }
+  })
 
   if angles != furscan.steady_scan(bends, strands) {
     Log.line("the refreshed angles aren't those of a new scan")
     return 1
   }
 
-  Console.print("{quickest.micros()} microseconds")
+  Console.print("{times.quickest("strokes").micros()} microseconds")
   0
 }
