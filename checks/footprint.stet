@@ -1,4 +1,4 @@
-// Makes one call of the package on a large coat, for test/footprint.sh to measure.
+// Makes one call of the package on a large coat, for footprint.sh to measure.
 
 import cli
 import furscan { Marks, Strands }
@@ -27,8 +27,8 @@ type Job =
   | refresh
   | refresh_last
   | compact
-  | compact_with_where
-  | compact_wide_with_where
+  | compact_lengths
+  | compact_pieces
   | compact_in_place
   | compact_layout
 
@@ -92,8 +92,8 @@ fn main() -> u8 {
       0
     }
     :compact => furscan.compact(bends, chosen).size * 4
-    :compact_with_where => furscan.compact(segments, chosen).size * 4
-    :compact_wide_with_where => furscan.compact(pieces, chosen).size * 12
+    :compact_lengths => furscan.compact(segments, chosen).size * 4
+    :compact_pieces => furscan.compact(pieces, chosen).size * 12
     :compact_in_place => {
       _ = furscan.compact_in_place(edit bends, chosen)
       0

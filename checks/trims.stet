@@ -1,4 +1,4 @@
-// Trims a coat frame after frame, for test/trim_frames.sh to measure.
+// Trims a coat frame after frame, for trims.sh to measure.
 
 import cli
 import furscan { Marks, Strands }

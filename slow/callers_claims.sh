@@ -3,7 +3,7 @@
 # prove that of its own function. Each call gets a program to itself, since what else a program
 # calls can change what the prover finds.
 set -e
-. checks/caller.sh
+. harness/caller.sh
 new_caller tool program
 unproved=
 

@@ -1,7 +1,7 @@
 #!/bin/sh
 # A program that trims a layout, and claims that it never panics, is proved and released.
 set -e
-. checks/caller.sh
+. harness/caller.sh
 
 expect_release_prints() {
   cat > src/main.stet

@@ -3,7 +3,7 @@
 # package's failure, and keep its other types in a handle. A Python script gets the overflow.
 set -e
 
-. checks/caller.sh
+. harness/caller.sh
 new_caller package pipeline
 
 cat > pipeline.stet << 'END'
