@@ -5,7 +5,8 @@
 # This is for scratch and for rounding to huge pages. It's less than a second Marks takes.
 scratch_bytes=$((4 * 1024 * 1024))
 
-# Takes the threads, the coat's options, and then jobs with their most milliseconds, as in scan:5000.
+# Takes the threads, the coat's options, and then each job with its time limit in milliseconds, as
+# in scan:5000.
 check_coat() {
   threads=$1
   coat=$2

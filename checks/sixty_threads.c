@@ -1,5 +1,5 @@
-// Runs some checks on sixty real threads, for test/sixty_threads.sh. Its argument says which, and is
-// hard_inputs or large_coat.
+// Runs some checks on sixty real threads, for test/sixty_threads.sh. Its argument says which, and
+// is hard_inputs or large_coat.
 
 #define _GNU_SOURCE
 #include "checks.h"

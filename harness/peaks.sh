@@ -1,19 +1,19 @@
-# For scripts to source. A call's memory is how much it adds to the peak of a run that only makes the
-# inputs. The program has to print the bytes in the call's output first.
+# For scripts to source. A call's memory is how much it adds to the peak of a run that only makes
+# the inputs. The program has to print the bytes in the call's output first.
 
 if ! /usr/bin/time -f %M true 2> /dev/null; then
   echo "it needs GNU time, to read a run's peak memory" > "$SKIP_FILE"
   exit 0
 fi
 
-# Takes the program's source, and a name for the script's own folder, since scripts run side by side.
+# Takes the program's source, and a folder for this script, since scripts run side by side.
 build_program() {
   work=tmp/$2
   mkdir -p $work
   stet build $1 -o $work/program
 }
 
-# Runs the program on $threads threads with these options, and leaves what it printed in $work/report.
+# Runs the program on $threads threads with these options, and leaves its report in $work/report.
 measure() {
   STET_CORES=$threads /usr/bin/time -f %M -o $work/peak $work/program "$@" > $work/report
   read -r peak_kb < $work/peak
