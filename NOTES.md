@@ -11,20 +11,12 @@
    joined, are bit for bit the whole coat's.
 6. A refresh writes just the angles from the start of its range up to `refresh_end`, which is the
    tip of the range's last strand, or an empty range's own end. If the angles were the steady ones
-   before a stroke, then after a refresh of the combed range they're bit for bit a new steady scan's.
+   before a stroke, then after a refresh of the combed range they're bit for bit a new steady
+   scan's.
 7. Calls are quick, and need little memory beyond their output. Ten million strands take seconds at
    most. A steady scan of ten million short strands, or of one of fifty million, is spread over the
    threads, takes well under a second, and needs as little scratch memory as an ordinary one.
    Refreshing a few short strands takes about as long in a coat of ten million as in a small one,
-   and `refresh_end` costs no more than the refresh. Where memory and speed clash, memory comes first.
+   and `refresh_end` costs no more than the refresh.
 8. What README.md promises about proofs and memory is true in a program that adds the package,
    frame after frame.
-
-## Other rules
-- The first element always starts a strand, whether or not it's marked.
-- A strand with no elements, or none that survive a trim, is left out of the layout and its count.
-- A float sum that's too large becomes an infinity, as in ordinary arithmetic, and isn't a failure.
-  That includes the sum of a run inside a strand, so `[-max, 0, max, max]` ends on an infinity,
-  though a loop wouldn't.
-- The block size and the order of additions are part of the interface. Machines that render
-  together need versions of the package that agree on them.

@@ -1,17 +1,29 @@
 # furscan
 
-Parallel segmented prefix sums and compaction for fur, as a Stet package. Strands lie end to end in
-one array, with their starts marked. A scan turns each strand's bends into running angles, with the
-same bits on any number of cores. A steady scan also gives a strand the same bits wherever it lies,
-and whichever machine has it. A refresh scans again just the patch that you combed. A compaction
-keeps the elements that survive a trim.
+furscan is a Stet package for animating fur. It adds up the small bends along millions of strands to
+give each segment its angle, and it drops the segments that a trim cuts off. It does both on all
+cores, and gives the same bits however many there are.
 
-Add it to a program with `stet add PATH/TO/THIS/FOLDER studio/furscan`. It needs no permissions.
+The same bits matter because a float sum rounds differently when it's added in another order. If the
+order followed the number of cores, two machines that render neighbouring frames would disagree
+slightly about each hair, and the fur would shimmer. Here the order is fixed.
+
+## Getting started
+
+Run these commands to make a program and add the package, which needs no permissions.
+
+    stet new coat tool empty
+    cd coat
+    stet add PATH/TO/THIS/FOLDER studio/furscan
+
+Put this in src/main.stet, and run `stet run src/main.stet`. It prints the two lines in its
+comments.
 
 ```stet
 import studio/furscan { Marks, Strands }
 
 fn main() {
+  // A strand of three segments and a strand of two lie end to end.
   strands = Strands.of_lengths([3, 2])
   bends: List<F32> = [0.5, 0.25, 0.25, -1.0, 0.5]
   angles = furscan.steady_scan(bends, strands)
@@ -25,44 +37,55 @@ fn main() {
 }
 ```
 
+A *coat* is one array that holds all the strands, and its *layout*, a `Strands`, says where each one
+starts. A *scan* gives each element the sum of its strand up to and including it. A *compaction*
+keeps just the elements that a `Marks` chooses.
+
+To draw a shaggy creature before and after a haircut, run this in the package's own folder.
+
+    stet build demo/main.stet -o tmp/demo && tmp/demo > tmp/creature.svg
+
+## The calls
+
 | Call | What it does |
 |-|-|
 | `Marks.of(flags)`, `Marks.by(size, test)` | Makes one bit for each element. It has `size`, `has(i)` and `count()`. |
 | `Strands.of_lengths(lengths)`, `Strands.of_starts(marks)` | Makes a layout. It has `starts`, `size()` for its elements and `count()` for its strands. |
-| `scan(bends, strands)` | Returns the running sums of F32s or F64s. Each includes its own element. |
-| `scan_in_place(edit bends, strands)` | Gives the same bits without a new array, which suits a buffer that's refilled every frame. |
-| `scan_integers(values, strands)` | Returns a left-to-right loop's sums, for integers of 8 to 64 bits. Where that loop would overflow, it fails with `Overflow { index }`, which your `export fn` can pass on to Python or another language. |
-| `scan_in_place_with(edit values, strands, combine)` | Scans with your own associative operation, as for vectors or rotations. |
-| `steady_scan`, `steady_scan_in_place`, `steady_scan_in_place_with` | Take the same arguments as `scan`, `scan_in_place` and `scan_in_place_with`, and give each strand the bits that those would if it were alone in the array. |
-| `refresh(bends, strands, edit angles, from, to)` | Brings steady angles of F32s or F64s up to date, after the bends in `from..to` have changed. |
-| `strands.refresh_end(from, to)` | Returns the place just after the last angle that a refresh of that range writes. |
-| `compact(values, chosen)` | Returns the chosen elements in order. They may be any plain type. |
-| `compact_in_place(edit values, chosen)` | Moves them to the front of `values` instead, and returns their count. It's about three times as fast, if you don't need the untrimmed array again. |
+| `scan(bends, strands)` | Returns the running sums of F32s or F64s. |
+| `scan_in_place(edit bends, strands)` | Gives the same bits without a new array. |
+| `scan_in_place_with(edit values, strands, combine)` | Scans with your own associative operation, as for vectors or rotations. It's only given neighbouring stretches of one strand, the earlier first. |
+| `steady_scan`, `steady_scan_in_place`, `steady_scan_in_place_with` | Give each strand the bits that the three scans above would if it were alone in the array. |
+| `scan_integers(values, strands)` | Returns a left-to-right loop's sums, for integers of 8 to 64 bits. Where that loop would overflow, it fails with `Overflow { index }`, which your `export fn` can pass on to another language. |
+| `compact(values, chosen)` | Returns the chosen elements in order. They may be of any plain type. |
+| `compact_in_place(edit values, chosen)` | Moves them to the front of `values` instead, and returns their count. |
 | `strands.compact(chosen)` | Returns the layout of those elements. A strand that loses its root starts at its first survivor. |
-| `strands.share(k, p)` | Returns share k of p, counting from 0. That `Share` has the elements in `from..to`, and `strands` is a layout of just those. |
+| `refresh(bends, strands, edit angles, from, to)` | Updates steady angles of F32s or F64s, after the bends in `from..to` have changed. |
+| `strands.refresh_end(from, to)` | Returns the place just after the last angle that such a refresh writes. |
+| `strands.share(k, p)` | Returns share k of p, counting from 0. It has the elements in `from..to`, and its `strands` is a layout of just those. |
 
-An array has to have as many elements as its `Strands` or `Marks`, or the call panics. So does
-`Strands.of_lengths` if the lengths add up to more than 2^56, `share` unless 0 ≤ k < p, and
-`refresh` or `refresh_end` unless 0 ≤ from ≤ to ≤ the array's size.
+The first element always starts a strand, whether or not it's marked. A strand with no elements, or
+none that survive a trim, is left out of the layout and its count.
 
-## Which scan to choose
+A wrong argument panics. An array or a `Marks` has to have as many elements as the layout or marks
+that it's used with, and `has` has to be asked about one of them. Lengths may add up to 2^56 at
+most. A share needs 0 ≤ k < p, and a refresh or its end needs 0 ≤ from ≤ to ≤ the array's size.
 
-- **Use a steady scan for anything that rounds and is animated, trimmed or shared out.** Adding,
-  removing, reordering or trimming other strands changes none of a strand's angles, and cutting off
-  its tip changes none that remain. If it loses its root or a middle segment, it's scanned as a new
-  strand of the survivors.
-- **Use an ordinary scan if the layout never changes and the coat is always scanned whole,** or if
-  your operation is exact. It's two to five times as fast on short strands. But a strand that moves
-  in the array may change in its last bits.
-- **Use `scan_integers` for integers.** It's exact, and so needs no steady form.
+### Which scan to choose
 
-Don't mix the two kinds on one coat, since they round differently.
+Use a **steady scan** for anything that rounds and is animated, trimmed or shared out. Adding,
+removing, reordering or trimming other strands changes none of a strand's angles, and cutting off
+its tip changes none that remain. If it loses its root or a middle segment, it's scanned as a new
+strand of the survivors.
 
-## Combing a patch
+Use an **ordinary scan** if the layout never changes and the coat is always scanned whole, or if
+your operation is exact. It's two to five times as fast on short strands, but a strand that moves in
+the array may change in its last bits. Don't mix the two kinds on one coat, since they round
+differently. `scan_integers` is exact, and so needs no steady form.
+
+### Combing a patch
 
 After a stroke, give `refresh` the range that you combed, from `from` up to but not including `to`.
-If the angles were the steady ones before the stroke, they come out bit for bit as a new
-`steady_scan` of the whole coat would give them.
+If the angles were the steady ones before, they come out bit for bit as a new `steady_scan`'s.
 
 ```stet
 import studio/furscan { Strands }
@@ -72,35 +95,21 @@ fn main() {
   var bends = List.filled(strands.size(), F32(0.5))
   var angles = furscan.steady_scan(bends, strands)
 
-  // Comb the second strand.
-  (bends[3], bends[4]) = (1.0, -3.0)
-  furscan.refresh(bends, strands, edit angles, 3, 5)
-  Console.print("{angles}")  // [0.5, 1, 1.5, 1, -2, 0.5, 1, 1.5, 2]
-
-  // Comb one bend of the third, which turns the rest of that strand too.
-  var rendered = copy angles
+  // Combing one bend of the third strand turns the rest of that strand too.
   bends[6] = 2.5
   furscan.refresh(bends, strands, edit angles, 6, 7)
-  Console.print("{angles}")  // [0.5, 1, 1.5, 1, -2, 0.5, 3, 3.5, 4]
-
-  // Copy just the changed angles to the renderer.
-  end = strands.refresh_end(6, 7)  // 9
-  rendered[6..end].copy_from(angles[6..end])
-  Console.print("{rendered == angles}")  // true
+  changed = angles[6..strands.refresh_end(6, 7)]
+  Console.print("{changed}")  // [3, 3.5, 4]
 }
 ```
 
-- **If the range ends inside a strand, the angles are written on to that strand's tip,** since they
-  add up the combed bends too. So the ones to copy are `from..strands.refresh_end(from, to)`. For an
-  empty range, that end is `to`.
-- If it begins inside a strand, that strand's earlier bends still count.
-- Every other angle is left as it was, and an empty range changes nothing. What's written depends
-  only on the bends, and never on the old angles.
+A refresh writes on to the tip of the range's last strand, so the angles to send to a renderer are
+those in `from..strands.refresh_end(from, to)`. It leaves the others as they were. An empty range
+changes nothing, and its end is `to`. If the range begins inside a strand, that strand's earlier
+bends still count, and what's written never depends on the old angles. To refresh a share, give it
+the share's bends, angles and layout, and count from the share's first element.
 
-It works on any layout. With a share's, give it the share's bends and angles, and count the range
-and its end from the share's first element.
-
-## Sharing out a coat
+### Sharing out a coat
 
 Each machine asks the same layout for its own share, and only needs that share's bends. The shares'
 steady angles, joined, are bit for bit the whole coat's.
@@ -128,12 +137,6 @@ n if there's none. It ends where the next begins. So no strand is split, and a s
 A share's layout can be scanned, trimmed or shared like any other. `from` and `to` are places in the
 layout that you asked, so for a share of a share, add the outer `from` to find them in the coat.
 
-## The demo
-
-demo/main.stet grows a shaggy creature with the steady scans, gives it a haircut, and draws both.
-
-    stet build demo/main.stet -o tmp/demo && tmp/demo > tmp/creature.svg
-
 ## How floats round
 
 1. Each block of 4,096 elements is swept up and down a binary tree (a Brent–Kung scan).
@@ -141,169 +144,72 @@ demo/main.stet grows a shaggy creature with the steady scans, gives it a haircut
 3. That carry is added to each of the strand's sums in the next block.
 
 An ordinary scan counts its blocks from the start of the array, and a steady scan from each strand's
-root. Threads only decide who handles which block. So a steady angle's bits depend only on its own
-strand's bends up to it, and an ordinary one's also on where that strand starts in its block. Either
-may differ from a loop's. A NaN or an infinity stays in its own strand.
+root. Threads only decide who handles which block. The block size and this order are part of the
+interface, so machines that render together need versions of the package that agree on them.
+
+The results may differ from a left-to-right loop's. A sum that's too large becomes an infinity and
+isn't a failure, even if it's only the sum of a stretch inside a strand. So `[-max, 0, max, max]`
+ends on an infinity, though a loop wouldn't. A NaN or an infinity stays in its own strand. A NaN's
+sign and payload may differ between builds, which shows if you hash the angles' raw bytes.
 
 ## Speed and memory
 
-    stet build bench/frames.stet -o tmp/frames && tmp/frames
+On four threads, a scan or a compaction of ten million short strands takes about a tenth of a second
+or less, and so does a scan of one strand of fifty million. `STET_CORES` limits the threads. The
+calls that work in place are quicker, and `compact_in_place` is about three times as fast as
+`compact`.
 
-That animates ten million strands for 24 frames. Most have 3 to 8 segments and one in a thousand has
-30 to 300, which makes 57 million elements. These are a frame's times on a shared Xeon with AVX-512,
-whose speed drifts by a fifth or so. `STET_CORES` limits the threads.
+Refreshing a few short strands takes microseconds in a coat of any size. But a refresh scans the
+whole of each strand that it touches, so one bend of a very long strand costs a scan of that strand.
 
-| | 1 thread | 4 threads |
-|-|-:|-:|
-| `Strands.of_lengths` | 12 ms | 4 ms |
-| `scan` of F32s | 69 ms | 35 ms |
-| `scan_in_place_with` of points, which are three F32s | 90 ms | 29 ms |
-| `scan_integers` of i32s | 74 ms | 38 ms |
-| `Marks.by`, keeping two thirds | 26 ms | 9 ms |
-| `strands.compact` | 6 ms | 3 ms |
-| `compact` of the F32s | 59 ms | 42 ms |
-| `compact` of the points | 176 ms | 125 ms |
-| `compact_in_place` of the F32s, with `--in-place` | 32 ms | 13 ms |
-| `compact_in_place` of the points | 94 ms | 37 ms |
-
-Most of that is waiting for memory, and for the system to clear the pages of each new array, so
-prefer the calls that work in place. With only AVX2, the scan of points takes over twice as long,
-the other scans a quarter longer, and the rest about the same. `compact_in_place` gets less from
-threads if a trim drops very little.
-
-Scratch memory is a few numbers for each block, which is under 1 MB at this size, for the steady
-scans too. A `Strands` or a `Marks` takes 7 MB.
-
-If you call `compact` or a scan in each frame and drop the result, the peak is at most 9 MB beyond
-the inputs and the largest output, over any number of frames. That holds when the trim changes from
+At that size, a call needs under 1 MB of scratch memory, and a `Strands` or a `Marks` takes 7 MB. If
+you call `compact` or a scan in each frame and drop the result, the peak is at most 9 MB beyond the
+inputs and the largest output, over any number of frames. That holds when the trim changes from
 frame to frame, and for elements whose type has a `where`.
 
-### Ordinary and steady scans
+## What's proved and what's only tested
 
-    stet build bench/steady.stet -o tmp/steady && tmp/steady
-    tmp/steady --strands 1 --shortest 50000000 --longest 50000000
+Stet proves these for arrays of any size and any layout. All NaNs count as one value.
 
-Those time both kinds on ten million strands of 3 to 8 segments, and on one strand of fifty million.
-These are the quickest of 12 frames, on the same kind of machine.
+- **An angle has its own strand's bends so far, once each,** added in the order above. So no bend
+  leaks, and its bits are the same whatever the other strands hold, while its own stays in place.
+- **A steady scan gives each strand the bits that the ordinary scan gives it alone.** So a steady
+  angle depends only on its own strand's bends, from the root up to it.
+- **An integer scan gives the exact running sums,** or fails at the first that doesn't fit.
+- **Both compactions keep just the chosen elements, in order.** After `strands.compact`, two
+  neighbouring survivors share a strand just if they did before.
+- **A refresh writes just the steady angles from `from` up to `refresh_end`,** and leaves none stale
+  if only the bends in its range have changed since a steady scan.
+- **Shares begin and end as described above,** keep their strands whole and cover the layout. A
+  share's steady angles have the same bits as in the whole coat.
+- **Layouts and marks hold just what they were given,** and `count()` counts the strands or marks.
+- **The scans, refreshes, compactions, `Marks.of` and the calls that make a layout always end, and
+  don't panic,** unless memory runs out or an argument is wrong. For the two scans that take a
+  `combine`, that's only proved with one sample operation.
 
-| | Short strands, 1 thread | 4 threads | One strand, 1 thread | 4 threads |
-|-|-:|-:|-:|-:|
-| `scan` of F32s | 102 ms | 49 ms | 146 ms | 57 ms |
-| `steady_scan` | 324 ms | 93 ms | 193 ms | 66 ms |
-| `scan_in_place` | 49 ms | 16 ms | 96 ms | 29 ms |
-| `steady_scan_in_place` | 237 ms | 63 ms | 105 ms | 39 ms |
-| `scan_in_place_with` of points | 131 ms | 41 ms | 226 ms | 72 ms |
-| `steady_scan_in_place_with` | 253 ms | 77 ms | 230 ms | 77 ms |
+The proofs cover F32, F64 and all eight integer types. The scans that take a `combine`, the
+compactions and `Marks.by` are only proved for the sample types and functions in this folder. Yours
+run the same code, and if a claim of yours relies on a call, `stet prove` proves it again for your
+types, which takes a few minutes.
 
-A steady scan takes short strands one at a time, where an ordinary one fits several in a vector.
-`strands.share` takes up to 3 ms on these coats.
+Nothing checks that your `combine` is associative. If it's exactly so, either scan gives a
+left-to-right loop's results. If it rounds, as floats do, nothing says how close to those they come.
 
-### Refreshes
+These are only tested:
 
-    stet build bench/strokes.stet -o tmp/comb && tmp/comb
+- **The built code gives the same bits on any threads and any vectors.** The proofs are about the
+  source, and assume that a parallel loop has an ordinary loop's result and that std's vector
+  operations do what they claim. Scripts compare the bits on 1 to 60 threads, and with three widths
+  of vector. So far they've only run on x86-64 machines with four CPUs, and not on arm64.
+- **`combine` is only given neighbouring stretches of one strand.**
+- **A wrong argument panics.**
+- **Time and memory** stay within their limits.
 
-That combs and refreshes 100 neighbouring strands ten thousand times, all over a coat of ten million,
-which takes about 35 ms in all. If the comb stays within a thousand strands, whose bends are then in
-the cache, it takes about 12 ms, and so it does in a coat of just a thousand.
+The tests also compare the calls with plain, slow versions, which share no code with the package.
 
-A refresh's time follows the whole length of the strands that it touches, so one bend of a very long
-strand costs a scan of that strand. Refreshing the whole coat takes about as long as `steady_scan`.
-Either is spread over the threads, and needs under 1 MB of scratch memory. `refresh_end` only
-searches the layout for the next start, as the refresh itself does.
+`stet add` reports one `panic`, which is the limit of 2^56, and 38 guards, which are checks that
+stay in the build. The proof that the calls don't panic covers them. But a program's `must not
+panic` line doesn't use that proof, and rejects the scans, `refresh`, the compactions,
+`Strands.of_lengths` and `share`. Write `claim never panics` on your own function instead.
 
-## What's proved and what's tested
-
-### Proved, for arrays of any size and any layout
-
-- **Each angle has its own strand's bends so far, once each.** `scan`, `scan_in_place` and
-  `scan_in_place_with` add them in just the order under "How floats round", which order.stet writes
-  down.
-- **No bend leaks.** An angle has the same bits whatever the other strands hold, NaNs and infinities
-  included, and however they're laid out, as long as its own strand stays in its place.
-- **A steady scan gives each strand the bits that `scan` or `scan_in_place_with` gives it alone.** So
-  it too has each of the strand's bends so far once, and no others.
-- **A steady angle depends only on its own strand's bends, from the root up to it.** Two elements
-  that have those in common get the same bits, wherever they lie and whatever else their coats hold.
-- **A share begins and ends where "Sharing out a coat" says,** however many shares there are, and
-  has its strands whole. The shares lie end to end, and cover the layout.
-- **`steady_scan` of a share gives the same bits as it gives those elements in the whole coat.**
-- **`refresh` writes the steady angles from `from` to the tip of the range's last strand, and no
-  others.** An empty range changes nothing.
-- **Those are just the angles from `from` up to `refresh_end(from, to)`.**
-- **A refresh leaves no angle stale.** If the angles came from `steady_scan`, and only bends in the
-  range have changed since, then they come out with the bits of a new `steady_scan`.
-- **An integer scan gives the exact running sums, or fails at the first that doesn't fit.** That's
-  for each of the eight types.
-- **`compact` and `compact_in_place` give just the chosen elements, in order.**
-- **After `strands.compact`, two neighbouring survivors share a strand just if they did before.**
-- **`Strands.of_lengths` puts each element in the strand that the lengths say.** `Strands.of_starts`
-  starts strands at just the marked elements and the first. `Marks.of` and `Marks.by` mark just what
-  they're told to.
-- **`count()` gives the number of marks, or of strands that have an element.** A strand of length 0,
-  or one that's trimmed away, isn't counted.
-- **The scans, `refresh`, `refresh_end`, the compactions, `Marks.of` and the calls that make a layout
-  always end, and don't panic,** unless memory runs out or an argument is wrong. The wrong ones are
-  sizes that don't match, lengths that add up to more than 2^56, a share that doesn't exist, and a
-  range that runs backwards or leaves the array. For the two scans that take a `combine`, this is
-  only proved with one sample operation, in proved.stet.
-
-`stet add` still reports one `panic`, which is the limit of 2^56, and 42 guards that could panic.
-Those are checks that stay in the build, since the compiler only removes one that has a short proof.
-The proof that the calls don't panic covers them. But a program's `must not panic` line doesn't use
-that proof, and rejects the scans, `refresh`, the compactions, `Strands.of_lengths` and `share`.
-Write `claim never panics` on your own function instead. Its first proof can take a few minutes.
-
-The claims are on the functions themselves, and their lemmas are in proofs/. With an empty cache,
-`stet prove` takes about a quarter of an hour on four cores.
-
-### Where the proofs stop
-
-- **Threads and vectors.** The proofs are about the source. They take a parallel loop to have the
-  result of an ordinary one, and std's vector operations to do what they claim. That the built code
-  gives the same bits on any threads and any vectors is only tested.
-- **Your own types and functions.** The float scans and `refresh` are proved for F32 and F64, and
-  `scan_integers` for its eight types. The scans that take a `combine`, the compactions and
-  `Marks.by` are only proved for the types and functions that proved.stet, bench/, checks/ and demo/
-  give them. Yours run the same code, but no proof here covers them. If a claim of yours relies on a
-  call, `stet prove` proves that call again for your types, which takes a few minutes.
-- **What `combine` is given.** The claims are about the results. That it's only ever called on
-  neighbouring runs of one strand is only tested.
-- **Associativity.** Nothing checks that your `combine` is associative. If it's exactly so, with no
-  rounding, the lemmas `is_a_loop_if_associative` and `alone_is_a_loop_if_associative` show that the
-  ordinary scan and the steady one give a left-to-right loop's results. For one that rounds, as
-  floats do, nothing says how close to a loop's they come.
-- **NaNs** all count as one value, as they do in `bits()`. A NaN's sign and payload may differ from
-  one build to another, which shows if you hash or compare the angles' raw bytes.
-- **Time and memory** are only tested.
-
-### Tested
-
-The .tests files compare the scans, `refresh`, the compactions and the layouts with plain versions
-(plain.tests), which share no code with the package or its claims. The scripts in test/ run built
-programs:
-
-| Script | What it checks |
-|-|-|
-| threads.sh | At ten million strands, the benchmarks give fixed digests with `STET_CORES` at 1, 2, 3, 4 and 60. |
-| vectors.sh | Whole frames have the same digests with the widest vectors, with `--no-avx512` and with no vectors. |
-| hard_inputs.sh | Those three builds, on those thread counts, give fixed digests or a plain loop's results for F32s and F64s with NaNs, infinities and subnormals, for two operations that aren't commutative, for integers that overflow in several blocks, and for trims. The steady scans and `refresh` match the ordinary scan of each strand alone. |
-| large_coat.sh | On those thread counts, the steady angles of ten million strands have a fixed digest, and are the same in 1, 7 or 60 shares and after the first tip is cut. A strand of fifty million matches the ordinary scan of it alone. Refreshes of both coats match a new scan. |
-| sixty_threads.sh | Called from C, the inputs of those two scripts give the same results on sixty real threads, though the caller rounds upward and flushes subnormals. It's skipped without Linux and a C compiler. |
-| footprint.sh | At four sizes up to 12.4 million strands, each call takes under 5 s, and no more memory than its output and 4 MB. It's skipped on a machine without GNU time. |
-| steady_footprint.sh | The same for `share`, and for the steady scans and `refresh`, which have to take under 1 s, and also on one strand of 55 million. |
-| trim_frames.sh | Over up to 400 frames, `compact` of elements of 4 to 1,024 bytes, and the three scans of a trimmed coat, peak at most 9 MB beyond their inputs and their largest output. It needs GNU time too. |
-| exports.sh | A new package that has added this one can export an integer scan, and a handle that holds the other types, to every language. A Python script gets the overflow's index and message. It's skipped without Python 3.11. |
-| strokes.sh | Ten thousand refreshes of 100 strands take under half a second in a coat of ten million. Within a thousand of its strands, they take at most three times as long as in a coat of a thousand. |
-
-Stet uses no more threads than there are CPUs, so sixty_threads.sh tells it that there are sixty. So
-far these have only run on x86-64 machines with four. They haven't run on arm64.
-
-The gate leaves out the scripts in slow/, which take minutes. Run them from the project's top. Run
-the first two after any change to the package, since a caller's proof can fail where its own passes.
-
-| Script | What it checks |
-|-|-|
-| callers_claims.sh | For each call that's proved not to panic, apart from the two that take a `combine`, a new program that has added the package proves `never panics` and `terminates` of a function that makes it. That's for every float and integer type, and for eight compacted types. |
-| released_trims.sh | Two such programs that trim a layout are released, and print the right answers. |
-| trim_frames.sh | The check of memory in test/trim_frames.sh, at six sizes, and for 100 frames of 55 million records. |
-| other_targets.sh | The .tests files pass as Wasm and as JavaScript. |
+To change the package or to time it, read [DEVELOPING.md](DEVELOPING.md).
