@@ -1,7 +1,28 @@
 // Joining up a strand that crosses from one piece of an array into the next, once each piece has
 // been scanned by itself. The pieces are an ordinary scan's blocks, or a steady scan's batches.
 
+import ./blocks
 import ./strands { Strands }
+
+// A block's place follows from its number, while batches are uneven and need a list of bounds.
+internal type Pieces = blocks | batches([Size])
+
+internal fn Pieces.count(self, strands: Strands) -> Int {
+  match self {
+    :blocks => blocks.count(strands.size())
+    :batches(bounds) => bounds.size - 1
+  }
+}
+
+// Returns where piece k begins, which is where the one before it ends.
+internal inline fn Pieces.bound(self, k: Size, strands: Strands) -> Size {
+  require k <= @count(strands)
+
+  match self {
+    :blocks => min(k * blocks.size, strands.size())
+    :batches(bounds) => bounds[k]
+  }
+}
 
 // What element i's sum becomes, in a piece that begins at element `first`. Only the strand that
 // began in an earlier piece takes the carry, which is the finished sum just before this piece.
@@ -16,46 +37,44 @@ internal spec fn with_carry<T: Plain>(
   if strands.start_of(i) < first { add(carry, sum) } else { sum }
 }
 
-// Total k, which is that of the piece in `from..to`, has taken the total before it as its carry.
+// Total k has taken the total before it as its carry.
 internal spec fn is_combined<T: Plain>(
   totals: [T],
   uncombined: [T],
-  k: Int,
-  from: Int,
-  to: Int,
+  k: Size,
+  pieces: Pieces,
   strands: Strands,
   add: fn(T, T) -> T,
 ) -> Bool {
-  0 <= k < totals.size == uncombined.size
-    and identical(
-      totals[k],
-      with_carry(uncombined[k], totals[max(k - 1, 0)], strands, from, to - 1, add),
-    )
+  require k < totals.size == uncombined.size, totals.size == pieces.count(strands)
+
+  (first, last) = (pieces.bound(k, strands), pieces.bound(k + 1, strands) - 1)
+  identical(totals[k], with_carry(uncombined[k], totals[max(k - 1, 0)], strands, first, last, add))
 }
 
 // Each total comes in as the last sum of its piece, and leaves with that strand's earlier pieces
-// added, from left to right. Piece k has the elements in `bound(k)..bound(k + 1)`.
+// added, from left to right.
 internal fn combine_totals<T: Plain>(
   edit totals: [T],
-  bound: pure fn(Int) -> Int,
+  pieces: Pieces,
   strands: Strands,
   add: pure fn(T, T) -> T,
 ) {
-  proved require every k in 0..totals.size { 0 <= bound(k) < bound(k + 1) <= strands.size() }
-  proved require totals.size == 0 or strands.starts.is_marked(bound(0))
-  claim every k in 0..totals.size {
-    is_combined(totals, old totals, k, bound(k), bound(k + 1), strands, add)
+  require totals.size == pieces.count(strands)
+  proved require every k in 0..totals.size {
+    0 <= pieces.bound(k, strands) < pieces.bound(k + 1, strands) <= strands.size()
   }
+
+  proved require totals.size == 0 or strands.starts.is_marked(pieces.bound(0, strands))
+  claim every k in 0..totals.size { is_combined(totals, old totals, k, pieces, strands, add) }
 
   for piece in 0..totals.size {
     // The totals before this one are finished, and the others are as they came.
-    invariant every k in 0..piece {
-      is_combined(totals, old totals, k, bound(k), bound(k + 1), strands, add)
-    }
+    invariant every k in 0..piece { is_combined(totals, old totals, k, pieces, strands, add) }
 
     invariant every k in piece..totals.size { identical(totals[k], (old totals)[k]) }
 
-    (from, to) = (bound(piece), bound(piece + 1))
+    (from, to) = (pieces.bound(piece, strands), pieces.bound(piece + 1, strands))
     if strands.starts.first_between(from, to) == to {
       totals[piece] = add(totals[piece - 1], totals[piece])
     }

@@ -88,7 +88,7 @@ internal fn carry_across_blocks<T: Plain>(
   })
 
   spec uncombined = totals
-  carries.combine_totals(edit totals, k => min(k * blocks.size, strands.size()), strands, add)
+  carries.combine_totals(edit totals, :blocks, strands, add)
   proof totals_are_finished(totals, uncombined, values, strands, totals.size, add)
 
   parallel.each_index(totals.size, block => {

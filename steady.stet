@@ -5,10 +5,10 @@
 // share out the batches.
 //
 // The additions are those of scans.stet, since both use tree.stet and then carries.stet. The loops
-// around them stay apart for two reasons. A block's place follows from its number, while batches
-// are uneven and need a list of bounds. And a block has one tree for all its strands, which fills
-// the vectors, while a batch has a tree for each. So the sums round differently, and are proved
-// against `run_sum` there and `sum_alone` here.
+// around them stay apart for two reasons. Batches are uneven, and threads have to be given their
+// bounds. And a block has one tree for all its strands, which fills the vectors, while a batch has
+// a tree for each. So the sums round differently, and are proved against `run_sum` there and
+// `sum_alone` here.
 
 import parallel
 import ./blocks
@@ -255,7 +255,7 @@ fn add_carries<T: Plain>(
   claim are_kept_outside(all_sums, old all_sums, from, end)
 
   spec uncombined = totals
-  carries.combine_totals(edit totals, k => bounds[k], strands, add)
+  carries.combine_totals(edit totals, :batches(bounds), strands, add)
   proof totals_are_finished(totals, uncombined, bounds, values, strands, totals.size, add)
 
   spec unfinished = all_sums

@@ -119,15 +119,7 @@ proof fn totals_are_finished<T: Plain>(
   require 0 <= count <= totals.size, totals.size == uncombined.size == blocks.count(strands.size())
   require every k in 0..count {
     is_block_sum(uncombined[k], values, strands, last_in(k, strands), add)
-      and carries.is_combined(
-        totals,
-        uncombined,
-        k,
-        k * blocks.size,
-        last_in(k, strands) + 1,
-        strands,
-        add,
-      )
+      and carries.is_combined(totals, uncombined, k, :blocks, strands, add)
   }
 
   decreases count

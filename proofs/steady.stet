@@ -127,7 +127,7 @@ proof fn takes_carry<T: Plain>(
 proof fn totals_are_finished<T: Plain>(
   totals: [T],
   uncombined: [T],
-  bounds: [Int],
+  bounds: [Size],
   values: [T],
   strands: Strands,
   count: Int,
@@ -137,7 +137,7 @@ proof fn totals_are_finished<T: Plain>(
   require are_batches(bounds, strands, bounds[0], bounds[totals.size])
   require every k in 0..count {
     is_batch_sum(uncombined[k], values, strands, bounds[k + 1] - 1, add)
-      and carries.is_combined(totals, uncombined, k, bounds[k], bounds[k + 1], strands, add)
+      and carries.is_combined(totals, uncombined, k, :batches(bounds), strands, add)
   }
 
   decreases count
