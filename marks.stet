@@ -220,9 +220,12 @@ internal inline fn Marks.first_between(self, from: Size, to: Size) -> Size {
   nearby = @words[from / 64] >> (from % 64)
   if nearby != 0 { return min(from + masks.first_set_bit(nearby), to) }
 
-  next = from / 64 + 1
-  skipped = @words[next..(to + 63) / 64].find_where(word => word != 0) else return to
-  min((next + skipped) * 64 + masks.first_set_bit(@words[next + skipped]), to)
+  for number in from / 64 + 1..=(to - 1) / 64 {
+    word = @words[number]
+    if word != 0 { return min(number * 64 + masks.first_set_bit(word), to) }
+  }
+
+  to
 }
 
 // Returns the last marked element in `from..to`, if there is one.
