@@ -155,6 +155,8 @@ proof fn block_takes_carry<T: Plain>(
     is_sum(sums[i - first], values, strands, i, add)
   } by {
     prove i / blocks.size == block
+
+    // Each element takes its carry as the block's total did.
     takes_carry(carry, uncarried[i - first], values, strands, i, add)
   }
 }
