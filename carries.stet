@@ -24,6 +24,16 @@ internal inline fn Pieces.bound(self, k: Size, strands: Strands) -> Size {
   }
 }
 
+// The pieces lie end to end in the layout, none is empty, and the first begins a strand.
+internal spec fn Pieces.are_in_order(self, strands: Strands) -> Bool {
+  match self {
+    :blocks => true
+    :batches(bounds) => every k in 0..bounds.size - 1 {
+      bounds[k] < bounds[k + 1] <= strands.size() and strands.starts.is_marked(bounds[0])
+    }
+  }
+}
+
 // What element i's sum becomes, in a piece that begins at element `first`. Only the strand that
 // began in an earlier piece takes the carry, which is the finished sum just before this piece.
 internal spec fn with_carry<T: Plain>(
@@ -61,17 +71,12 @@ internal fn combine_totals<T: Plain>(
   add: pure fn(T, T) -> T,
 ) {
   require totals.size == pieces.count(strands)
-  proved require every k in 0..totals.size {
-    0 <= pieces.bound(k, strands) < pieces.bound(k + 1, strands) <= strands.size()
-  }
-
-  proved require totals.size == 0 or strands.starts.is_marked(pieces.bound(0, strands))
+  proved require pieces.are_in_order(strands)
   claim every k in 0..totals.size { is_combined(totals, old totals, k, pieces, strands, add) }
 
   for piece in 0..totals.size {
     // The totals before this one are finished, and the others are as they came.
     invariant every k in 0..piece { is_combined(totals, old totals, k, pieces, strands, add) }
-
     invariant every k in piece..totals.size { identical(totals[k], (old totals)[k]) }
 
     (from, to) = (pieces.bound(piece, strands), pieces.bound(piece + 1, strands))
