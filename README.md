@@ -207,9 +207,9 @@ These are only tested:
 
 The tests also compare the calls with plain, slow versions, which share no code with the package.
 
-`stet add` reports one `panic`, which is the limit of 2^56, and 38 guards, which are checks that
-stay in the build. The proof that the calls don't panic covers them. But a program's `must not
-panic` line doesn't use that proof, and rejects the scans, `refresh`, the compactions,
-`Strands.of_lengths` and `share`. Write `claim never panics` on your own function instead.
+`stet add` reports one `panic`, which is the limit of 2^56, and 37 guards, which are checks that
+stay in the build. The proof that the calls don't panic covers them. But a program's
+`must not panic` line doesn't use that proof, and rejects the scans, `refresh`, the compactions and
+`Strands.of_lengths`. Write `claim never panics` on your own function instead.
 
 To change the package or to time it, read [DEVELOPING.md](DEVELOPING.md).
