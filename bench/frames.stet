@@ -52,7 +52,7 @@ fn main() -> u8 {
   var points = List.filled(coat.bends.size, Point { x: 0.0, y: 0.0, z: 0.0 })
   var times = Times.new()
   for frame in 0..options.frames { animate(coat, frame, options, edit points, edit times) }
-  for job in times.jobs() { io.print_error("{timing.row(job, times.mean(job))} a frame") }
+  for job, time in times.means() { io.print_error("{timing.row(job, time)} a frame") }
   0
 }
 

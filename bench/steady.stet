@@ -53,6 +53,6 @@ fn main() -> u8 {
 
   times.repeat("refresh", frames, () => furscan.refresh(bends, strands, edit angles, 0, bends.size))
   times.repeat("share", frames, () => { _ = strands.share(0, 1) })
-  for job in times.jobs() { Console.print(timing.row(job, times.quickest(job))) }
+  for job, time in times.quickest() { Console.print(timing.row(job, time)) }
   0
 }

@@ -43,6 +43,6 @@ fn main() -> u8 {
     return 1
   }
 
-  Console.print("{times.quickest("strokes").micros()} microseconds")
+  Console.print("{times.quickest()["strokes"].micros()} microseconds")
   0
 }

@@ -16,12 +16,15 @@ pub fn Times.repeat(edit self, job: Str, count: Int, run: fn()) {
   for _ in 0..count { @of(job, run) }
 }
 
-// Returns the jobs in the order in which they first ran.
-pub fn Times.jobs(self) -> List<Text> { @runs.keys() }
+// Returns each job's quickest time, in the order in which the jobs first ran.
+pub fn Times.quickest(self) -> Map<Text, Duration> {
+  Map.of_pairs(@runs.map((job, runs) => (job, runs.min() else panic("a listed job has run"))))
+}
 
-pub fn Times.quickest(self, job: Str) -> Duration { @runs[job].min() else panic("it never ran") }
-
-pub fn Times.mean(self, job: Str) -> Duration { @runs[job].sum() / @runs[job].size }
+// The same, with each job's mean time.
+pub fn Times.means(self) -> Map<Text, Duration> {
+  Map.of_pairs(@runs.map((job, runs) => (job, runs.sum() / runs.size)))
+}
 
 // Returns one line of a table of times.
 pub fn row(job: Str, time: Duration) -> Text {

@@ -7,7 +7,8 @@ test "each job has its own quickest time and mean" {
   }
 
   times.repeat("trim", 2, () => { _ = tasks.sleep(5ms) })
-  expect times.jobs() == ["scan", "trim"]
-  expect times.quickest("scan") == 10ms and times.mean("scan") == 20ms
-  expect times.quickest("trim") == 5ms and times.mean("trim") == 5ms
+  times.repeat("never", 0, () => {})
+  expect times.quickest() == Map.of_pairs([("scan", 10ms), ("trim", 5ms)])
+  expect times.means() == Map.of_pairs([("scan", 20ms), ("trim", 5ms)])
+  expect times.means().keys() == ["scan", "trim"]
 }
