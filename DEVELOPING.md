@@ -31,7 +31,7 @@ own blocks. A *piece* is a block or a batch. A *part* is what one block writes o
     stet prove --thorough
     stet test --thorough --scripts
 
-With an empty cache, the first takes about a quarter of an hour on four cores. The second also runs
+With an empty cache, the first takes about twenty minutes on four cores. The second also runs
 the scripts in test/, which check built programs.
 
 | Script | What it checks |
